@@ -1,0 +1,91 @@
+// Sorts out the amendments that arrived, which may be repeated, out of order or missing.
+import ./slots { Instructions }
+
+pub type AmendmentNumber = u32 where it >= 1
+
+pub data Amendment { number: AmendmentNumber, instructions: Instructions }
+
+// A run of amendments that never arrived, with both ends included.
+pub data Gap { first: Int, last: Int }
+
+pub spec fn first_copy(amendments: [Amendment], number: Int) -> Int? {
+  amendments.find_where(amendment => amendment.number == number)
+}
+
+pub spec fn copies_differ(amendments: [Amendment], number: Int) -> Bool {
+  first_copy(amendments, number) is some(first) and any other in amendments {
+    other.number == number and other.instructions != amendments[first].instructions
+  }
+}
+
+pub data Inbox {
+  // For each number that arrived, the position of its first copy among the amendments.
+  first_copies: Map<Int, Int>,
+  // The numbers whose copies differ. Trusting either copy would make the result depend on which
+  // came first.
+  disputed: Set<Int>,
+}
+
+pub spec fn Inbox.describes(self, amendments: [Amendment]) -> Bool {
+  (every number: Int { @first_copies.get(number) == first_copy(amendments, number) })
+    and every number: Int { @disputed.has(number) == copies_differ(amendments, number) }
+}
+
+pub fn Inbox.of(amendments: [Amendment]) -> Inbox {
+  claim result.describes(amendments)
+
+  var first_copies = Map<Int, Int>(), disputed = Set<Int>()
+  for at, amendment in amendments {
+    invariant every number: Int {
+      if first_copies.get(number) is some(first) {
+        first < at and first_copy(amendments, number) == first
+      } else {
+        every i in 0..at { amendments[i].number != number }
+      }
+    }
+
+    invariant every number: Int {
+      disputed.has(number)
+        == (first_copies.get(number) is some(first) and any i in 0..at {
+          amendments[i].number == number
+            and amendments[i].instructions != amendments[first].instructions
+        })
+    }
+
+    if first_copies.get(amendment.number) is some(first) {
+      if amendment.instructions != amendments[first].instructions { disputed.add(amendment.number) }
+    } else {
+      first_copies[amendment.number] = at
+    }
+  }
+
+  Inbox { first_copies, disputed }
+}
+
+pub fn Inbox.can_apply(self, number: Int) -> Bool {
+  @first_copies.has(number) and not @disputed.has(number)
+}
+
+// Returns the last amendment up to `through` that can't be applied, or 0 if they all can.
+pub fn Inbox.last_lost(self, through: Size) -> Size {
+  claim result <= through and (result == 0 or not @can_apply(result))
+  claim every number in result + 1..=through { @can_apply(number) }
+
+  var number = through
+  while number > 0 and @can_apply(number) { number -= 1 }
+  number
+}
+
+// Returns the amendments up to `through` that never arrived, in order. They're given as runs, since
+// one mistyped number can leave billions missing.
+pub fn Inbox.gaps(self, through: Size) -> List<Gap> {
+  require @first_copies.all((number, _) => 1 <= number <= through)
+
+  var gaps = List<Gap>(), expected = 1
+  for number in @first_copies.keys().sorted() + [through + 1] {
+    if number > expected { gaps.push(Gap { first: expected, last: number - 1 }) }
+    expected = number + 1
+  }
+
+  gaps
+}

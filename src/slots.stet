@@ -1,0 +1,15 @@
+// Says which meals a count is about.
+import time
+import ./tally { Instruction }
+
+// A flight's number has its airline's code and no leading zeros, so a leg has only one spelling.
+pub data Leg { date: time.Date, flight: Text, origin: Text, destination: Text }
+
+// The crew is ordered for like a cabin, and is never part of one.
+pub type Cabin = passengers(Text) | crew
+
+// One cabin at one service on one leg.
+pub data Slot { leg: Leg, service: Text, cabin: Cabin }
+
+// All that an order or an amendment says. Two messages say the same if these are equal.
+pub type Instructions = Map<Slot, Instruction>
