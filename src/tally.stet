@@ -31,6 +31,10 @@ pub fn Tally.empty() -> Tally {
   Tally { figure: :known(0), specials: Map(), may_have_other_specials: false }
 }
 
+pub fn Tally.blocked() -> Tally {
+  Tally { figure: :blocked, specials: Map(), may_have_other_specials: true }
+}
+
 pub fn Tally.special(self, code: Str) -> Count {
   @specials.get(code) else if @may_have_other_specials { :blocked } else { :known(0) }
 }

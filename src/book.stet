@@ -1,0 +1,152 @@
+// Works out every count of an order, by applying its amendments in the order of their numbers.
+import ./counts { ExactCount, Entry, expected_after }
+import ./inbox { Amendment, Inbox, copies_differ, first_copy }
+import ./slots { Instructions, Slot }
+import ./tally { Meal, Tally }
+
+pub spec fn entry_for(instructions: Instructions, slot: Slot, meal: Meal) -> Entry? {
+  (try instructions.get(slot)).entry(meal)
+}
+
+// What one count should be after amendment `through`. This is the rule that the code is proved to
+// follow, and that the laws in proved.stet are about.
+pub spec fn expected(
+  order: Instructions,
+  amendments: [Amendment],
+  through: Int,
+  slot: Slot,
+  meal: Meal,
+) -> ExactCount {
+  if through <= 0 {
+    return expected_after(:known(0), entry_for(order, slot, meal))
+  }
+
+  first = first_copy(amendments, through) else return :blocked
+  if copies_differ(amendments, through) { return :blocked }
+  expected_after(
+    expected(order, amendments, through - 1, slot, meal),
+    entry_for(amendments[first].instructions, slot, meal),
+  )
+}
+
+// Whether the order, or any copy of an amendment up to `through`, mentions this cabin.
+pub spec fn is_ordered(
+  order: Instructions,
+  amendments: [Amendment],
+  through: Int,
+  slot: Slot,
+) -> Bool {
+  order.has(slot) or any amendment in amendments {
+    amendment.number <= through and amendment.instructions.has(slot)
+  }
+}
+
+pub data Book {
+  tallies: Map<Slot, Tally>,
+  // A lost amendment may have ordered for a cabin that no other message mentions.
+  has_lost_amendment: Bool,
+}
+
+pub fn Book.tally(self, slot: Slot) -> Tally {
+  @tallies.get(slot) else if @has_lost_amendment { Tally.blocked() } else { Tally.empty() }
+}
+
+pub fn replay(order: Instructions, amendments: [Amendment], inbox: Inbox, through: Size) -> Book {
+  proved require inbox.describes(amendments)
+  claim every slot: Slot, meal: Meal {
+    result.tally(slot).count(meal).exact() == expected(order, amendments, through, slot, meal)
+  }
+
+  claim every slot: Slot {
+    result.tallies.has(slot) == is_ordered(order, amendments, through, slot)
+  }
+
+  last_lost = inbox.last_lost(through)
+  var book = Book { tallies: Map(), has_lost_amendment: last_lost > 0 }
+  if last_lost == 0 {
+    book.apply(order)
+  } else {
+    // No number from before the loss can be trusted, but the kitchen has to see what's blocked.
+    book.list_as_blocked(order)
+    for at, amendment in amendments {
+      invariant book.is_all_blocked()
+      invariant every slot: Slot {
+        book.tallies.has(slot) == is_ordered(order, amendments[..at], last_lost, slot)
+      }
+
+      if amendment.number <= last_lost { book.list_as_blocked(amendment.instructions) }
+    }
+  }
+
+  for number in last_lost + 1..through + 1 {
+    invariant every slot: Slot {
+      book.tallies.has(slot) == is_ordered(order, amendments, number - 1, slot)
+    }
+
+    invariant every slot: Slot, meal: Meal {
+      book.tally(slot).count(meal).exact() == expected(order, amendments, number - 1, slot, meal)
+    }
+
+    book.apply(amendments[inbox.first_copies[number]].instructions)
+  }
+
+  book
+}
+
+fn Book.apply(edit self, instructions: Instructions) {
+  claim @has_lost_amendment == old @has_lost_amendment
+  claim every slot: Slot {
+    @tallies.has(slot) == ((old @tallies).has(slot) or instructions.has(slot))
+  }
+
+  claim every slot: Slot, meal: Meal {
+    @tally(slot).count(meal).exact() == expected_after(
+      (old self).tally(slot).count(meal).exact(),
+      entry_for(instructions, slot, meal),
+    )
+  }
+
+  for slot, instruction in instructions {
+    invariant @has_lost_amendment == old @has_lost_amendment
+    invariant every other: Slot {
+      @tallies.has(other)
+        == ((old @tallies).has(other) or (instructions.has(other) and not _rest.has(other)))
+    }
+
+    invariant every other: Slot, meal: Meal {
+      @tally(other).count(meal).exact()
+        == if _rest.has(other) {
+          (old self).tally(other).count(meal).exact()
+        } else {
+          expected_after(
+            (old self).tally(other).count(meal).exact(),
+            entry_for(instructions, other, meal),
+          )
+        }
+    }
+
+    if not @tallies.has(slot) { @tallies[slot] = @tally(slot) }
+    @tallies[slot].apply(instruction)
+  }
+}
+
+spec fn Book.is_all_blocked(self) -> Bool {
+  @has_lost_amendment and every _, tally in @tallies {
+    tally.figure is :blocked
+      and tally.may_have_other_specials
+      and every _, count in tally.specials { count is :blocked }
+  }
+}
+
+fn Book.list_as_blocked(edit self, instructions: Instructions) {
+  proved require @is_all_blocked()
+  claim @is_all_blocked()
+  claim every slot: Slot {
+    @tallies.has(slot) == ((old @tallies).has(slot) or instructions.has(slot))
+  }
+
+  for slot, instruction in instructions {
+    edit tally = @tallies.get_or_insert(slot, Tally.blocked())
+    for code, _ in instruction.specials { tally.specials[code] = :blocked }
+  }
+}
