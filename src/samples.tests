@@ -2,8 +2,10 @@
 import time
 import ./counts { Entry }
 import ./inbox { Amendment, AmendmentNumber }
+import ./profile { AmendmentStyle, Profile }
 import ./slots { Instructions, Leg, Slot }
 import ./tally { Instruction }
+import ./trays { SpecialRule }
 
 pub fn dinner_in(cabin: Str) -> Slot {
   date = time.Date.of(2027, 1, 8) else panic("it's a real date")
@@ -17,4 +19,18 @@ pub fn figure_for(cabin: Str, entry: Entry) -> Instructions {
 
 pub fn amend(number: AmendmentNumber, cabin: Str, entry: Entry) -> Amendment {
   Amendment { number, instructions: figure_for(cabin, entry) }
+}
+
+pub fn airline(
+  special_rule: SpecialRule = :included,
+  amendment_style: AmendmentStyle = :replacements,
+) -> Profile {
+  Profile {
+    airline: "QX",
+    special_rule,
+    amendment_style,
+    services: ["DIN", "BRK"],
+    cabins: ["F", "J", "Y"],
+    specials: ["VGML", "KSML", "CHML"],
+  }
 }

@@ -1,0 +1,151 @@
+// Reads an order or an amendment. README.md describes the format. A message is read in full or
+// refused, since a line that was skipped would be meals that nobody makes.
+import ./counts { Entry }
+import ./inbox { Amendment, AmendmentNumber }
+import ./profile { Profile, find_code }
+import ./refusals { Problem, Refusal }
+import ./slots { Cabin, Instructions, Leg, Slot }
+import ./tally { Instruction }
+import ./words
+
+// A message's first line. An order has no amendment number.
+pub data Heading { reference: Text, amendment: AmendmentNumber? }
+
+pub data Order { reference: Text, instructions: Instructions }
+
+// A line that isn't blank.
+type Line { number: Int, first: Str, rest: List<Str> }
+
+fn Line.refusal(self, problem: Problem, word: Str = "") -> Refusal {
+  Refusal { problem, line: @number, word }
+}
+
+pub fn read_heading(message: Str) -> Heading {
+  upper = message.upper_ascii()
+  heading_of(lines_of(upper)[0])
+}
+
+pub fn read_order(profile: Profile, message: Str) -> Order {
+  upper = message.upper_ascii()
+  lines = lines_of(upper)
+  heading = heading_of(lines[0])
+  if heading.amendment is not none { fail lines[0].refusal(:not_an_order, lines[0].first) }
+  Order { reference: heading.reference, instructions: read_body(profile, lines, is_order: true) }
+}
+
+pub fn read_amendment(profile: Profile, reference: Str, message: Str) -> Amendment {
+  upper = message.upper_ascii()
+  lines = lines_of(upper)
+  heading = heading_of(lines[0])
+  number = heading.amendment else fail lines[0].refusal(:not_an_amendment, lines[0].first)
+  if heading.reference != reference { fail lines[0].refusal(:other_order, heading.reference) }
+  Amendment { number, instructions: read_body(profile, lines, is_order: false) }
+}
+
+fn lines_of(message: Str) -> List<Line> {
+  claim if succeeds { result.size > 0 }
+
+  var lines = List<Line>()
+  for index, text in message.lines() {
+    var rest = text.words().list()
+    if rest.is_empty() { continue }
+    first = rest.remove(0)
+    lines.push(Line { number: index + 1, first, rest })
+  }
+
+  if lines.is_empty() { fail Refusal { problem: :no_heading, line: 1, word: "" } }
+  lines
+}
+
+fn heading_of(line: Line) -> Heading {
+  heading = match (line.first, line.rest[..]) {
+    ("ORDER", [reference]) => Heading { reference, amendment: none }
+    ("AMD", [reference, digits]) => {
+      number = read_amendment_number(digits) else fail line.refusal(:no_heading, digits)
+      Heading { reference, amendment: number }
+    }
+    else => fail line.refusal(:no_heading, line.first)
+  }
+
+  if not words.is_reference(heading.reference) { fail line.refusal(:no_heading, heading.reference) }
+  heading
+}
+
+fn read_amendment_number(digits: Str) -> AmendmentNumber? {
+  AmendmentNumber.of(try words.read_number(digits))
+}
+
+// Reads the lines from after the heading to END.
+fn read_body(profile: Profile, lines: [Line], is_order: Bool) -> Instructions {
+  require lines.size > 0
+
+  end = lines.find_where(line => line.first == "END" and line.rest.is_empty())
+    else fail lines[lines.size - 1].refusal(:no_end)
+  if lines.get(end + 1) is some(extra) { fail extra.refusal(:after_end, extra.first) }
+
+  var instructions = Instructions(), leg: Leg? = none
+  for line in lines[1..end] {
+    if find_code(profile.services, line.first) is not none {
+      current = leg else fail line.refusal(:no_leg, line.first)
+      slot = Slot { leg: current, service: line.first, cabin: read_cabin(profile, line) }
+      read_counts(profile, line, is_order, edit instructions.get_or_insert(slot, Instruction {}))
+    } else if line.first.has('/') {
+      leg = read_leg(profile, line)
+    } else {
+      fail line.refusal(:unknown_service, line.first)
+    }
+  }
+
+  instructions
+}
+
+fn read_leg(profile: Profile, line: Line) -> Leg {
+  (flight, date_word) = line.first.cut('/')
+  airline = profile.airline.upper_ascii()
+  digits = flight.strip_prefix(airline) else fail line.refusal(:other_airline, flight)
+  number = words.read_flight_number(digits) else fail line.refusal(:bad_leg, line.first)
+  date = words.read_date(date_word else "") else fail line.refusal(:bad_leg, line.first)
+  [route] = line.rest else fail line.refusal(:bad_leg, line.rest.get(1) else "")
+  (origin, destination) = words.read_route(route) else fail line.refusal(:bad_leg, route)
+  Leg { date, flight: airline + number, origin, destination }
+}
+
+fn read_cabin(profile: Profile, line: Line) -> Cabin {
+  word = line.rest.first() else fail line.refusal(:unknown_cabin)
+  if word == "CREW" { return :crew }
+  if find_code(profile.cabins, word) is none { fail line.refusal(:unknown_cabin, word) }
+  :passengers(word)
+}
+
+// Reads what follows the cabin. A cabin may go on over several lines, but a count that's given
+// twice could mean either a sum or a correction.
+fn read_counts(profile: Profile, line: Line, is_order: Bool, edit instruction: Instruction) {
+  if line.rest.size < 2 { fail line.refusal(:bad_count) }
+
+  var at = 1
+  while line.rest.get(at) is some(word) {
+    if word == "ONLY" {
+      instruction.lists_every_special = true
+    } else if find_code(profile.specials, word) is not none {
+      if instruction.specials.has(word) { fail line.refusal(:repeated_count, word) }
+      at += 1
+      instruction.specials[word] = read_entry(profile, line, is_order, line.rest.get(at) else "")
+    } else if word.bytes.first() is some('A'..='Z') {
+      fail line.refusal(:unknown_special, word)
+    } else {
+      // Anywhere else, a number would be a special meal's count whose code was lost.
+      if at != 1 { fail line.refusal(:unknown_special, word) }
+      if instruction.figure is not none { fail line.refusal(:repeated_count, word) }
+      instruction.figure = read_entry(profile, line, is_order, word)
+    }
+
+    at += 1
+  }
+}
+
+fn read_entry(profile: Profile, line: Line, is_order: Bool, word: Str) -> Entry {
+  style = if is_order { :replacements } else { profile.amendment_style }
+  entry = words.read_entry(word, style) else fail line.refusal(:bad_count, word)
+  if is_order and entry is not :replace(_) { fail line.refusal(:change_in_order, word) }
+  entry
+}
