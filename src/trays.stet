@@ -1,6 +1,6 @@
 // Turns a cabin's counts into trays, or says why it can't.
 import ./counts { Count }
-import ./tally { Tally }
+import ./tally { Meal, Tally }
 
 // How an airline's figure for a cabin relates to the cabin's special meals.
 pub type SpecialRule =
@@ -33,20 +33,18 @@ pub spec fn Trays.adds_up(self) -> Bool {
   @ordinary >= 0 and @ordinary + @specials.sum(special => special.trays) == @total
 }
 
-// The number that the airline would have written for these trays.
-pub spec fn Trays.figure(self, rule: SpecialRule) -> Int {
-  match rule {
-    :included => @total
-    :added => @ordinary
+// The count that the airline would have written for these trays.
+pub spec fn Trays.meals(self, meal: Meal, rule: SpecialRule) -> Int {
+  match (meal, rule) {
+    (:figure, :included) => @total
+    (:figure, :added) => @ordinary
+    (:special(code), _) => @specials.first_where(special => special.code == code)?.trays else 0
   }
 }
 
 // The trays are just what the tally counts.
-pub spec fn Trays.matches(self, tally: Tally, rule: SpecialRule) -> Bool {
-  tally.figure is :known(figure)
-    and figure == @figure(rule)
-    and not tally.may_have_other_specials
-    and lists_specials(@specials, tally)
+spec fn Trays.matches(self, tally: Tally, rule: SpecialRule) -> Bool {
+  every meal: Meal { tally.count(meal).exact() == :known(@meals(meal, rule)) }
 }
 
 // No special meal is wrong, left out or listed twice.
@@ -61,16 +59,21 @@ spec fn lists_specials(specials: [Special], tally: Tally) -> Bool {
 }
 
 // Each count that it reports is the tally's.
-pub spec fn Hold.matches(self, tally: Tally) -> Bool {
+spec fn Hold.matches(self, tally: Tally) -> Bool {
   @figure == tally.figure
     and @may_have_other_specials == tally.may_have_other_specials
     and every special in @specials { tally.specials.get(special.code) == special.count }
 }
 
+pub spec fn Outcome.follows_from(self, tally: Tally, rule: SpecialRule) -> Bool {
+  match self {
+    :confirmed(trays) => trays.adds_up() and trays.matches(tally, rule)
+    :held(hold) => hold.matches(tally)
+  }
+}
+
 pub fn settle(tally: Tally, rule: SpecialRule) -> Outcome {
-  claim if result is :confirmed(trays) { trays.adds_up() }
-  claim if result is :confirmed(trays) { trays.matches(tally, rule) }
-  claim if result is :held(hold) { hold.matches(tally) }
+  claim result.follows_from(tally, rule)
 
   // A cabin is held only for a reason that's true.
   claim if result is :held(hold) {

@@ -1,0 +1,83 @@
+import ./src/inbox { Gap }
+import ./src/samples { airline }
+import ./src/trays { Hold, Outcome, Special, Trays }
+
+const leg = "QX417/08JAN27 LHR-JFK"
+const order = "ORDER A7\n{leg}\nDIN Y 100 VGML 4\nEND"
+
+fn amendment(number: Int, meals: Str) -> Text { "AMD A7 {number}\n{leg}\n{meals}\nEND" }
+
+fn with_vegetarians(total: Int, ordinary: Int, trays: Size) -> Outcome {
+  :confirmed(Trays { total, ordinary, specials: [Special { code: "VGML", trays }] })
+}
+
+test "one more special meal takes an ordinary tray's place only if specials are included" {
+  amendments: List<Text> = [amendment(1, "DIN Y VGML +1")]
+  expect confirm(airline(:included), order, amendments).cabins[0].outcome
+    == with_vegetarians(100, 95, 5)
+  expect confirm(airline(:added), order, amendments).cabins[0].outcome
+    == with_vegetarians(105, 100, 5)
+}
+
+test "a repeat is applied once, however it was retyped" {
+  retyped = "amd a7 01\nqx0417/8jan27 lhr-jfk\ndin y vgml 1\ndin y 10\nend"
+  confirmation =
+    confirm(airline(:included, :changes), order, [amendment(1, "DIN Y +10 VGML +1"), retyped])
+  expect confirmation.is_complete()
+    and confirmation.cabins[0].outcome == with_vegetarians(110, 105, 5)
+}
+
+test "a repeat that says something else is disputed" {
+  confirmation = confirm(airline(), order, [amendment(1, "DIN Y +10"), amendment(1, "DIN Y +11")])
+  expect confirmation.disputed == [1] and confirmation.missing.is_empty()
+  expect confirmation.cabins[0].outcome
+    is :held(Hold { reason: :missing_amendment, figure: :blocked, .. })
+}
+
+test "after a gap, a cabin is held until its special meals are restated too" {
+  held = confirm(airline(), order, [amendment(2, "DIN Y 90 VGML 3")])
+  expect held.cabins[0].outcome
+    is :held(Hold { figure: :known(90), may_have_other_specials: true, .. })
+
+  restated =
+    confirm(airline(), order, [amendment(2, "DIN Y 90 VGML 3 ONLY"), amendment(3, "DIN Y -1")])
+  expect restated.cabins[0].outcome == with_vegetarians(89, 86, 3)
+  expect restated.missing == [Gap { first: 1, last: 1 }] and not restated.is_complete()
+}
+
+test "the caller can say that a later amendment was sent" {
+  amendments: List<Text> = [amendment(1, "DIN Y 90"), amendment(2, "DIN Y 80")]
+  expect confirm(airline(), order, amendments, sent_through: each(0, 1, 2)).is_complete()
+  confirmation = confirm(airline(), order, amendments, sent_through: 3)
+  expect confirmation.through == 3 and confirmation.missing == [Gap { first: 3, last: 3 }]
+  expect confirmation.cabins[0].outcome is :held(_)
+}
+
+test "a count that went below zero stays held until it's replaced" {
+  var amendments: List<Text> = [amendment(1, "DIN Y VGML -5"), amendment(2, "DIN Y VGML +2")]
+  confirmation = confirm(airline(), order, amendments)
+  expect confirmation.cabins[0].outcome is :held(Hold { reason: :below_zero, .. })
+  expect not confirmation.is_complete()
+  amendments.push(amendment(3, "DIN Y VGML 2"))
+  expect confirm(airline(), order, amendments).cabins[0].outcome == with_vegetarians(100, 98, 2)
+}
+
+test "the crew's trays are their own" {
+  cabins = confirm(airline(), order, [amendment(1, "DIN CREW 12 VGML 1")]).cabins
+  expect cabins.map(line => line.slot.cabin) == [:passengers("Y"), :crew]
+  expect cabins.map(line => line.outcome)
+    == [with_vegetarians(100, 96, 4), with_vegetarians(12, 11, 1)]
+}
+
+test "a refusal says which message it's about" {
+  expect confirm(airline(), "ORDER A7", []) fails Refusal {
+    problem: :no_end,
+    amendment_index: none,
+    ..,
+  }
+
+  expect confirm(airline(), order, [
+    amendment(1, "DIN Y 5"),
+    amendment(2, "DIN Y X"),
+  ]) fails Refusal { problem: :unknown_special, line: 3, amendment_index: some(1), .. }
+}

@@ -1,0 +1,124 @@
+// Confirms or holds each cabin of an order whose messages have been read.
+import ./book { Book, expected, is_ordered, replay }
+import ./inbox { Amendment, Gap, Inbox }
+import ./profile { Profile, find_code }
+import ./reader { Order }
+import ./slots { Instructions, Slot }
+import ./tally { Meal }
+import ./trays { Outcome, SpecialRule, settle }
+
+pub data CabinLine { slot: Slot, outcome: Outcome }
+
+pub data Confirmation {
+  reference: Text,
+  special_rule: SpecialRule,
+  // The last amendment that's covered, or 0 if there are none.
+  through: Size,
+  missing: List<Gap>,
+  // The amendments whose copies differ, in order.
+  disputed: List<Int>,
+  // By date, flight and route, and then in the profile's order, with the crew last.
+  cabins: List<CabinLine>,
+}
+
+// Every number on the line is the one that `expected` gives.
+pub spec fn CabinLine.is_right(
+  self,
+  rule: SpecialRule,
+  order: Instructions,
+  amendments: [Amendment],
+  through: Int,
+) -> Bool {
+  match @outcome {
+    :confirmed(trays) => every meal: Meal {
+      expected(order, amendments, through, @slot, meal) == :known(trays.meals(meal, rule))
+    }
+    :held(hold) => expected(order, amendments, through, @slot, :figure) == hold.figure.exact()
+      and every special in hold.specials {
+        expected(order, amendments, through, @slot, :special(special.code)) == special.count.exact()
+      }
+  }
+}
+
+pub fn Confirmation.of(
+  profile: Profile,
+  order: Order,
+  amendments: [Amendment],
+  sent_through: u32,
+) -> Confirmation {
+  // No amendment is ignored.
+  claim result.through >= sent_through
+    and every amendment in amendments { amendment.number <= result.through }
+  claim result.through == sent_through
+    or any amendment in amendments { amendment.number == result.through }
+
+  claim every line in result.cabins {
+    if line.outcome is :confirmed(trays) { trays.adds_up() }
+  }
+
+  claim every line in result.cabins {
+    line.is_right(profile.special_rule, order.instructions, amendments, result.through)
+  }
+
+  // Each cabin that was ordered has one line, and no other cabin has any.
+  claim result.cabins.all_distinct(line => line.slot)
+  claim every slot: Slot {
+    is_ordered(order.instructions, amendments, result.through, slot)
+      == any line in result.cabins { line.slot == slot }
+  }
+
+  var through = sent_through
+  for amendment in amendments { through = max(through, amendment.number) }
+  inbox = Inbox.of(amendments)
+  book = replay(order.instructions, amendments, inbox, through)
+  Confirmation {
+    reference: order.reference,
+    special_rule: profile.special_rule,
+    through,
+    missing: inbox.gaps(through),
+    disputed: inbox.disputed.keys().sorted(),
+    cabins: settle_cabins(profile, book),
+  }
+}
+
+fn settle_cabins(profile: Profile, book: Book) -> List<CabinLine> {
+  claim result.all_distinct(line => line.slot)
+  claim every slot: Slot {
+    book.tallies.has(slot) == any line in result { line.slot == slot }
+  }
+
+  claim every line in result {
+    line.outcome.follows_from(book.tallies[line.slot], profile.special_rule)
+  }
+
+  lines = book.tallies.map((slot, tally) => CabinLine {
+    slot,
+    outcome: settle(tally, profile.special_rule),
+  })
+
+  lines.sorted_by(line => {
+    leg = line.slot.leg
+    (
+      (leg.date, leg.flight[..], leg.origin[..], leg.destination[..]),
+      place_in_leg(profile, line.slot),
+    )
+  })
+}
+
+fn place_in_leg(profile: Profile, slot: Slot) -> (Int, Int) {
+  service =
+    find_code(profile.services, slot.service) else panic("the reader refuses other services")
+  match slot.cabin {
+    :passengers(code) =>
+      (service, find_code(profile.cabins, code) else panic("the reader refuses other cabins"))
+    :crew => (service, profile.cabins.size)
+  }
+}
+
+// Whether the kitchen has the whole order. While an amendment is lost it doesn't, even if each
+// cabin has been restated, since that amendment may have added a cabin or a leg.
+export fn Confirmation.is_complete(self) -> Bool {
+  @missing.is_empty()
+    and @disputed.is_empty()
+    and @cabins.all(line => line.outcome is :confirmed(_))
+}
