@@ -4,6 +4,7 @@ import ./src/inbox { Amendment }
 import ./src/profile { Profile }
 import ./src/reader { Heading }
 import ./src/refusals { Refusal }
+import ./src/writer
 
 // Confirms an order. The amendments may be in any order, and may be repeated.
 //
@@ -36,3 +37,6 @@ export fn confirm(
 
 // Reads just a message's first line, so that a mailbox can file it with its order.
 export fn read_heading(message: Str) -> Heading fails Refusal { reader.read_heading(message) }
+
+// Writes a confirmation as a message, with a newline after each line.
+export fn write_confirmation(confirmation: Confirmation) -> Text { writer.write(confirmation) }

@@ -81,3 +81,58 @@ test "a refusal says which message it's about" {
     amendment(2, "DIN Y X"),
   ]) fails Refusal { problem: :unknown_special, line: 3, amendment_index: some(1), .. }
 }
+
+test "a confirmation lists legs by date, and then services and cabins as the profile does" {
+  two_legs = """
+    ORDER A7
+    QX418/01FEB27 JFK-LHR
+    DIN Y 80
+    QX417/31JAN27 LHR-JFK
+    BRK Y 100
+    DIN CREW 12 VGML 1
+    DIN Y 100 VGML 4 KSML 1 CHML 0
+    DIN J 0
+    END
+    """
+
+  expect write_confirmation(confirm(airline(), two_legs, [])) == """
+    CONFIRM A7 COMPLETE
+    QX417/31JAN27 LHR-JFK
+    DIN J TOTAL 0 ORDINARY 0
+    DIN Y TOTAL 100 ORDINARY 95 KSML 1 VGML 4
+    DIN CREW TOTAL 12 ORDINARY 11 VGML 1
+    BRK Y TOTAL 100 ORDINARY 100
+    QX418/01FEB27 JFK-LHR
+    DIN Y TOTAL 80 ORDINARY 80
+    END
+
+    """
+}
+
+test "a partial confirmation says what's lost, and why each cabin is held" {
+  amendments: List<Text> = [
+    amendment(3, "DIN Y 1"),
+    amendment(3, "DIN Y 2"),
+    amendment(5, "DIN F 1 KSML 2 ONLY\nDIN J 5 ONLY\nDIN Y 90\nDIN CREW 9 ONLY"),
+    amendment(6, "DIN J VGML -1"),
+  ]
+
+  expect write_confirmation(confirm(airline(), order, amendments)) == """
+    CONFIRM A7 THROUGH AMD 6 PARTIAL
+    MISSING AMD 1-2
+    MISSING AMD 4
+    DISPUTED AMD 3
+    QX417/08JAN27 LHR-JFK
+    DIN F HELD (TOO MANY SPECIALS) TOTAL 1 KSML 2
+    DIN J HELD (BELOW ZERO) TOTAL 5 VGML ?
+    DIN Y HELD (MISSING AMENDMENT) TOTAL 90 VGML ? OTHERS ?
+    DIN CREW TOTAL 9 ORDINARY 9
+    END
+
+    """
+}
+
+test "a held figure isn't called a total if special meals are added to it" {
+  text = write_confirmation(confirm(airline(:added), order, [amendment(2, "DIN Y 90")]))
+  expect text.lines().has("DIN Y HELD (MISSING AMENDMENT) ORDINARY 90 VGML ? OTHERS ?")
+}

@@ -1,0 +1,80 @@
+// Writes a confirmation as the text that README.md describes.
+import ./confirmations { CabinLine, Confirmation }
+import ./counts { Count }
+import ./slots { Leg }
+import ./trays { Hold, Reason, SpecialRule, Trays }
+import ./words { write_date }
+
+pub fn write(confirmation: Confirmation) -> Text {
+  var lines: List<Text> = [heading(confirmation)]
+  for gap in confirmation.missing {
+    lines.push(
+      if gap.first == gap.last {
+        "MISSING AMD {gap.first}"
+      } else {
+        "MISSING AMD {gap.first}-{gap.last}"
+      }
+    )
+  }
+
+  for number in confirmation.disputed { lines.push("DISPUTED AMD {number}") }
+  for cabins in confirmation.cabins.chunks_by(line => line.slot.leg) {
+    lines.push(leg_text(cabins[0].slot.leg))
+    for line in cabins { lines.push(cabin_text(line, confirmation.special_rule)) }
+  }
+
+  lines.push("END\n")
+  lines.join("\n")
+}
+
+fn heading(confirmation: Confirmation) -> Text {
+  through = if confirmation.through == 0 { "" } else { " THROUGH AMD {confirmation.through}" }
+  status = if confirmation.is_complete() { "COMPLETE" } else { "PARTIAL" }
+  "CONFIRM {confirmation.reference}{through} {status}"
+}
+
+fn leg_text(leg: Leg) -> Text {
+  "{leg.flight}/{write_date(leg.date)} {leg.origin}-{leg.destination}"
+}
+
+fn cabin_text(line: CabinLine, rule: SpecialRule) -> Text {
+  cabin = match line.slot.cabin {
+    :passengers(code) => code
+    :crew => "CREW"
+  }
+
+  counts = match line.outcome {
+    :confirmed(trays) => trays_text(trays)
+    :held(hold) => hold_text(hold, rule)
+  }
+
+  "{line.slot.service} {cabin} {counts}"
+}
+
+fn trays_text(trays: Trays) -> Text {
+  var text = "TOTAL {trays.total} ORDINARY {trays.ordinary}"
+  for special in trays.specials { text.add(" {special.code} {special.trays}") }
+  text
+}
+
+fn hold_text(hold: Hold, rule: SpecialRule) -> Text {
+  var text = "HELD ({reason_text(hold.reason)}) {figure_name(rule)} {count_text(hold.figure)}"
+  for special in hold.specials { text.add(" {special.code} {count_text(special.count)}") }
+  if hold.may_have_other_specials { text.add(" OTHERS ?") }
+  text
+}
+
+table reason_text(reason: Reason) -> Str {
+  :missing_amendment => "MISSING AMENDMENT"
+  :below_zero        => "BELOW ZERO"
+  :too_many_specials => "TOO MANY SPECIALS"
+}
+
+table figure_name(rule: SpecialRule) -> Str {
+  :included => "TOTAL"
+  :added    => "ORDINARY"
+}
+
+fn count_text(count: Count) -> Text {
+  if count is :known(meals) { "{meals}" } else { "?" }
+}
