@@ -65,25 +65,24 @@ spec fn Hold.matches(self, tally: Tally) -> Bool {
     and every special in @specials { tally.specials.get(special.code) == special.count }
 }
 
+spec fn Reason.is_true(self, tally: Tally, rule: SpecialRule) -> Bool {
+  match self {
+    :missing_amendment => tally.may_have_other_specials or has_count(tally, :blocked)
+    :below_zero => has_count(tally, :below_zero)
+    :too_many_specials =>
+      rule is :included and tally.figure is :known(figure) and figure < special_meals(tally)
+  }
+}
+
 pub spec fn Outcome.follows_from(self, tally: Tally, rule: SpecialRule) -> Bool {
   match self {
     :confirmed(trays) => trays.adds_up() and trays.matches(tally, rule)
-    :held(hold) => hold.matches(tally)
+    :held(hold) => hold.matches(tally) and hold.reason.is_true(tally, rule)
   }
 }
 
 pub fn settle(tally: Tally, rule: SpecialRule) -> Outcome {
   claim result.follows_from(tally, rule)
-
-  // A cabin is held only for a reason that's true.
-  claim if result is :held(hold) {
-    match hold.reason {
-      :missing_amendment => tally.may_have_other_specials or has_count(tally, :blocked)
-      :below_zero => has_count(tally, :below_zero)
-      :too_many_specials =>
-        rule is :included and tally.figure is :known(figure) and figure < special_meals(tally)
-    }
-  }
 
   if tally.may_have_other_specials or has_count(tally, :blocked) {
     return hold(tally, :missing_amendment)

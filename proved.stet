@@ -1,0 +1,158 @@
+// Laws about repeated and missing amendments. They're stated of `expected`, and `Confirmation.of`
+// is proved to report only the numbers that `expected` gives.
+import ./src/book { entry_for, expected }
+import ./src/inbox { Amendment, copies_differ, first_copy }
+import ./src/slots { Instructions, Slot }
+import ./src/tally { Instruction, Meal }
+
+spec fn is_lost(amendments: [Amendment], number: Int) -> Bool {
+  (every amendment in amendments { amendment.number != number })
+    or copies_differ(amendments, number)
+}
+
+spec fn restates(amendment: Amendment, slot: Slot, meal: Meal) -> Bool {
+  entry_for(amendment.instructions, slot, meal) is some(:replace(_))
+}
+
+// All that matters is which amendments arrived, and not how often or in what order.
+pub proof fn repeats_and_order_change_nothing(
+  order: Instructions,
+  a: [Amendment],
+  b: [Amendment],
+  through: Int,
+  slot: Slot,
+  meal: Meal,
+) {
+  require every amendment in a { b.has(amendment) }
+  require every amendment in b { a.has(amendment) }
+  claim expected(order, a, through, slot, meal) == expected(order, b, through, slot, meal)
+
+  if through > 0 {
+    repeats_and_order_change_nothing(order, a, b, through - 1, slot, meal)
+    agreed_copies_carry_over(a, b, through)
+    agreed_copies_carry_over(b, a, through)
+    if first_copy(a, through) is some(in_a)
+        and first_copy(b, through) is some(in_b)
+        and not copies_differ(a, through) {
+      equal_messages_have_equal_entries(a[in_a].instructions, b[in_b].instructions, slot, meal)
+    }
+  }
+}
+
+proof fn agreed_copies_carry_over(a: [Amendment], b: [Amendment], number: Int) {
+  require every amendment in a { b.has(amendment) }
+  require every amendment in b { a.has(amendment) }
+  claim if first_copy(a, number) is some(in_a) and not copies_differ(a, number) {
+    first_copy(b, number) is some(in_b)
+      and a[in_a].instructions == b[in_b].instructions
+      and not copies_differ(b, number)
+  }
+
+  if first_copy(a, number) is some(in_a)
+      and first_copy(b, number) is some(in_b)
+      and not copies_differ(a, number) {
+    first = a[in_a].instructions
+    prove every i in 0..b.size { b[i].number != number or b[i].instructions == first } by {
+      if a.find(b[i]) is some(j) {
+        equality_carries_over(a[j].instructions, b[i].instructions, first)
+      }
+    }
+
+    equality_carries_over(b[in_b].instructions, first, b[in_b].instructions)
+    prove every i in 0..b.size {
+      b[i].number != number or b[i].instructions == b[in_b].instructions
+    } by {
+      equality_carries_over(b[i].instructions, first, b[i].instructions)
+      equality_carries_over(first, b[i].instructions, b[in_b].instructions)
+    }
+  }
+}
+
+// Equal Maps may hold their entries in different orders, so this has to be proved.
+proof fn equality_carries_over(a: Instructions, b: Instructions, c: Instructions) {
+  claim if a == b and a == c { b == c }
+
+  if a == b and a == c {
+    prove every slot, instruction in b { a.has(slot) and c.has(slot) }
+    prove every slot, instruction in b { a[slot] == instruction and a[slot] == c[slot] }
+    prove every slot, instruction in b { instruction == c[slot] } by {
+      instruction_equality_carries_over(a[slot], instruction, c[slot])
+    }
+  }
+}
+
+proof fn instruction_equality_carries_over(a: Instruction, b: Instruction, c: Instruction) {
+  claim if a == b and a == c { b == c }
+}
+
+proof fn equal_messages_have_equal_entries(
+  a: Instructions,
+  b: Instructions,
+  slot: Slot,
+  meal: Meal,
+) {
+  require a == b
+  claim entry_for(a, slot, meal) == entry_for(b, slot, meal)
+}
+
+// A lost amendment blocks a count that no later replacement has restated.
+pub proof fn a_loss_blocks(
+  order: Instructions,
+  amendments: [Amendment],
+  lost: Int,
+  through: Int,
+  slot: Slot,
+  meal: Meal,
+) {
+  require 1 <= lost <= through and is_lost(amendments, lost)
+  require every later in amendments { later.number <= lost or not restates(later, slot, meal) }
+  claim expected(order, amendments, through, slot, meal) is :blocked
+
+  if through > lost {
+    a_loss_blocks(order, amendments, lost, through - 1, slot, meal)
+  }
+}
+
+// A replacement lifts the block, as long as nothing is lost from there on.
+pub proof fn a_replacement_unblocks(
+  order: Instructions,
+  amendments: [Amendment],
+  replacement: Amendment,
+  through: Int,
+  slot: Slot,
+  meal: Meal,
+) {
+  require amendments.has(replacement)
+    and replacement.number <= through
+    and restates(replacement, slot, meal)
+  require every number in Int(replacement.number)..through + 1 { not is_lost(amendments, number) }
+  claim expected(order, amendments, through, slot, meal) is not :blocked
+
+  if through > replacement.number {
+    a_replacement_unblocks(order, amendments, replacement, through - 1, slot, meal)
+  }
+}
+
+// The kitchen is never given a number that the airline didn't mean. `sent` is what the airline
+// really sent, of which any part may have been lost, or disputed by a damaged copy.
+pub proof fn a_known_count_is_what_was_sent(
+  order: Instructions,
+  sent: [Amendment],
+  received: [Amendment],
+  through: Int,
+  slot: Slot,
+  meal: Meal,
+) {
+  require sent.all_distinct(amendment => amendment.number)
+  require every amendment in received {
+    sent.has(amendment) or copies_differ(received, amendment.number)
+  }
+
+  claim if expected(order, received, through, slot, meal) is :known(meals) {
+    expected(order, sent, through, slot, meal) == :known(meals)
+  }
+
+  if through > 0 {
+    a_known_count_is_what_was_sent(order, sent, received, through - 1, slot, meal)
+  }
+}
