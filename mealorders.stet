@@ -3,7 +3,7 @@ import ./src/confirmations { Confirmation }
 import ./src/inbox { Amendment }
 import ./src/profile { Profile }
 import ./src/reader { Heading }
-import ./src/refusals { Refusal }
+import ./src/refusals { Problem, Refusal }
 import ./src/writer
 
 // Confirms an order. The amendments may be in any order, and may be repeated.
@@ -40,3 +40,6 @@ export fn read_heading(message: Str) -> Heading fails Refusal { reader.read_head
 
 // Writes a confirmation as a message, with a newline after each line.
 export fn write_confirmation(confirmation: Confirmation) -> Text { writer.write(confirmation) }
+
+// Says what's wrong with a refused message, in words for the kitchen's staff.
+export fn explain(problem: Problem) -> Str { problem.explanation }

@@ -1,0 +1,3 @@
+module mealorders
+
+go 1.22

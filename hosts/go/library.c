@@ -1,0 +1,2 @@
+#include "lib/mealorders_rt.c"
+#include "lib/mealorders_try.c"

@@ -1,0 +1,119 @@
+// Package mealorders reads an airline's meal order with its amendments, and confirms the trays for
+// each cabin. It keeps no state, and any number of goroutines may call it at once.
+package mealorders
+
+import (
+	"fmt"
+	"time"
+)
+
+// SpecialRule says how an airline's figure for a cabin relates to the cabin's special meals.
+type SpecialRule int
+
+const (
+	SpecialsIncluded SpecialRule = iota + 1 // The figure is the total.
+	SpecialsAdded                           // The figure is the ordinary meals.
+)
+
+// AmendmentStyle says what a number with no sign means in an amendment.
+type AmendmentStyle int
+
+const (
+	Changes AmendmentStyle = iota + 1
+	Replacements
+)
+
+// Profile describes one airline's orders. SpecialRule and AmendmentStyle have no defaults, since a
+// wrong guess would confirm the wrong number of trays.
+type Profile struct {
+	Airline        string // What its flight numbers begin with.
+	SpecialRule    SpecialRule
+	AmendmentStyle AmendmentStyle
+	Services       []string
+	Cabins         []string // CREW needn't be listed.
+	Specials       []string
+}
+
+// Heading is a message's first line.
+type Heading struct {
+	Reference string
+	Amendment uint32 // 0 for an order.
+}
+
+// Confirmation is what the kitchen should make for one order.
+type Confirmation struct {
+	Reference string
+	Through   uint32 // The last amendment that's covered, or 0.
+	Complete  bool   // No amendment is missing or disputed, and no cabin is held.
+	Missing   []Gap
+	Disputed  []uint32 // The amendments whose copies differ.
+	Cabins    []CabinLine
+	Text      string // The same, as a message.
+}
+
+// Gap is a run of amendments that never arrived, with both ends included.
+type Gap struct{ First, Last uint32 }
+
+// Leg is one flight between two airports.
+type Leg struct {
+	Flight              string
+	Date                time.Time // The date that the order gives, at midnight UTC.
+	Origin, Destination string
+}
+
+// Crew is the Cabin of a line that's for the crew.
+const Crew = "CREW"
+
+// CabinLine is one cabin at one service. Exactly one of Trays and Hold is set.
+type CabinLine struct {
+	Leg     Leg
+	Service string
+	Cabin   string
+	Trays   *Trays
+	Hold    *Hold
+}
+
+// Trays is a confirmed cabin. Ordinary and Specials add up to Total.
+type Trays struct {
+	Total    int64
+	Ordinary int64
+	Specials map[string]int64
+}
+
+// Reason says why a cabin is held.
+type Reason int
+
+const (
+	MissingAmendment Reason = iota + 1 // A missing or disputed amendment may have altered a count.
+	BelowZero                          // A change took away more meals than there were.
+	TooManySpecials                    // The special meals don't fit in the total that includes them.
+)
+
+// Hold is a cabin that can't be confirmed, with the airline's counts as far as they're known.
+type Hold struct {
+	Reason               Reason
+	Figure               Count // The total or the ordinary meals, as the SpecialRule says.
+	Specials             map[string]Count
+	MayHaveOtherSpecials bool
+}
+
+// Count is a number of meals, which means nothing unless it's Known.
+type Count struct {
+	Known bool
+	Meals int64
+}
+
+// MessageError says why a message was refused.
+type MessageError struct {
+	AmendmentIndex int    // The position in Confirm's amendments, or -1 for any other message.
+	Line           int    // Counts from 1.
+	Word           string // The word at fault, or "" if one is missing.
+	Explanation    string
+}
+
+func (e *MessageError) Error() string {
+	if e.Word == "" {
+		return fmt.Sprintf("line %d: %s", e.Line, e.Explanation)
+	}
+	return fmt.Sprintf("line %d, at %q: %s", e.Line, e.Word, e.Explanation)
+}

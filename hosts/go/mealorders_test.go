@@ -1,0 +1,122 @@
+package mealorders
+
+import (
+	"errors"
+	"fmt"
+	"reflect"
+	"testing"
+	"time"
+)
+
+var profile = Profile{
+	Airline:        "QX",
+	SpecialRule:    SpecialsIncluded,
+	AmendmentStyle: Replacements,
+	Services:       []string{"DIN"},
+	Cabins:         []string{"F", "J", "Y"},
+	Specials:       []string{"VGML", "KSML"},
+}
+
+const order = "ORDER A7\nQX417/08JAN27 LHR-JFK\nDIN Y 100 VGML 4\nEND"
+
+func amendment(number int, meals string) string {
+	return fmt.Sprintf("AMD A7 %d\nQX417/08JAN27 LHR-JFK\n%s\nEND", number, meals)
+}
+
+func mustConfirm(t *testing.T, profile Profile, order string, amendments ...string) *Confirmation {
+	t.Helper()
+	confirmation, err := Confirm(profile, order, amendments, 0)
+	if err != nil {
+		t.Fatal(err)
+	}
+	return confirmation
+}
+
+func expectEqual[T any](t *testing.T, got, want T) {
+	t.Helper()
+	if !reflect.DeepEqual(got, want) {
+		t.Errorf("got %+v\nwant %+v", got, want)
+	}
+}
+
+func TestEachConventionReachesTheLibrary(t *testing.T) {
+	for _, test := range []struct {
+		rule            SpecialRule
+		style           AmendmentStyle
+		total, ordinary int64
+	}{
+		{SpecialsIncluded, Replacements, 10, 6},
+		{SpecialsIncluded, Changes, 110, 106},
+		{SpecialsAdded, Replacements, 14, 10},
+		{SpecialsAdded, Changes, 114, 110},
+	} {
+		airline := profile
+		airline.SpecialRule, airline.AmendmentStyle = test.rule, test.style
+		got := mustConfirm(t, airline, order, amendment(1, "DIN Y 10"), amendment(1, "DIN Y 10"))
+		expectEqual(t, got.Complete, true)
+		expectEqual(t, got.Cabins[0].Trays, &Trays{test.total, test.ordinary, map[string]int64{"VGML": 4}})
+	}
+}
+
+func TestAProfileHasNoDefaultConventions(t *testing.T) {
+	for _, airline := range []Profile{{SpecialRule: SpecialsAdded}, {AmendmentStyle: Changes}} {
+		if _, err := Confirm(airline, "ORDER A7\nEND", nil, 0); err == nil {
+			t.Errorf("%+v was accepted", airline)
+		}
+	}
+}
+
+func TestEveryPartOfAConfirmationComesBack(t *testing.T) {
+	got := mustConfirm(t, profile, order,
+		amendment(3, "DIN Y 1"),
+		amendment(3, "DIN Y 2"),
+		amendment(4, "DIN F 1 KSML 2 ONLY\nDIN J 5 ONLY\nDIN Y 90\nDIN CREW 9 ONLY"),
+		amendment(5, "DIN J -6"),
+	)
+	leg := Leg{"QX417", time.Date(2027, time.January, 8, 0, 0, 0, 0, time.UTC), "LHR", "JFK"}
+	expectEqual(t, got, &Confirmation{
+		Reference: "A7",
+		Through:   5,
+		Missing:   []Gap{{1, 2}},
+		Disputed:  []uint32{3},
+		Cabins: []CabinLine{
+			{leg, "DIN", "F", nil, &Hold{TooManySpecials, Count{true, 1}, map[string]Count{"KSML": {true, 2}}, false}},
+			{leg, "DIN", "J", nil, &Hold{BelowZero, Count{}, map[string]Count{}, false}},
+			{leg, "DIN", "Y", nil, &Hold{MissingAmendment, Count{true, 90}, map[string]Count{"VGML": {}}, true}},
+			{leg, "DIN", Crew, &Trays{9, 9, map[string]int64{}}, nil},
+		},
+		Text: `CONFIRM A7 THROUGH AMD 5 PARTIAL
+MISSING AMD 1-2
+DISPUTED AMD 3
+QX417/08JAN27 LHR-JFK
+DIN F HELD (TOO MANY SPECIALS) TOTAL 1 KSML 2
+DIN J HELD (BELOW ZERO) TOTAL ?
+DIN Y HELD (MISSING AMENDMENT) TOTAL 90 VGML ? OTHERS ?
+DIN CREW TOTAL 9 ORDINARY 9
+END
+`,
+	})
+}
+
+func TestARefusalSaysWhere(t *testing.T) {
+	var refusal *MessageError
+	_, err := Confirm(profile, order, []string{amendment(1, "DIN Y 5"), amendment(2, "DIN Y VG\xffL 1")}, 0)
+	if !errors.As(err, &refusal) {
+		t.Fatal(err)
+	}
+	expectEqual(t, refusal, &MessageError{1, 3, "VG\uFFFDL", "the profile has no such special meal"})
+
+	_, err = Confirm(profile, "", []string{""}, 0)
+	if !errors.As(err, &refusal) {
+		t.Fatal(err)
+	}
+	expectEqual(t, refusal.AmendmentIndex, -1)
+}
+
+func TestReadHeading(t *testing.T) {
+	for message, want := range map[string]Heading{order: {"A7", 0}, "amd b2 12\n\xff": {"B2", 12}, "": {}} {
+		got, err := ReadHeading(message)
+		expectEqual(t, got, want)
+		expectEqual(t, err != nil, message == "")
+	}
+}
