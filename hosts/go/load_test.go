@@ -1,0 +1,65 @@
+package mealorders
+
+import (
+	"fmt"
+	"math"
+	"strings"
+	"sync"
+	"testing"
+)
+
+func TestGoroutinesGetTheirOwnAnswers(t *testing.T) {
+	var group sync.WaitGroup
+	for caller := range 16 {
+		group.Add(1)
+		go func() {
+			defer group.Done()
+			for call := range 200 {
+				total := int64(1000*caller + call + 4)
+				got, err := Confirm(profile, order, []string{amendment(1, fmt.Sprint("DIN Y ", total))}, 0)
+				if err != nil {
+					t.Error(err)
+					return
+				}
+				expectEqual(t, got.Cabins[0].Trays.Total, total)
+			}
+		}()
+	}
+	group.Wait()
+}
+
+func TestTheLargestNumbers(t *testing.T) {
+	const largest = math.MaxUint32
+	airline := profile
+	airline.SpecialRule = SpecialsAdded
+	got := mustConfirm(t, airline, order,
+		amendment(largest-1, "DIN Y 4294967295 VGML 4294967295 ONLY"),
+		amendment(largest, "DIN Y +4294967295"),
+	)
+	expectEqual(t, got.Missing, []Gap{{1, largest - 2}})
+	expectEqual(t, got.Cabins[0].Trays, &Trays{3 * largest, 2 * largest, map[string]int64{"VGML": largest}})
+}
+
+// Work that grew with the legs times the amendments, or times the gaps, wouldn't finish here.
+func TestAVeryLargeOrder(t *testing.T) {
+	const legs = 100_000
+	var text strings.Builder
+	text.WriteString("ORDER A7\n")
+	var all, everyOther []string
+	for number := legs; number >= 1; number-- {
+		leg := fmt.Sprintf("QX%d/08JAN27 LHR-JFK\n", number)
+		text.WriteString(leg + "DIN Y 100 VGML 4\n")
+		message := fmt.Sprintf("AMD A7 %d\n%sDIN Y +1\nEND", number, leg)
+		all = append(all, message, message)
+		if number%2 == 0 {
+			everyOther = append(everyOther, message)
+		}
+	}
+	text.WriteString("END")
+
+	complete := mustConfirm(t, profile, text.String(), all...)
+	expectEqual(t, strings.Count(complete.Text, "DIN Y TOTAL 101 ORDINARY 97 VGML 4\n"), legs)
+	partial := mustConfirm(t, profile, text.String(), everyOther...)
+	expectEqual(t, len(partial.Missing), legs/2)
+	expectEqual(t, strings.Count(partial.Text, "DIN Y HELD"), legs)
+}
