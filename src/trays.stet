@@ -99,6 +99,8 @@ pub fn settle(tally: Tally, rule: SpecialRule) -> Outcome {
 }
 
 fn has_count(tally: Tally, wanted: Count) -> Bool {
+  claim result == (tally.figure == wanted or any _, count in tally.specials { count == wanted })
+
   tally.figure == wanted or tally.specials.any((_, count) => count == wanted)
 }
 
