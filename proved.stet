@@ -52,18 +52,12 @@ proof fn agreed_copies_carry_over(a: [Amendment], b: [Amendment], number: Int) {
       and first_copy(b, number) is some(in_b)
       and not copies_differ(a, number) {
     first = a[in_a].instructions
-    prove every i in 0..b.size { b[i].number != number or b[i].instructions == first } by {
-      if a.find(b[i]) is some(j) {
-        equality_carries_over(a[j].instructions, b[i].instructions, first)
-      }
-    }
 
     equality_carries_over(b[in_b].instructions, first, b[in_b].instructions)
     prove every i in 0..b.size {
       b[i].number != number or b[i].instructions == b[in_b].instructions
     } by {
       equality_carries_over(b[i].instructions, first, b[i].instructions)
-      equality_carries_over(first, b[i].instructions, b[in_b].instructions)
     }
   }
 }
@@ -74,7 +68,6 @@ proof fn equality_carries_over(a: Instructions, b: Instructions, c: Instructions
 
   if a == b and a == c {
     prove every slot, instruction in b { a.has(slot) and c.has(slot) }
-    prove every slot, instruction in b { a[slot] == instruction and a[slot] == c[slot] }
     prove every slot, instruction in b { instruction == c[slot] } by {
       instruction_equality_carries_over(a[slot], instruction, c[slot])
     }

@@ -121,12 +121,6 @@ fn special_trays(tally: Tally) -> List<Special>? {
       not _rest.has(special.code) and tally.specials.get(special.code) == Count.known(special.trays)
     }
 
-    invariant every other, other_count in tally.specials {
-      _rest.has(other)
-        or other_count == :known(0)
-        or any special in specials { special.code == other }
-    }
-
     :known(trays) = count else return none
     if trays > 0 { specials.push(Special { code, trays }) }
   }
