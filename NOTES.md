@@ -16,3 +16,13 @@ SPEC.md is a brief, so these are decided here until the owner says otherwise.
 4. A missing amendment blocks every count that no later replacement has restated. Whatever it turns out to say, what was confirmed without it is still right.
 5. No meal is dropped silently. Every cabin that was ordered is confirmed or held, and a message that can't be read in full is refused.
 6. Crew trays never count toward a passenger cabin.
+
+## Other rules
+- A confirmation is PARTIAL while any amendment is missing or disputed, even if every listed cabin has been restated, since the lost one may have added a cabin or a leg.
+- Two copies of an amendment are the same if they give the same changes, replacements and `ONLY`s, however they're spelled or laid out. A further copy doesn't settle a dispute. The caller has to drop the wrong one.
+- A count that a change takes below zero stays unknown until it's replaced, even if a later change would bring it back. Too many special meals only matter after the last amendment.
+- A count that's never been given is 0. An amendment may add a leg, a service, a cabin or a special meal, so a mistyped flight or date shows up as an extra leg.
+- The crew's special meals follow the same rule as the passengers'.
+- A cabin may take several lines of a message, but a message that gives the same count twice is refused. So is an order that has a change in it, and a flight of another airline.
+- A count or an amendment number in a message is at most 4,294,967,295. A two-digit year is from 2000 to 2099. A reference is made of letters, digits and `-/._`. QX0417 is the same flight as QX417.
+- Legs are listed by date, and then alphabetically by flight and route, which needn't be the order in which they're flown. A cabin that's been cancelled is listed with a total of 0.
