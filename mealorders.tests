@@ -27,6 +27,11 @@ test "a repeat is applied once, however it was retyped" {
     and confirmation.cabins[0].outcome == with_vegetarians(110, 105, 5)
 }
 
+test "a change of nothing is the same with either sign" {
+  amendments: List<Text> = [amendment(1, "DIN Y -0"), amendment(1, "DIN Y {each("+0", "0")}")]
+  expect confirm(airline(:included, :changes), order, amendments).is_complete()
+}
+
 test "a repeat that says something else is disputed" {
   confirmation = confirm(airline(), order, [amendment(1, "DIN Y +10"), amendment(1, "DIN Y +11")])
   expect confirmation.disputed == [1] and confirmation.missing.is_empty()

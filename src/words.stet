@@ -13,7 +13,13 @@ pub fn read_number(digits: Str) -> u32? { u32.of(try digits.parse_digits(10)) }
 pub fn read_entry(word: Str, style: AmendmentStyle) -> Entry? {
   if word.strip_prefix("=") is some(digits) { return :replace(try read_number(digits)) }
   if word.strip_prefix("+") is some(digits) { return :add(try read_number(digits)) }
-  if word.strip_prefix("-") is some(digits) { return :subtract(try read_number(digits)) }
+  if word.strip_prefix("-") is some(digits) {
+    fewer = try read_number(digits)
+
+    // Copies of an amendment are compared by their entries, and -0 says the same as +0.
+    return if fewer == 0 { :add(0) } else { :subtract(fewer) }
+  }
+
   meals = try read_number(word)
   match style {
     :changes => :add(meals)
