@@ -141,3 +141,8 @@ test "a held figure isn't called a total if special meals are added to it" {
   text = write_confirmation(confirm(airline(:added), order, [amendment(2, "DIN Y 90")]))
   expect text.lines().has("DIN Y HELD (MISSING AMENDMENT) ORDINARY 90 VGML ? OTHERS ?")
 }
+
+test "a special meal that was restated as 0 isn't hidden behind OTHERS ?" {
+  text = write_confirmation(confirm(airline(), order, [amendment(2, "DIN Y VGML 0")]))
+  expect text.lines().has("DIN Y HELD (MISSING AMENDMENT) TOTAL ? VGML 0 OTHERS ?")
+}

@@ -21,7 +21,7 @@ pub data Confirmation {
   cabins: List<CabinLine>,
 }
 
-// Every number on the line is the one that `expected` gives.
+// The line gives every count as `expected` does, and is held only for a reason that they bear out.
 pub spec fn CabinLine.is_right(
   self,
   rule: SpecialRule,
@@ -29,14 +29,8 @@ pub spec fn CabinLine.is_right(
   amendments: [Amendment],
   through: Int,
 ) -> Bool {
-  match @outcome {
-    :confirmed(trays) => every meal: Meal {
-      expected(order, amendments, through, @slot, meal) == :known(trays.meals(meal, rule))
-    }
-    :held(hold) => expected(order, amendments, through, @slot, :figure) == hold.figure.exact()
-      and every special in hold.specials {
-        expected(order, amendments, through, @slot, :special(special.code)) == special.count.exact()
-      }
+  @outcome.is_consistent(rule) and every meal: Meal {
+    @outcome.count(meal, rule) == expected(order, amendments, through, @slot, meal)
   }
 }
 

@@ -2,7 +2,11 @@
 import ./counts { Count, Entry, expected_after }
 
 // One of a cabin's counts. The profile says whether its figure includes the special meals.
-pub type Meal = figure | special(Text)
+pub type Meal =
+  | figure
+  | special(Text)
+  // Any special meal that no message in hand names, which a confirmation calls OTHERS.
+  | other_special
 
 // What one message says about one cabin.
 pub data Instruction {
@@ -16,7 +20,7 @@ pub spec fn Instruction.entry(self, meal: Meal) -> Entry? {
   match meal {
     :figure => @figure
     :special(code) if @specials.has(code) => @specials[code]
-    :special(_) => if @lists_every_special { Entry.replace(0) } else { none }
+    :special(_) | :other_special => if @lists_every_special { Entry.replace(0) } else { none }
   }
 }
 
@@ -43,6 +47,7 @@ pub spec fn Tally.count(self, meal: Meal) -> Count {
   match meal {
     :figure => @figure
     :special(code) => @special(code)
+    :other_special => if @may_have_other_specials { :blocked } else { :known(0) }
   }
 }
 

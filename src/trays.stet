@@ -1,5 +1,5 @@
 // Turns a cabin's counts into trays, or says why it can't.
-import ./counts { Count }
+import ./counts { Count, ExactCount }
 import ./tally { Meal, Tally }
 
 // How an airline's figure for a cabin relates to the cabin's special meals.
@@ -39,12 +39,51 @@ pub spec fn Trays.meals(self, meal: Meal, rule: SpecialRule) -> Int {
     (:figure, :included) => @total
     (:figure, :added) => @ordinary
     (:special(code), _) => @specials.first_where(special => special.code == code)?.trays else 0
+    (:other_special, _) => 0
   }
 }
 
-// The trays are just what the tally counts.
-spec fn Trays.matches(self, tally: Tally, rule: SpecialRule) -> Bool {
-  every meal: Meal { tally.count(meal).exact() == :known(@meals(meal, rule)) }
+// The count that a reader of the hold would take from it, even for a meal that it doesn't list.
+pub spec fn Hold.count(self, meal: Meal) -> Count {
+  unlisted: Count = if @may_have_other_specials { :blocked } else { :known(0) }
+  match meal {
+    :figure => @figure
+    :special(code) => @specials.first_where(special => special.code == code)?.count else unlisted
+    :other_special => unlisted
+  }
+}
+
+// The count that an outcome reports for a meal.
+pub spec fn Outcome.count(self, meal: Meal, rule: SpecialRule) -> ExactCount {
+  match self {
+    :confirmed(trays) => :known(trays.meals(meal, rule))
+    :held(hold) => hold.count(meal).exact()
+  }
+}
+
+spec fn Hold.shows(self, count: Count) -> Bool {
+  @figure == count or any special in @specials { special.count == count }
+}
+
+// The first reason that the hold's own counts bear out. It's none if they could be confirmed.
+pub spec fn Hold.first_reason(self, rule: SpecialRule) -> Reason? {
+  if @may_have_other_specials or @shows(:blocked) { return :missing_amendment }
+  if @shows(:below_zero) { return :below_zero }
+  special_meals = @specials.sum(special => known_meals(special.count))
+  if rule is :included and known_meals(@figure) < special_meals { :too_many_specials } else { none }
+}
+
+spec fn known_meals(count: Count) -> Int {
+  if count is :known(meals) { meals } else { 0 }
+}
+
+// No special meal is listed twice, confirmed trays add up, and a hold has the right reason.
+pub spec fn Outcome.is_consistent(self, rule: SpecialRule) -> Bool {
+  match self {
+    :confirmed(trays) => trays.specials.all_distinct(special => special.code) and trays.adds_up()
+    :held(hold) =>
+      hold.specials.all_distinct(special => special.code) and hold.first_reason(rule) == hold.reason
+  }
 }
 
 // No special meal is wrong, left out or listed twice.
@@ -58,27 +97,19 @@ spec fn lists_specials(specials: [Special], tally: Tally) -> Bool {
     })
 }
 
-// Each count that it reports is the tally's.
+// It lists each of the tally's counts, even one that's 0, and no others.
 spec fn Hold.matches(self, tally: Tally) -> Bool {
   @figure == tally.figure
     and @may_have_other_specials == tally.may_have_other_specials
-    and every special in @specials { tally.specials.get(special.code) == special.count }
-}
-
-spec fn Reason.is_true(self, tally: Tally, rule: SpecialRule) -> Bool {
-  match self {
-    :missing_amendment => tally.may_have_other_specials or has_count(tally, :blocked)
-    :below_zero => has_count(tally, :below_zero)
-    :too_many_specials =>
-      rule is :included and tally.figure is :known(figure) and figure < special_meals(tally)
-  }
+    and @specials.all_distinct(special => special.code)
+    and (every special in @specials { tally.specials.get(special.code) == special.count })
+    and (every code, _ in tally.specials {
+      any special in @specials { special.code == code }
+    })
 }
 
 pub spec fn Outcome.follows_from(self, tally: Tally, rule: SpecialRule) -> Bool {
-  match self {
-    :confirmed(trays) => trays.adds_up() and trays.matches(tally, rule)
-    :held(hold) => hold.matches(tally) and hold.reason.is_true(tally, rule)
-  }
+  @is_consistent(rule) and every meal: Meal { @count(meal, rule) == tally.count(meal).exact() }
 }
 
 pub fn settle(tally: Tally, rule: SpecialRule) -> Outcome {
@@ -105,7 +136,7 @@ fn has_count(tally: Tally, wanted: Count) -> Bool {
 }
 
 spec fn special_meals(tally: Tally) -> Int {
-  tally.specials.values().sum(count => if count is :known(meals) { meals } else { 0 })
+  tally.specials.values().sum(count => known_meals(count))
 }
 
 // Returns none unless every count is known.
@@ -129,6 +160,10 @@ fn special_trays(tally: Tally) -> List<Special>? {
 }
 
 fn hold(tally: Tally, reason: Reason) -> Outcome {
+  claim result is :held(held) and held.reason == reason and held.matches(tally)
+  claim result is :held(held)
+    and held.specials.sum(special => known_meals(special.count)) == special_meals(tally)
+
   specials = tally.specials.map((code, count) => SpecialCount { code, count })
   :held(Hold {
     reason,
