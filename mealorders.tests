@@ -39,6 +39,15 @@ test "a repeat that says something else is disputed" {
     is :held(Hold { reason: :missing_amendment, figure: :blocked, .. })
 }
 
+test "disputed amendments are listed by number, whichever came first" {
+  var amendments = List<Text>()
+  for number in [10, 2, 9] {
+    amendments.append([amendment(number, "DIN Y 1"), amendment(number, "DIN Y 2")])
+  }
+
+  expect confirm(airline(), order, amendments).disputed == [2, 9, 10]
+}
+
 test "after a gap, a cabin is held until its special meals are restated too" {
   held = confirm(airline(), order, [amendment(2, "DIN Y 90 VGML 3")])
   expect held.cabins[0].outcome

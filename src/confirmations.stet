@@ -1,6 +1,6 @@
 // Confirms or holds each cabin of an order whose messages have been read.
 import ./book { Book, expected, is_ordered, replay }
-import ./inbox { Amendment, Gap, Inbox }
+import ./inbox { Amendment, Gap, Inbox, lists_disputed, lists_missing }
 import ./profile { Profile, find_code }
 import ./reader { Order }
 import ./slots { Instructions, Slot }
@@ -45,6 +45,9 @@ pub fn Confirmation.of(
     and every amendment in amendments { amendment.number <= result.through }
   claim result.through == sent_through
     or any amendment in amendments { amendment.number == result.through }
+
+  claim lists_missing(result.missing, amendments, result.through)
+  claim lists_disputed(result.disputed, amendments)
 
   claim every line in result.cabins {
     if line.outcome is :confirmed(trays) { trays.adds_up() }

@@ -18,6 +18,29 @@ pub spec fn copies_differ(amendments: [Amendment], number: Int) -> Bool {
   }
 }
 
+// The gaps are the numbers up to `through` that never arrived. They're in order, and as few as can
+// be, so only one list will do.
+pub spec fn lists_missing(gaps: [Gap], amendments: [Amendment], through: Int) -> Bool {
+  are_separate_runs(gaps) and every number: Int {
+    is_in_a_gap(gaps, number) == (1 <= number <= through and first_copy(amendments, number) is none)
+  }
+}
+
+spec fn is_in_a_gap(gaps: [Gap], number: Int) -> Bool {
+  any gap in gaps { gap.first <= number <= gap.last }
+}
+
+spec fn are_separate_runs(gaps: [Gap]) -> Bool {
+  (every gap in gaps { gap.first <= gap.last })
+    and every i in 1..gaps.size { gaps[i - 1].last + 1 < gaps[i].first }
+}
+
+// The numbers are those whose copies differ, in order and once each.
+pub spec fn lists_disputed(numbers: [Int], amendments: [Amendment]) -> Bool {
+  (every i in 1..numbers.size { numbers[i - 1] < numbers[i] })
+    and every number: Int { numbers.has(number) == copies_differ(amendments, number) }
+}
+
 pub data Inbox {
   // For each number that arrived, the position of its first copy among the amendments.
   first_copies: Map<Int, Int>,
@@ -80,9 +103,28 @@ pub fn Inbox.last_lost(self, through: Size) -> Size {
 // one mistyped number can leave billions missing.
 pub fn Inbox.gaps(self, through: Size) -> List<Gap> {
   require @first_copies.all((number, _) => 1 <= number <= through)
+  claim are_separate_runs(result)
+  claim every number: Int {
+    is_in_a_gap(result, number) == (1 <= number <= through and not @first_copies.has(number))
+  }
+
+  ends = @first_copies.keys().sorted() + [through + 1]
+  prove every j in 0..ends.size {
+    every i in 0..j { ends[i] < ends[j] }
+  }
+
+  prove every number: Int {
+    ends.has(number) == (number == through + 1 or @first_copies.has(number))
+  }
 
   var gaps = List<Gap>(), expected = 1
-  for number in @first_copies.keys().sorted() + [through + 1] {
+  for at, number in ends {
+    invariant expected == if at == 0 { 1 } else { ends[at - 1] + 1 }
+    invariant are_separate_runs(gaps) and every gap in gaps { gap.last + 1 < expected }
+    invariant every other: Int {
+      is_in_a_gap(gaps, other) == (1 <= other < expected and not ends.has(other))
+    }
+
     if number > expected { gaps.push(Gap { first: expected, last: number - 1 }) }
     expected = number + 1
   }
