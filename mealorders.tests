@@ -123,6 +123,38 @@ test "a confirmation lists legs by date, and then services and cabins as the pro
     """
 }
 
+test "legs of one day keep their own meals, and go alphabetically by flight and route" {
+  one_day = """
+    ORDER A7
+    QX417/08JAN27 MAN-JFK
+    DIN Y 1
+    QX417/08JAN27 MAN-BOS
+    DIN Y 2
+    QX417/08JAN27 LHR-MAN
+    DIN Y 3
+    QX1000/08JAN27 MAN-JFK
+    DIN Y 4
+    QX417/08JAN27 MAN-JFK
+    DIN J 5
+    END
+    """
+
+  expect write_confirmation(confirm(airline(), one_day, [])) == """
+    CONFIRM A7 COMPLETE
+    QX1000/08JAN27 MAN-JFK
+    DIN Y TOTAL 4 ORDINARY 4
+    QX417/08JAN27 LHR-MAN
+    DIN Y TOTAL 3 ORDINARY 3
+    QX417/08JAN27 MAN-BOS
+    DIN Y TOTAL 2 ORDINARY 2
+    QX417/08JAN27 MAN-JFK
+    DIN J TOTAL 5 ORDINARY 5
+    DIN Y TOTAL 1 ORDINARY 1
+    END
+
+    """
+}
+
 test "a partial confirmation says what's lost, and why each cabin is held" {
   amendments: List<Text> = [
     amendment(3, "DIN Y 1"),

@@ -3,7 +3,7 @@ import ./book { Book, expected, is_ordered, replay }
 import ./inbox { Amendment, Gap, Inbox, lists_disputed, lists_missing }
 import ./profile { Profile, find_code }
 import ./reader { Order }
-import ./slots { Instructions, Slot }
+import ./slots { Instructions, Leg, Slot }
 import ./tally { Meal }
 import ./trays { Outcome, SpecialRule, settle }
 
@@ -31,6 +31,23 @@ pub spec fn CabinLine.is_right(
 ) -> Bool {
   @outcome.is_consistent(rule) and every meal: Meal {
     @outcome.count(meal, rule) == expected(order, amendments, through, @slot, meal)
+  }
+}
+
+// Legs go by date, and then alphabetically by flight and route.
+spec fn is_earlier(a: Leg, b: Leg) -> Bool {
+  if a.date != b.date { return a.date < b.date }
+  if a.flight != b.flight { return a.flight < b.flight }
+  if a.origin != b.origin { return a.origin < b.origin }
+  a.destination < b.destination
+}
+
+// So the lines of one leg are all together.
+spec fn is_in_order_of_legs(lines: [CabinLine]) -> Bool {
+  every j in 0..lines.size {
+    every i in 0..j {
+      lines[i].slot.leg == lines[j].slot.leg or is_earlier(lines[i].slot.leg, lines[j].slot.leg)
+    }
   }
 }
 
@@ -64,6 +81,8 @@ pub fn Confirmation.of(
       == any line in result.cabins { line.slot == slot }
   }
 
+  claim is_in_order_of_legs(result.cabins)
+
   var through = sent_through
   for amendment in amendments { through = max(through, amendment.number) }
   inbox = Inbox.of(amendments)
@@ -87,6 +106,8 @@ fn settle_cabins(profile: Profile, book: Book) -> List<CabinLine> {
   claim every line in result {
     line.outcome.follows_from(book.tallies[line.slot], profile.special_rule)
   }
+
+  claim is_in_order_of_legs(result)
 
   lines = book.tallies.map((slot, tally) => CabinLine {
     slot,
