@@ -22,17 +22,54 @@ export fn confirm(
     }
   }
 
+  // An order is confirmed from all of its messages, and is refused only if one of them is.
+  claim if reader.read_order(profile, order) returns original {
+    if read_amendments(profile, original.reference, amendments) returns received {
+      succeeds and result.is_right(profile.special_rule, original, received, sent_through)
+    }
+  }
+
+  claim if succeeds {
+    reader.read_order(profile, order) returns original
+      and read_amendments(profile, original.reference, amendments) succeeds
+  }
+
   original = reader.read_order(profile, order)
+  received = read_amendments(profile, original.reference, amendments)
+  Confirmation.of(profile, original, received, sent_through)
+}
+
+fn read_amendments(profile: Profile, reference: Str, messages: [Text]) -> List<Amendment> {
+  // No message is skipped.
+  claim if succeeds {
+    result.size == messages.size and every at, message in messages {
+      reader.read_amendment(profile, reference, message) returns amendment
+        and identical(result[at], amendment)
+    }
+  }
+
+  // A refusal points to a message that really can't be read.
+  claim if fails refusal {
+    refusal.amendment_index is some(at)
+      and 0 <= at < messages.size
+      and reader.read_amendment(profile, reference, messages[at]) fails
+  }
+
   var received = List<Amendment>()
-  for index, message in amendments {
-    amendment = reader.read_amendment(profile, original.reference, message) catch refusal {
+  for index, message in messages {
+    invariant received.size == index and every at in 0..index {
+      reader.read_amendment(profile, reference, messages[at]) returns amendment
+        and identical(received[at], amendment)
+    }
+
+    amendment = reader.read_amendment(profile, reference, message) catch refusal {
       fail Refusal { ..refusal, amendment_index: index }
     }
 
     received.push(amendment)
   }
 
-  Confirmation.of(profile, original, received, sent_through)
+  received
 }
 
 // Reads just a message's first line, so that a mailbox can file it with its order.

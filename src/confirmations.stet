@@ -51,37 +51,52 @@ spec fn is_in_order_of_legs(lines: [CabinLine]) -> Bool {
   }
 }
 
+// No amendment is ignored, and none is made up.
+spec fn is_last(through: Int, amendments: [Amendment], sent_through: Int) -> Bool {
+  through >= sent_through
+    and (every amendment in amendments { amendment.number <= through })
+    and (through == sent_through or any amendment in amendments { amendment.number == through })
+}
+
+// Each cabin that was ordered has one line, and no other cabin has any.
+spec fn lists_cabins(
+  lines: [CabinLine],
+  order: Instructions,
+  amendments: [Amendment],
+  through: Int,
+) -> Bool {
+  lines.all_distinct(line => line.slot) and every slot: Slot {
+    is_ordered(order, amendments, through, slot) == any line in lines { line.slot == slot }
+  }
+}
+
+// All that's proved of a confirmation. proved.stet draws out what it means for the kitchen.
+pub spec fn Confirmation.is_right(
+  self,
+  rule: SpecialRule,
+  order: Order,
+  amendments: [Amendment],
+  sent_through: Int,
+) -> Bool {
+  @reference == order.reference
+    and @special_rule == rule
+    and is_last(@through, amendments, sent_through)
+    and lists_missing(@missing, amendments, @through)
+    and lists_disputed(@disputed, amendments)
+    and lists_cabins(@cabins, order.instructions, amendments, @through)
+    and is_in_order_of_legs(@cabins)
+    and every line in @cabins {
+      line.is_right(rule, order.instructions, amendments, @through)
+    }
+}
+
 pub fn Confirmation.of(
   profile: Profile,
   order: Order,
   amendments: [Amendment],
   sent_through: u32,
 ) -> Confirmation {
-  // No amendment is ignored.
-  claim result.through >= sent_through
-    and every amendment in amendments { amendment.number <= result.through }
-  claim result.through == sent_through
-    or any amendment in amendments { amendment.number == result.through }
-
-  claim lists_missing(result.missing, amendments, result.through)
-  claim lists_disputed(result.disputed, amendments)
-
-  claim every line in result.cabins {
-    if line.outcome is :confirmed(trays) { trays.adds_up() }
-  }
-
-  claim every line in result.cabins {
-    line.is_right(profile.special_rule, order.instructions, amendments, result.through)
-  }
-
-  // Each cabin that was ordered has one line, and no other cabin has any.
-  claim result.cabins.all_distinct(line => line.slot)
-  claim every slot: Slot {
-    is_ordered(order.instructions, amendments, result.through, slot)
-      == any line in result.cabins { line.slot == slot }
-  }
-
-  claim is_in_order_of_legs(result.cabins)
+  claim result.is_right(profile.special_rule, order, amendments, sent_through)
 
   var through = sent_through
   for amendment in amendments { through = max(through, amendment.number) }
