@@ -39,6 +39,17 @@ test "a repeat that says something else is disputed" {
     is :held(Hold { reason: :missing_amendment, figure: :blocked, .. })
 }
 
+test "an order with a disputed amendment isn't complete, even if every cabin was restated" {
+  amendments: List<Text> = [
+    amendment(1, "DIN Y +10"),
+    amendment(1, "DIN Y +11"),
+    amendment(2, "DIN Y 90 VGML 3 ONLY"),
+  ]
+  confirmation = confirm(airline(), order, amendments)
+  expect confirmation.cabins.map(line => line.outcome) == [with_vegetarians(90, 87, 3)]
+  expect not confirmation.is_complete()
+}
+
 test "disputed amendments are listed by number, whichever came first" {
   var amendments = List<Text>()
   for number in [10, 2, 9] {

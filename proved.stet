@@ -1,9 +1,12 @@
-// Laws about repeated and missing amendments. They're stated of `expected`, and `Confirmation.of`
-// is proved to report only the numbers that `expected` gives.
-import ./src/book { entry_for, expected }
-import ./src/inbox { Amendment, copies_differ, first_copy }
+// Laws about repeated and missing amendments. They're stated of `expected`, or of any confirmation
+// that `is_right`, as `confirm`'s is proved to be.
+import ./src/book { entry_for, expected, is_ordered }
+import ./src/confirmations { CabinLine, Confirmation }
+import ./src/inbox { Amendment, copies_differ, first_copy, is_in_a_gap }
+import ./src/reader { Order }
 import ./src/slots { Instructions, Slot }
 import ./src/tally { Instruction, Meal }
+import ./src/trays { SpecialRule }
 
 spec fn is_lost(amendments: [Amendment], number: Int) -> Bool {
   (every amendment in amendments { amendment.number != number })
@@ -148,4 +151,120 @@ pub proof fn a_known_count_is_what_was_sent(
   if through > 0 {
     a_known_count_is_what_was_sent(order, sent, received, through - 1, slot, meal)
   }
+}
+
+// An order is complete just when no amendment is lost and no cabin is held.
+pub proof fn complete_means_nothing_is_lost_or_held(
+  confirmation: Confirmation,
+  rule: SpecialRule,
+  order: Order,
+  received: [Amendment],
+  sent_through: u32,
+) {
+  require confirmation.is_right(rule, order, received, sent_through)
+  claim confirmation.is_complete()
+    == (nothing_is_lost(received, confirmation.through)
+      and every line in confirmation.cabins { line.outcome is :confirmed(_) })
+
+  if confirmation.missing.first() is some(gap) {
+    prove is_in_a_gap(confirmation.missing, gap.first)
+    prove is_lost(received, gap.first) and 1 <= gap.first <= confirmation.through
+  }
+
+  if confirmation.disputed.first() is some(number) {
+    prove is_lost(received, number) and 1 <= number <= confirmation.through
+  }
+}
+
+spec fn nothing_is_lost(amendments: [Amendment], through: Int) -> Bool {
+  every number in 1..through + 1 { not is_lost(amendments, number) }
+}
+
+// A kitchen that releases a complete order makes just what the airline asked for. That covers any
+// cabin at all, so one that has no line was sent no meals.
+pub proof fn a_complete_order_is_all_that_was_sent(
+  confirmation: Confirmation,
+  rule: SpecialRule,
+  order: Order,
+  sent: [Amendment],
+  received: [Amendment],
+  sent_through: u32,
+  slot: Slot,
+  meal: Meal,
+) {
+  require confirmation.is_right(rule, order, received, sent_through)
+  require sent.all_distinct(amendment => amendment.number)
+  require every amendment in received {
+    sent.has(amendment) or copies_differ(received, amendment.number)
+  }
+
+  spec asked = expected(order.instructions, sent, confirmation.through, slot, meal)
+  claim if confirmation.is_complete() {
+    if confirmation.cabins.first_where(line => line.slot == slot) is some(line) {
+      line.outcome is :confirmed(trays) and asked == :known(trays.meals(meal, rule))
+    } else {
+      asked == :known(0)
+    }
+  }
+
+  complete_means_nothing_is_lost_or_held(confirmation, rule, order, received, sent_through)
+  a_known_count_is_what_was_sent(
+    order.instructions, sent, received, confirmation.through, slot, meal,
+  )
+  with_no_loss(order.instructions, received, confirmation.through, slot, meal)
+}
+
+// The kitchen is never sent to chase an amendment when it has them all.
+pub proof fn only_a_loss_holds_for_a_missing_amendment(
+  line: CabinLine,
+  rule: SpecialRule,
+  order: Instructions,
+  amendments: [Amendment],
+  through: Int,
+) {
+  require line.is_right(rule, order, amendments, through) and nothing_is_lost(amendments, through)
+  claim if line.outcome is :held(hold) { hold.reason is not :missing_amendment }
+
+  with_no_loss(order, amendments, through, line.slot, :figure)
+  with_no_loss(order, amendments, through, line.slot, :other_special)
+  if line.outcome is :held(hold) {
+    prove every special in hold.specials { special.count is not :blocked } by {
+      with_no_loss(order, amendments, through, line.slot, :special(special.code))
+    }
+  }
+}
+
+proof fn with_no_loss(
+  order: Instructions,
+  amendments: [Amendment],
+  through: Int,
+  slot: Slot,
+  meal: Meal,
+) {
+  spec count = expected(order, amendments, through, slot, meal)
+  claim if nothing_is_lost(amendments, through) {
+    count is not :blocked and (count == :known(0) or is_ordered(order, amendments, through, slot))
+  }
+
+  if through > 0 { with_no_loss(order, amendments, through - 1, slot, meal) }
+}
+
+// A cabin is never confirmed while a lost amendment may have altered one of its counts.
+pub proof fn a_loss_holds_the_cabin(
+  line: CabinLine,
+  rule: SpecialRule,
+  order: Instructions,
+  amendments: [Amendment],
+  lost: Int,
+  through: Int,
+  meal: Meal,
+) {
+  require line.is_right(rule, order, amendments, through)
+  require 1 <= lost <= through and is_lost(amendments, lost)
+  require every later in amendments { later.number <= lost or not restates(later, line.slot, meal) }
+  claim line.outcome is :held(hold)
+    and hold.reason is :missing_amendment
+    and hold.count(meal) is :blocked
+
+  a_loss_blocks(order, amendments, lost, through, line.slot, meal)
 }

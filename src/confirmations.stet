@@ -149,7 +149,8 @@ fn place_in_leg(profile: Profile, slot: Slot) -> (Int, Int) {
 }
 
 // Whether the kitchen has the whole order. While an amendment is lost it doesn't, even if each
-// cabin has been restated, since that amendment may have added a cabin or a leg.
+// cabin has been restated, since that amendment may have added a cabin or a leg. The laws
+// about this are in proved.stet.
 export fn Confirmation.is_complete(self) -> Bool {
   @missing.is_empty()
     and @disputed.is_empty()

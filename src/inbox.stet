@@ -26,7 +26,7 @@ pub spec fn lists_missing(gaps: [Gap], amendments: [Amendment], through: Int) ->
   }
 }
 
-spec fn is_in_a_gap(gaps: [Gap], number: Int) -> Bool {
+pub spec fn is_in_a_gap(gaps: [Gap], number: Int) -> Bool {
   any gap in gaps { gap.first <= number <= gap.last }
 }
 
