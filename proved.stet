@@ -153,6 +153,33 @@ pub proof fn a_known_count_is_what_was_sent(
   }
 }
 
+// Crew trays never count toward a passenger cabin, and no cabin's count toward another's. Two sets
+// of messages that say the same about one cabin give it the same counts, whatever else they say.
+pub proof fn other_cabins_change_nothing(
+  order_a: Instructions,
+  order_b: Instructions,
+  a: [Amendment],
+  b: [Amendment],
+  through: Int,
+  slot: Slot,
+  meal: Meal,
+) {
+  require identical(order_a.get(slot), order_b.get(slot))
+  require a.size == b.size and every at in 0..a.size {
+    a[at].number == b[at].number
+      and identical(a[at].instructions.get(slot), b[at].instructions.get(slot))
+  }
+
+  // Copies that differ about any cabin are disputed as a whole.
+  require every number: Int { copies_differ(a, number) == copies_differ(b, number) }
+  claim expected(order_a, a, through, slot, meal) == expected(order_b, b, through, slot, meal)
+
+  if through > 0 {
+    other_cabins_change_nothing(order_a, order_b, a, b, through - 1, slot, meal)
+    prove first_copy(a, through) == first_copy(b, through)
+  }
+}
+
 // An order is complete just when no amendment is lost and no cabin is held.
 pub proof fn complete_means_nothing_is_lost_or_held(
   confirmation: Confirmation,
