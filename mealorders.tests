@@ -166,6 +166,11 @@ test "legs of one day keep their own meals, and go alphabetically by flight and 
     """
 }
 
+test "a confirmation carries its order's reference, even if nothing was ordered" {
+  expect write_confirmation(confirm(airline(), "order b2/x\n{leg}\nend", []))
+    == "CONFIRM B2/X COMPLETE\nEND\n"
+}
+
 test "a partial confirmation says what's lost, and why each cabin is held" {
   amendments: List<Text> = [
     amendment(3, "DIN Y 1"),

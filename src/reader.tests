@@ -34,6 +34,26 @@ test "the profile says what a bare number means, but only in an amendment" {
   expect read_order(profile, "ORDER A7\n{body}").instructions == figure_for("Y", :replace(5))
 }
 
+test "CREW is the crew, even if the profile lists it as a cabin" {
+  profile = Profile { ..airline(), cabins: ["CREW", "Y"] }
+  order = read_order(profile, "ORDER A7\nQX417/08JAN27 LHR-JFK\nDIN CREW 5\nEND")
+  expect order.instructions.keys().map(slot => slot.cabin) == [:crew]
+}
+
+test "an amendment has to have the whole of its order's reference" {
+  expect read_amendment(airline(), "A7", "AMD {each("A", "A70", "7")} 1\nEND") fails Refusal {
+    problem: :other_order,
+    ..,
+  }
+}
+
+test "a reference is made of letters, digits and four marks" {
+  mark = Char(u8(each(33..127)))
+  heading = read_heading("ORDER A{mark}7") catch _ { Heading { reference: "", amendment: none } }
+  allowed = "ABCDEFGHIJKLMNOPQRSTUVWXYZabcdefghijklmnopqrstuvwxyz0123456789-/._"
+  expect heading.reference == if allowed.contains("{mark}") { "A{mark}7".upper_ascii() } else { "" }
+}
+
 test "a heading can be read when the rest can't" {
   expect read_heading("amd a7 02\n%%%") == Heading { reference: "A7", amendment: 2 }
   expect read_heading("ORDER A7") == Heading { reference: "A7", amendment: none }
@@ -68,6 +88,7 @@ test "a bad line is refused, with its number and the word at fault" {
     ("ZZ417/08JAN27 LHR-JFK", Problem.other_airline, "ZZ417"),
     ("QX/08JAN27 LHR-JFK", Problem.bad_leg, "QX/08JAN27"),
     ("QX417/30FEB27 LHR-JFK", Problem.bad_leg, "QX417/30FEB27"),
+    ("QX417/ LHR-JFK", Problem.bad_leg, "QX417/"),
     ("QX417/08JAN27", Problem.bad_leg, ""),
     ("QX417/08JAN27 LHRJFK", Problem.bad_leg, "LHRJFK"),
     ("QX417/08JAN27 LHR-JFK DIN Y 5", Problem.bad_leg, "DIN"),

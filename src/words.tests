@@ -30,6 +30,11 @@ test "each date of a leap year reads back" {
   for date in first.through(last) { expect read_date(write_date(date)) == date }
 }
 
+test "a date is written with two digits for its day and its year" {
+  word = each("01JAN00", "29FEB00", "09SEP09", "31DEC99")
+  expect write_date(read_date(word) else panic("it's a real date")) == word
+}
+
 test "each month has its usual name" {
   for at, name in "JAN FEB MAR APR MAY JUN JUL AUG SEP OCT NOV DEC".words().list() {
     expect read_date("01{name}27")?.month == at + 1
@@ -57,4 +62,5 @@ test read_route {
   "LH-JFK"      => none
   "LHR-JFK-LAX" => none
   "LHR-JF1"     => none
+  "LH1-JFK"     => none
 }
