@@ -1,6 +1,9 @@
 package main
 
 import (
+	"fmt"
+	"os"
+	"path/filepath"
 	"strings"
 	"testing"
 )
@@ -46,5 +49,52 @@ END
 		if code != test.code || stdout.String() != test.stdout || stderr.String() != test.stderr {
 			t.Errorf("%q exited with %d:\n%s%s", test.args, code, &stdout, &stderr)
 		}
+	}
+}
+
+func TestEachConventionInAProfile(t *testing.T) {
+	folder := t.TempDir()
+	save := func(name, contents string) string {
+		path := filepath.Join(folder, name)
+		if err := os.WriteFile(path, []byte(contents), 0o600); err != nil {
+			t.Fatal(err)
+		}
+		return path
+	}
+	const leg = "QX417/08JAN27 LHR-JFK\n"
+	order := save("order.txt", "ORDER A7\n"+leg+"DIN Y 100 VGML 4\nEND")
+	amendment := save("amd1.txt", "AMD A7 1\n"+leg+"DIN Y 10\nEND")
+	confirmed := func(trays string) string {
+		return "CONFIRM A7 THROUGH AMD 1 COMPLETE\n" + leg + "DIN Y " + trays + " VGML 4\nEND\n"
+	}
+
+	for _, test := range []struct {
+		rule, style string
+		code        int
+		output      string
+	}{
+		{"included", "replacements", 0, confirmed("TOTAL 10 ORDINARY 6")},
+		{"included", "changes", 0, confirmed("TOTAL 110 ORDINARY 106")},
+		{"added", "replacements", 0, confirmed("TOTAL 14 ORDINARY 10")},
+		{"added", "changes", 0, confirmed("TOTAL 114 ORDINARY 110")},
+		{"add", "changes", 2, "confirm: mealorders: the profile needs a SpecialRule\n"},
+		{"added", "change", 2, "confirm: mealorders: the profile needs an AmendmentStyle\n"},
+	} {
+		profile := save("profile.json", fmt.Sprintf(`{"airline": "QX", "special_rule": %q, "amendment_style": %q,
+			"services": ["DIN"], "cabins": ["Y"], "specials": ["VGML"]}`, test.rule, test.style))
+		var output strings.Builder
+		code := run([]string{profile, order, amendment}, &output, &output)
+		if code != test.code || output.String() != test.output {
+			t.Errorf("%s and %s exited with %d:\n%s", test.rule, test.style, code, &output)
+		}
+	}
+}
+
+// Cut down to 32 bits, this number would be 0, and the order would seem complete.
+func TestTooLargeANumberIsRefused(t *testing.T) {
+	var stdout, stderr strings.Builder
+	code := run(strings.Fields("-sent-through 4294967296 sample/profile.json sample/order.txt"), &stdout, &stderr)
+	if code != 2 || stdout.Len() != 0 {
+		t.Errorf("it exited with %d:\n%s%s", code, &stdout, &stderr)
 	}
 }

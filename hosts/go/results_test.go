@@ -1,0 +1,117 @@
+package mealorders
+
+import (
+	"fmt"
+	"math/rand"
+	"sort"
+	"strings"
+	"testing"
+)
+
+// The kitchen reads a Confirmation's fields, which this package copies, and the library's own tests
+// only vouch for its Text. So the one is written out here and compared with the other.
+func TestTheFieldsSayWhatTheTextDoes(t *testing.T) {
+	random := rand.New(rand.NewSource(1))
+	airline := profile
+	airline.Services = []string{"DIN", "BRK"}
+	for range 3000 {
+		var amendments []string
+		for range random.Intn(8) {
+			amendments = append(amendments, randomMessage(random, fmt.Sprint("AMD B2 ", 1+random.Intn(5)), "", "+", "-"))
+		}
+		got := mustConfirm(t, airline, randomMessage(random, "ORDER B2", ""), amendments...)
+		if written := writeFields(got); written != got.Text {
+			t.Fatalf("the fields say\n%sand the text says\n%s", written, got.Text)
+		}
+	}
+}
+
+func TestADisputeAloneLeavesAnOrderIncomplete(t *testing.T) {
+	got := mustConfirm(t, profile, order, amendment(1, "DIN Y 1"), amendment(1, "DIN Y 2"), amendment(2, "DIN Y 9 ONLY"))
+	expectEqual(t, got.Cabins[0].Trays, &Trays{9, 9, map[string]int64{}})
+	expectEqual(t, got.Complete, false)
+}
+
+func randomMessage(random *rand.Rand, heading string, signs ...string) string {
+	text := heading + "\n"
+	for _, leg := range []string{"QX417/08JAN27 LHR-JFK", "QX418A/29FEB28 JFK-MAN"} {
+		text += leg + "\n"
+		for _, cabin := range []string{"DIN Y", "DIN CREW", "BRK J"} {
+			counts := ""
+			for _, code := range []string{"", "VGML", "KSML"} {
+				if random.Intn(3) == 0 {
+					counts += fmt.Sprintf(" %s %s%d", code, signs[random.Intn(len(signs))], random.Intn(5))
+				}
+			}
+			if random.Intn(3) == 0 {
+				counts += " ONLY"
+			}
+			if counts != "" {
+				text += cabin + counts + "\n"
+			}
+		}
+	}
+	return text + "END"
+}
+
+func writeFields(c *Confirmation) string {
+	text := "CONFIRM " + c.Reference
+	if c.Through > 0 {
+		text += fmt.Sprint(" THROUGH AMD ", c.Through)
+	}
+	text += map[bool]string{true: " COMPLETE\n", false: " PARTIAL\n"}[c.Complete]
+	for _, gap := range c.Missing {
+		text += fmt.Sprint("MISSING AMD ", gap.First)
+		if gap.Last != gap.First {
+			text += fmt.Sprint("-", gap.Last)
+		}
+		text += "\n"
+	}
+	for _, number := range c.Disputed {
+		text += fmt.Sprintln("DISPUTED AMD", number)
+	}
+	for i, line := range c.Cabins {
+		if leg := line.Leg; i == 0 || leg != c.Cabins[i-1].Leg {
+			date := strings.ToUpper(leg.Date.Format("02Jan06"))
+			text += fmt.Sprintf("%s/%s %s-%s\n", leg.Flight, date, leg.Origin, leg.Destination)
+		}
+		text += line.Service + " " + line.Cabin + writeTrays(line.Trays) + writeHold(line.Hold) + "\n"
+	}
+	return text + "END\n"
+}
+
+func writeTrays(trays *Trays) string {
+	if trays == nil {
+		return ""
+	}
+	specials := writeSpecials(trays.Specials, func(meals int64) string { return fmt.Sprint(meals) })
+	return fmt.Sprintf(" TOTAL %d ORDINARY %d%s", trays.Total, trays.Ordinary, specials)
+}
+
+func writeHold(hold *Hold) string {
+	if hold == nil {
+		return ""
+	}
+	reason := map[Reason]string{MissingAmendment: "MISSING AMENDMENT", BelowZero: "BELOW ZERO", TooManySpecials: "TOO MANY SPECIALS"}[hold.Reason]
+	text := fmt.Sprintf(" HELD (%s) TOTAL %s%s", reason, writeCount(hold.Figure), writeSpecials(hold.Specials, writeCount))
+	if hold.MayHaveOtherSpecials {
+		text += " OTHERS ?"
+	}
+	return text
+}
+
+func writeSpecials[T any](specials map[string]T, write func(T) string) string {
+	var parts []string
+	for code, count := range specials {
+		parts = append(parts, " "+code+" "+write(count))
+	}
+	sort.Strings(parts)
+	return strings.Join(parts, "")
+}
+
+func writeCount(count Count) string {
+	if !count.Known {
+		return "?"
+	}
+	return fmt.Sprint(count.Meals)
+}
