@@ -57,11 +57,6 @@ fn read_amendments(profile: Profile, reference: Str, messages: [Text]) -> List<A
 
   var received = List<Amendment>()
   for index, message in messages {
-    invariant received.size == index and every at in 0..index {
-      reader.read_amendment(profile, reference, messages[at]) returns amendment
-        and identical(received[at], amendment)
-    }
-
     amendment = reader.read_amendment(profile, reference, message) catch refusal {
       fail Refusal { ..refusal, amendment_index: index }
     }

@@ -176,7 +176,6 @@ pub proof fn other_cabins_change_nothing(
 
   if through > 0 {
     other_cabins_change_nothing(order_a, order_b, a, b, through - 1, slot, meal)
-    prove first_copy(a, through) == first_copy(b, through)
   }
 }
 

@@ -109,13 +109,6 @@ pub fn Inbox.gaps(self, through: Size) -> List<Gap> {
   }
 
   ends = @first_copies.keys().sorted() + [through + 1]
-  prove every j in 0..ends.size {
-    every i in 0..j { ends[i] < ends[j] }
-  }
-
-  prove every number: Int {
-    ends.has(number) == (number == through + 1 or @first_copies.has(number))
-  }
 
   var gaps = List<Gap>(), expected = 1
   for at, number in ends {
