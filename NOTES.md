@@ -19,9 +19,11 @@ SPEC.md is a brief, so these are decided here until the owner says otherwise.
 
 ## Other rules
 - A confirmation is PARTIAL while any amendment is missing or disputed, even if every listed cabin has been restated, since the lost one may have added a cabin or a leg.
-- Two copies of an amendment are the same if they give the same changes, replacements and `ONLY`s, however they're spelled or laid out. A further copy doesn't settle a dispute. The caller has to drop the wrong one.
+- Two copies of an amendment are the same if they give the same changes, replacements and `ONLY`s, however they're spelled or laid out, so -0 is the same as +0. A further copy doesn't settle a dispute. The caller has to drop the wrong one.
 - A count that a change takes below zero stays unknown until it's replaced, even if a later change would bring it back. Too many special meals only matter after the last amendment.
 - A count that's never been given is 0. An amendment may add a leg, a service, a cabin or a special meal, so a mistyped flight or date shows up as an extra leg.
+- A held cabin lists each special meal that a message has named for it, even at 0, until an `ONLY` leaves it out. A loss after that `ONLY` lists it again, as `?`.
+- A leg with no meals below it says nothing. It doesn't cancel the leg, or add it to the confirmation.
 - The crew's special meals follow the same rule as the passengers'.
 - A cabin may take several lines of a message, but a message that gives the same count twice is refused. So is an order that has a change in it, and a flight of another airline.
 - A count or an amendment number in a message is at most 4,294,967,295. A two-digit year is from 2000 to 2099. A reference is made of letters, digits and `-/._`. QX0417 is the same flight as QX417.

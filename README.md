@@ -70,15 +70,24 @@ for _, line := range confirmation.Cabins {
 - `ONLY` says that the cabin has no special meals besides those that this message names. So `DIN Y =0 ONLY` cancels a cabin.
 
 ## What's proved
-These hold for any messages, once they've been read. The claims are in src/confirmations.stet and proved.stet.
-- Ordinary and special trays add up exactly to each confirmed total, and none is negative.
-- Each count that's reported is what the order and its amendments, applied in order of number, give for that cabin. It's the total if specials are included, and the ordinary trays if they're added. Nothing that's ordered for the crew or another cabin affects it.
+These hold for what `confirm` returns, for any messages, once they've been read. The claims are in mealorders.stet, src/confirmations.stet and proved.stet.
+- Every amendment that's passed in is used. The confirmation runs through the highest of their numbers and `sent_through`, and an order is refused just when one of its messages can't be read.
+- Ordinary and special trays add up exactly to each confirmed total. None is negative, and no special meal is listed twice.
+- Each count that's reported is what the order and its amendments, applied in order of number, give for that cabin. It's the total if specials are included, and the ordinary trays if they're added. No meal that's ordered for the crew or another cabin enters it, though a dispute about any cabin blocks them all.
+- Each cabin that any message gives a count or an `ONLY` for has exactly one line, and no other has any. Legs are in order of date, flight and route, each with its lines together.
+- A cabin is held only if a count isn't known or its special meals don't fit, and the first reason that applies is given. A held cabin reports every count that's known: a special meal that it doesn't list is unknown if it has `OTHERS ?`, and 0 if it doesn't.
 - Repeating amendments, or changing the order in which they arrive, changes no count.
-- A missing or disputed amendment blocks each count that no later replacement has restated, and a cabin with such a count isn't confirmed. A replacement that has no loss at or after its number lifts the block.
-- A count that's reported in spite of a loss is the one that all of the airline's amendments, up to the last one covered, would have given. That assumes that each message in hand is as it was sent, unless its number is disputed.
-- Each cabin that any message mentions has exactly one line, and is held only if the reason given is true of its counts.
+- The missing amendments are just those that never arrived, and the disputed ones just those whose copies differ. Both lists are in order.
+- A missing or disputed amendment blocks each count that no later replacement has restated, and a cabin with such a count is held. A replacement that has no loss at or after its number lifts the block. With no loss, no cabin is held for a missing amendment.
+- An order is complete just when no amendment is missing or disputed and no cabin is held.
+- A count that's reported in spite of a loss is the one that all of the airline's amendments, up to the last one covered, would have given. A complete order has every meal that they ask for. Both assume that each message in hand is as it was sent, unless its number is disputed.
+
+The proofs begin with what the reader makes of each message, and end at the `Confirmation` value and its `is_complete`. They'd hold even if the reader misread or refused every message. They say nothing of a call that panics, or of a last amendment whose loss nobody reported.
 
 ## What's only tested
-Reading the messages and writing the text, the lists of missing and disputed amendments, the COMPLETE flag, the order of the lines and the Go wrapper. tests/model.tests checks generated orders from text to text against a plain model. The Go tests, which test/hosts.sh runs, include concurrent callers and an order of 100,000 legs.
+- **Reading the messages,** including which are refused, and which leg, cabin and sign a count has. tests/reading.tests reads generated amendments in many layouts, and damages one at every position.
+- **Writing the text,** the order of services, cabins and special meals, and which unknown special meals a held cabin names before `OTHERS ?`. tests/model.tests compares the whole text of generated confirmations, over several legs and services, with a plain model's.
+- **The Go wrapper and the command.** Their tests, which test/hosts.sh runs, compare the fields of generated confirmations with their text, and include concurrent callers and an order of 100,000 legs.
 
-Overflow is checked at run time, and Go would get an error. It would take millions of the largest changes to one count.
+## What's checked at run time
+Overflow is checked on every call, and would take millions of the largest changes to one count. So are a few things that only a bug could break, such as that each service and cabin that was read is in the profile. If a check fails, Go gets an error and no confirmation.
