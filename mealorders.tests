@@ -107,6 +107,19 @@ test "a refusal says which message it's about" {
   ]) fails Refusal { problem: :unknown_special, line: 3, amendment_index: some(1), .. }
 }
 
+test "an order isn't confirmed without the first of two legs that stand above the same meals" {
+  two_days = "ORDER A7\n{leg}\nQX417/09JAN27 LHR-JFK\nDIN Y 100\nEND"
+  expect confirm(airline(), two_days, []) fails Refusal { line: 2, amendment_index: none, .. }
+}
+
+test "an amendment that names a leg and no meals isn't taken to change nothing" {
+  expect confirm(airline(), order, [amendment(1, "")]) fails Refusal {
+    line: 2,
+    amendment_index: some(0),
+    ..,
+  }
+}
+
 test "a confirmation lists legs by date, and then services and cabins as the profile does" {
   two_legs = """
     ORDER A7
