@@ -14,7 +14,11 @@ type Letter = u8 where 'A' <= it <= 'Z'
 type DayOfCentury = Int where 0 <= it < 36_525
 type Trip { day: DayOfCentury, number: u16, suffix: Letter?, route: [Letter; 6] }
 
-type Service = dinner | breakfast
+table Service | code: Str {
+  dinner      | "DIN"
+  breakfast   | "BRK"
+}
+
 type Eaters = first | economy | crew
 type Said = figure(Entry) | kosher(Entry) | vegetarian(Entry) | only
 type Item { is_return: Bool, service: Service, eaters: Eaters, said: Said }
@@ -82,7 +86,7 @@ test "an amendment is read as it was meant, in any layout, unless it gives a cou
   var text = "AMD A7 {zeros()}{number}", instructions = Instructions(), previous: Slot? = none
   for item in items {
     leg = if item.is_return { homeward.leg() } else { outward.leg() }
-    service = if item.service is :dinner { "DIN" } else { "BRK" }
+    service = item.service.code
     (cabin, code): (Cabin, Str) = match item.eaters {
       :first => (:passengers("F"), "F")
       :economy => (:passengers("Y"), "Y")
@@ -106,6 +110,38 @@ test "an amendment is read as it was meant, in any layout, unless it gives a cou
     }
 
     expect read_amendment(airline(), "A7", message) == Amendment { number, instructions }
+  }
+}
+
+type AnyLine = outward | homeward | meals(Service, Said)
+
+// The line as it's sent, and one like it that's about a leg or a cabin that no other line is.
+fn AnyLine.texts(self) -> (Text, Text) {
+  match self {
+    :outward => ("QX417/08JAN27 LHR-JFK", "QX417/09JAN27 LHR-JFK")
+    :homeward => ("QX418/08JAN27 JFK-LHR", "QX418/09JAN27 JFK-LHR")
+    :meals(service, said) => ("{service.code} Y {said.text()}", "{service.code} J {said.text()}")
+  }
+}
+
+fn read_lines(lines: [Text]) -> Amendment {
+  read_amendment(airline(), "A7", "AMD A7 1\n{lines.join("\n")}\nEND")
+}
+
+// These lines come in any order, even one that makes no sense. If a line could be about something
+// else and the message be read just the same, then the reader has passed over it.
+test "a message is refused unless each of its lines counts" (drawn: [AnyLine; 8]) {
+  texts = drawn.map(line => line.texts())
+  for start in 0..texts.size {
+    for end in start + 1..=texts.size {
+      lines = texts[start..end].map(((sent, _)) => sent)
+      whole = read_lines(lines) catch _ { continue }
+      for at, (_, other) in texts[start..end] {
+        var altered = copy lines
+        altered[at] = other
+        expect read_lines(altered) != whole
+      }
+    }
   }
 }
 
