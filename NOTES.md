@@ -8,6 +8,7 @@ SPEC.md is a brief, so these are decided here until the owner says otherwise.
 3. **Is a cabin confirmed when only some of its counts were restated after a missing amendment?** No. Its trays couldn't be shown to add up, and the lost amendment may have ordered a special meal that nothing else mentions. The cabin is held, and the counts that stand are reported with it.
 4. **What if two amendments have the same number and say different things?** Neither is trusted. The number is reported as disputed, and blocks counts as a missing one does.
 5. **How is a lost last amendment noticed?** The messages can't show it. The caller may pass the highest number that it knows was sent, and the confirmation names the last amendment that it covers.
+6. **What does a leg with no meals below it mean?** It might cancel the leg, share the next leg's meals, or say that nothing has changed. The message is refused, since a wrong guess would be confirmed as COMPLETE. If an airline writes legs that way, its profile will have to say which it means.
 
 ## Rules that must always hold
 1. Ordinary and special trays add up exactly to each cabin's confirmed total, and no number of trays is negative.
@@ -23,7 +24,6 @@ SPEC.md is a brief, so these are decided here until the owner says otherwise.
 - A count that a change takes below zero stays unknown until it's replaced, even if a later change would bring it back. Too many special meals only matter after the last amendment.
 - A count that's never been given is 0. An amendment may add a leg, a service, a cabin or a special meal, so a mistyped flight or date shows up as an extra leg.
 - A held cabin lists each special meal that a message has named for it, even at 0, until an `ONLY` leaves it out. A loss after that `ONLY` lists it again, as `?`.
-- A leg with no meals below it says nothing. It doesn't cancel the leg, or add it to the confirmation.
 - The crew's special meals follow the same rule as the passengers'.
 - A cabin may take several lines of a message, but a message that gives the same count twice is refused. So is an order that has a change in it, and a flight of another airline.
 - A count or an amendment number in a message is at most 4,294,967,295. A two-digit year is from 2000 to 2099. A reference is made of letters, digits and `-/._`. QX0417 is the same flight as QX417.

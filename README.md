@@ -64,7 +64,7 @@ for _, line := range confirmation.Cabins {
     END                             END
 
 - The first line gives the order's reference, and an amendment's number, from 1. The last is `END`. Case, blank lines and extra spaces don't matter.
-- A leg's line applies to the lines below it. Each of those has a service, a cabin or `CREW`, the cabin's figure if it's given, and then any special meals with their counts. The codes have to be in the profile.
+- A leg's line applies to the lines below it, up to the next leg, and there has to be at least one. Each of those has a service, a cabin or `CREW`, the cabin's figure if it's given, and then any special meals with their counts. The codes have to be in the profile.
 - The profile says whether the figure is the cabin's total, with the special meals included, or its ordinary meals, with the special meals added.
 - In an amendment, `+3` and `-3` are changes, `=40` is a replacement, and the profile says which a bare `40` is. Counts that aren't named stay as they were.
 - `ONLY` says that the cabin has no special meals besides those that this message names. So `DIN Y =0 ONLY` cancels a cabin.
@@ -85,7 +85,7 @@ These hold for what `confirm` returns, for any messages, once they've been read.
 The proofs begin with what the reader makes of each message, and end at the `Confirmation` value and its `is_complete`. They'd hold even if the reader misread or refused every message. They say nothing of a call that panics, or of a last amendment whose loss nobody reported.
 
 ## What's only tested
-- **Reading the messages,** including which are refused, and which leg, cabin and sign a count has. tests/reading.tests reads generated amendments in many layouts, and damages one at every position.
+- **Reading the messages,** including which are refused, and which leg, cabin and sign a count has. tests/reading.tests reads generated amendments in many layouts, checks that no line is passed over, and damages one at every position.
 - **Writing the text,** the order of services, cabins and special meals, and which unknown special meals a held cabin names before `OTHERS ?`. tests/model.tests compares the whole text of generated confirmations, over several legs and services, with a plain model's.
 - **The Go wrapper and the command.** Their tests, which test/hosts.sh runs, compare the fields of generated confirmations with their text, and include concurrent callers and an order of 100,000 legs.
 

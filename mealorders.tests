@@ -180,7 +180,7 @@ test "legs of one day keep their own meals, and go alphabetically by flight and 
 }
 
 test "a confirmation carries its order's reference, even if nothing was ordered" {
-  expect write_confirmation(confirm(airline(), "order b2/x\n{leg}\nend", []))
+  expect write_confirmation(confirm(airline(), "order b2/x\nend", []))
     == "CONFIRM B2/X COMPLETE\nEND\n"
 }
 

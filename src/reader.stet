@@ -84,18 +84,26 @@ fn read_body(profile: Profile, lines: [Line], is_order: Bool) -> Instructions {
   if lines.get(end + 1) is some(extra) { fail extra.refusal(:after_end, extra.first) }
 
   var instructions = Instructions(), leg: Leg? = none
+
+  // A leg with no meals may be meant as cancelled, or as sharing the next leg's meals, so it's
+  // refused. This is the refusal for the latest leg, until it has had some.
+  var no_meals: Refusal? = none
   for line in lines[1..end] {
     if find_code(profile.services, line.first) is not none {
       current = leg else fail line.refusal(:no_leg, line.first)
       slot = Slot { leg: current, service: line.first, cabin: read_cabin(profile, line) }
       read_counts(profile, line, is_order, edit instructions.get_or_insert(slot, Instruction {}))
+      no_meals = none
     } else if line.first.has('/') {
       leg = read_leg(profile, line)
+      if no_meals is some(refusal) { fail refusal }
+      no_meals = line.refusal(:no_meals, line.first)
     } else {
       fail line.refusal(:unknown_service, line.first)
     }
   }
 
+  if no_meals is some(refusal) { fail refusal }
   instructions
 }
 

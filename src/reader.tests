@@ -118,6 +118,12 @@ test "a message that doesn't hang together is refused" {
   }
 }
 
+test "a leg with no meals is refused on its own line, even if it had some earlier" {
+  (leg, below) = ("QX417/08JAN27 LHR-JFK", each("", "QX418/09JAN27 JFK-LHR\nDIN Y 5"))
+  expect order_with("DIN Y 5\n{leg}\n{below}") fails Refusal(refusal)
+    and refusal == Refusal { problem: :no_meals, line: 4, word: "QX417/08JAN27" }
+}
+
 test "a message that's cut short anywhere is refused" {
   message = "ORDER A7\nQX417/08JAN27 LHR-JFK\nDIN Y 210 VGML 12\nEND"
   expect read_order(airline(), message[..each(0..message.size)]) fails Refusal { .. }

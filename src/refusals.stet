@@ -8,6 +8,7 @@ pub table Problem  | explanation: Str {
   bad_leg          | "expected a leg such as QX417/08JAN27 LHR-JFK"
   other_airline    | "the flight isn't one of this airline's"
   no_leg           | "meals have to come after a leg"
+  no_meals         | "a leg has to have meals below it"
   unknown_service  | "the profile has no such service"
   unknown_cabin    | "expected CREW or one of the profile's cabins"
   unknown_special  | "the profile has no such special meal"

@@ -35,7 +35,7 @@ func TestADisputeAloneLeavesAnOrderIncomplete(t *testing.T) {
 func randomMessage(random *rand.Rand, heading string, signs ...string) string {
 	text := heading + "\n"
 	for _, leg := range []string{"QX417/08JAN27 LHR-JFK", "QX418A/29FEB28 JFK-MAN"} {
-		text += leg + "\n"
+		meals := ""
 		for _, cabin := range []string{"DIN Y", "DIN CREW", "BRK J"} {
 			counts := ""
 			for _, code := range []string{"", "VGML", "KSML"} {
@@ -47,8 +47,11 @@ func randomMessage(random *rand.Rand, heading string, signs ...string) string {
 				counts += " ONLY"
 			}
 			if counts != "" {
-				text += cabin + counts + "\n"
+				meals += cabin + counts + "\n"
 			}
+		}
+		if meals != "" {
+			text += leg + "\n" + meals
 		}
 	}
 	return text + "END"
