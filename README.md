@@ -86,7 +86,7 @@ The proofs begin with what the reader makes of each message, and end at the `Con
 
 ## What's only tested
 - **Reading the messages,** including which are refused, and which leg, cabin and sign a count has. tests/reading.tests reads generated amendments in many layouts, checks that no line is passed over, and damages one at every position.
-- **Writing the text,** the order of services, cabins and special meals, and which unknown special meals a held cabin names before `OTHERS ?`. tests/model.tests compares the whole text of generated confirmations, over several legs and services, with a plain model's.
+- **Writing the text,** the order of services, cabins and special meals, and which unknown special meals a held cabin names before `OTHERS ?`. tests/model.tests compares the whole text of generated confirmations, over several legs and services, with a plain model's. tests/profiles.tests does so for one cabin, with generated codes and counts of any size.
 - **The Go wrapper and the command.** Their tests, which test/hosts.sh runs, compare the fields of generated confirmations with their text, and include concurrent callers and an order of 100,000 legs.
 
 ## What's checked at run time

@@ -1,0 +1,68 @@
+// The model test has one airline, with short codes and small counts. These take any airline's codes
+// and counts of any size from a message to its confirmation, through the parts that aren't proved.
+import ../mealorders { confirm, write_confirmation }
+import ../src/profile { AmendmentStyle, Profile }
+import ../src/refusals { Problem, Refusal }
+
+type Letter = u8 where 'A' <= it <= 'Z'
+type Digit = Int where 0 <= it <= 9
+
+// It's too short to be CREW or ONLY, and ends in a digit if it has one, as U2 does.
+type Code { letters: [Letter; 2], digit: Digit? }
+
+fn Code.text(self) -> Text {
+  @letters.map(letter => "{Char(letter)}").join("")
+    + if @digit is some(digit) { "{digit}" } else { "" }
+}
+
+fn profile_of(codes: [Code; 4], amendment_style: AmendmentStyle = :changes) -> Profile {
+  Profile {
+    airline: codes[0].text(),
+    special_rule: :added,
+    amendment_style,
+    services: [codes[1].text()],
+    cabins: [codes[2].text()],
+    specials: [codes[3].text()],
+  }
+}
+
+test "any airline's codes and counts come out as they went in" (
+  codes: [Code; 4],
+  style: AmendmentStyle,
+  ordered: u32,
+  amended: u32,
+  specials: u32,
+) {
+  profile = profile_of(codes, style)
+  place = "{profile.airline}417/08JAN27 LHR-JFK\n{profile.services[0]} {profile.cabins[0]}"
+  order = "ORDER A7\n{place} {ordered} {profile.specials[0]} {specials}\nEND"
+
+  ordinary = Int(amended) + if style is :changes { Int(ordered) } else { 0 }
+  listed = if specials == 0 { "" } else { " {profile.specials[0]} {specials}" }
+  expect write_confirmation(confirm(profile, order, ["AMD A7 1\n{place} {amended}\nEND"])) == """
+    CONFIRM A7 THROUGH AMD 1 COMPLETE
+    {place} TOTAL {ordinary + Int(specials)} ORDINARY {ordinary}{listed}
+    END
+
+    """
+
+  after_gap = "AMD A7 2\n{place} ={amended} {profile.specials[0]} ={specials}\nEND"
+  expect write_confirmation(confirm(profile, order, [after_gap])) == """
+    CONFIRM A7 THROUGH AMD 2 PARTIAL
+    MISSING AMD 1
+    {place} HELD (MISSING AMENDMENT) ORDINARY {amended} {profile.specials[0]} {specials} OTHERS ?
+    END
+
+    """
+}
+
+test "part of a service, a cabin or a special meal isn't taken for it" (codes: [Code; 4]) {
+  cuts: List<(Int, Problem)> = [(1, :unknown_service), (2, :unknown_cabin), (3, :unknown_special)]
+  for (at, problem) in cuts {
+    var words = codes.map(code => code.text())
+    words[at].truncate(words[at].size - 1)
+    order = "ORDER A7\n{words[0]}417/08JAN27 LHR-JFK\n{words[1]} {words[2]} 5 {words[3]} 1\nEND"
+    expect confirm(profile_of(codes), order, []) fails Refusal(refusal)
+      and refusal.problem == problem
+  }
+}
