@@ -53,7 +53,7 @@ for _, line := range confirmation.Cabins {
 }
 ```
 
-`ReadHeading` gives a message's order reference and amendment number, for filing it. If a message can't be read, `Confirm` returns a `*MessageError` that says where. To go on without a bad amendment, leave it out and pass its number as the last argument, so that it counts as missing even if it was the latest.
+`ReadHeading` gives a message's order reference and amendment number, for filing it. If a message can't be read, `Confirm` returns a `*MessageError` that says where. To go on without a bad amendment, leave out every copy of it, and pass its number as the last argument, or the highest if there are several. It then counts as missing even if it was the latest. A readable copy that you leave in is trusted, though the bad one may have said something else, so only keep it if the airline says that it's the right one.
 
 ## Messages
     ORDER A7                        AMD A7 2

@@ -9,7 +9,8 @@ import ./src/writer
 // Confirms an order. The amendments may be in any order, and may be repeated.
 //
 // Nothing in the messages can show that the last amendment was lost. So if you know that a number
-// was sent, as you do when its message was refused, pass the highest as `sent_through`.
+// was sent, as you do when its message was refused, pass the highest as `sent_through`. A refused
+// amendment only counts as missing if you leave out its readable copies too.
 export fn confirm(
   profile: Profile,
   order: Str,

@@ -78,6 +78,13 @@ test "the caller can say that a later amendment was sent" {
   expect confirmation.cabins[0].outcome is :held(_)
 }
 
+test "a refused amendment counts as missing only once every copy of it is left out" {
+  (readable, refused) = (amendment(1, "DIN Y +3"), amendment(1, "DIN Y +3 HNML +2"))
+  expect confirm(airline(), order, [readable, refused]) fails Refusal { .. }
+  expect confirm(airline(), order, [readable], sent_through: 1).is_complete()
+  expect confirm(airline(), order, [], sent_through: 1).missing == [Gap { first: 1, last: 1 }]
+}
+
 test "a count that went below zero stays held until it's replaced" {
   var amendments: List<Text> = [amendment(1, "DIN Y VGML -5"), amendment(2, "DIN Y VGML +2")]
   confirmation = confirm(airline(), order, amendments)

@@ -24,6 +24,7 @@ var _ string
 //
 // Nothing in the messages can show that the last amendment was lost. So if you know that a number
 // was sent, as you do when its message was refused, pass the highest as sentThrough, and otherwise 0.
+// A refused amendment only counts as missing if you leave out its readable copies too.
 func Confirm(profile Profile, order string, amendments []string, sentThrough uint32) (*Confirmation, error) {
 	s := openSession()
 	defer s.close()
