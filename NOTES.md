@@ -9,6 +9,8 @@ SPEC.md is a brief, so these are decided here until the owner says otherwise.
 4. **What if two amendments have the same number and say different things?** Neither is trusted. The number is reported as disputed, and blocks counts as a missing one does.
 5. **How is a lost last amendment noticed?** The messages can't show it. The caller may pass the highest number that it knows was sent, and the confirmation names the last amendment that it covers.
 6. **What does a leg with no meals below it mean?** It might cancel the leg, share the next leg's meals, or say that nothing has changed. The message is refused, since a wrong guess would be confirmed as COMPLETE. If an airline writes legs that way, its profile will have to say which it means.
+7. **May an amendment give counts for a leg or a cabin that wasn't ordered?** Yes, since that's how one is added. But a mistyped date, or a new route, then shows up as an extra leg in a COMPLETE confirmation, and the leg that was meant keeps its old meals. Even `DIN Y +3` confirms 3 trays there. The alternative is to hold a new leg unless the amendment marks it as new.
+8. **May a message have no legs at all?** Yes. Such an order is COMPLETE with no trays, and such an amendment uses up its number and changes nothing. If an airline cancels a whole order that way, it should be refused instead.
 
 ## Rules that must always hold
 1. Ordinary and special trays add up exactly to each cabin's confirmed total, and no number of trays is negative.
@@ -22,7 +24,7 @@ SPEC.md is a brief, so these are decided here until the owner says otherwise.
 - A confirmation is PARTIAL while any amendment is missing or disputed, even if every listed cabin has been restated, since the lost one may have added a cabin or a leg.
 - Two copies of an amendment are the same if they give the same changes, replacements and `ONLY`s, however they're spelled or laid out, so -0 is the same as +0. A further copy doesn't settle a dispute. The caller has to drop the wrong one.
 - A count that a change takes below zero stays unknown until it's replaced, even if a later change would bring it back. Too many special meals only matter after the last amendment.
-- A count that's never been given is 0. An amendment may add a leg, a service, a cabin or a special meal, so a mistyped flight or date shows up as an extra leg.
+- A count that's never been given is 0. An amendment may add a leg, a service, a cabin or a special meal.
 - A held cabin lists each special meal that a message has named for it, even at 0, until an `ONLY` leaves it out. A loss after that `ONLY` lists it again, as `?`.
 - The crew's special meals follow the same rule as the passengers'.
 - A cabin may take several lines of a message, but a message that gives the same count twice is refused. So is an order that has a change in it, and a flight of another airline.

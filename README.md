@@ -27,7 +27,7 @@ Leave out sample/amd1.txt, and only the cabin that amendment 2 restates in full 
     DIN CREW HELD (MISSING AMENDMENT) TOTAL 13 OTHERS ?
     END
 
-`?` is a count that isn't known, and `OTHERS ?` means that there may be special meals that no message in hand mentions. A cabin is also held if a change took a count `BELOW ZERO`, or if it has `TOO MANY SPECIALS` for the total that includes them.
+`?` is a count that isn't known, and `OTHERS ?` means that there may be special meals that no message in hand mentions. Copies of an amendment that say different things are listed as `DISPUTED AMD`, and hold cabins as a missing one does. A cabin is also held if a change took a count `BELOW ZERO`, or if it has `TOO MANY SPECIALS` for the total that includes them.
 
 ## Calling it from Go
 hosts/go is the Go module `mealorders`. Build the library as above, and point a `replace` line in your go.mod at that folder.
@@ -67,13 +67,13 @@ for _, line := range confirmation.Cabins {
 - A leg's line applies to the lines below it, up to the next leg, and there has to be at least one. Each of those has a service, a cabin or `CREW`, the cabin's figure if it's given, and then any special meals with their counts. The codes have to be in the profile.
 - The profile says whether the figure is the cabin's total, with the special meals included, or its ordinary meals, with the special meals added.
 - In an amendment, `+3` and `-3` are changes, `=40` is a replacement, and the profile says which a bare `40` is. Counts that aren't named stay as they were.
-- `ONLY` says that the cabin has no special meals besides those that this message names. So `DIN Y =0 ONLY` cancels a cabin.
+- `ONLY` says that the cabin has no special meals besides those that this message names. So `DIN Y =0 ONLY` cancels a cabin. If a bare number is a change, that needs its `=`.
 
 ## What's proved
 These hold for what `confirm` returns, for any messages, once they've been read. The claims are in mealorders.stet, src/confirmations.stet and proved.stet.
 - Every amendment that's passed in is used. The confirmation runs through the highest of their numbers and `sent_through`, and an order is refused just when one of its messages can't be read.
 - Ordinary and special trays add up exactly to each confirmed total. None is negative, and no special meal is listed twice.
-- Each count that's reported is what the order and its amendments, applied in order of number, give for that cabin. It's the total if specials are included, and the ordinary trays if they're added. No meal that's ordered for the crew or another cabin enters it, though a dispute about any cabin blocks them all.
+- Each count that's reported is what the order and its amendments, applied in order of number, give for that cabin. The airline's figure is the total if specials are included, and the ordinary trays if they're added. No meal that's ordered for the crew or another cabin enters it, though a dispute about any cabin blocks them all.
 - Each cabin that any message gives a count or an `ONLY` for has exactly one line, and no other has any. Legs are in order of date, flight and route, each with its lines together.
 - A cabin is held only if a count isn't known or its special meals don't fit, and the first reason that applies is given. A held cabin reports every count that's known: a special meal that it doesn't list is unknown if it has `OTHERS ?`, and 0 if it doesn't.
 - Repeating amendments, or changing the order in which they arrive, changes no count.
