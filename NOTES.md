@@ -1,14 +1,8 @@
 # Notes
 
 ## Open questions
-SPEC.md is a brief, so these are decided here until the owner says otherwise.
+The ticket settles these two, and each goes when its fault is fixed.
 
-1. **What do the airlines' messages look like?** No samples were given. The library reads one format of its own, and the airline's profile supplies the codes and the conventions.
-2. **Does restating a cabin's figure restate its special meals?** No, since that would drop a kosher meal without anyone having said so. A replacement restates just the counts that it names. `ONLY` says that a cabin has no other special meals.
-3. **Is a cabin confirmed when only some of its counts were restated after a missing amendment?** No. Its trays couldn't be shown to add up, and the lost amendment may have ordered a special meal that nothing else mentions. The cabin is held, and the counts that stand are reported with it.
-4. **What if two amendments have the same number and say different things?** Neither is trusted. The number is reported as disputed, and blocks counts as a missing one does.
-5. **How is a lost last amendment noticed?** The messages can't show it. The caller may pass the highest number that it knows was sent, and the confirmation names the last amendment that it covers.
-6. **What does a leg with no meals below it mean?** It might cancel the leg, share the next leg's meals, or say that nothing has changed. The message is refused, since a wrong guess would be confirmed as COMPLETE. If an airline writes legs that way, its profile will have to say which it means.
 7. **May an amendment give counts for a leg or a cabin that wasn't ordered?** Yes, since that's how one is added. But a mistyped date, or a new route, then shows up as an extra leg in a COMPLETE confirmation, and the leg that was meant keeps its old meals. Even `DIN Y +3` confirms 3 trays there. The alternative is to hold a new leg unless the amendment marks it as new.
 8. **May a message have no legs at all?** Yes. Such an order is COMPLETE with no trays, and such an amendment uses up its number and changes nothing. If an airline cancels a whole order that way, it should be refused instead.
 
@@ -21,6 +15,12 @@ SPEC.md is a brief, so these are decided here until the owner says otherwise.
 6. Crew trays never count toward a passenger cabin.
 
 ## Other rules
+- The library reads one format of its own, and the airline's profile supplies the codes and the conventions.
+- A replacement restates just the counts that it names. Restating a cabin's figure leaves its special meals alone, since a kosher meal would otherwise be dropped without anyone having said so. `ONLY` says that there are no others.
+- After a missing amendment, a cabin is held until all of its counts have been restated, since the lost one may have ordered a special meal that nothing else mentions. The counts that stand are reported with it.
+- If two amendments have the same number and say different things, neither is trusted. The number is reported as disputed, and blocks counts as a missing one does.
+- The messages can't show that the last amendment was lost. The caller may pass the highest number that it knows was sent, and the confirmation names the last amendment that it covers.
+- A leg with no meals below it is refused, since it might cancel the leg, share the next leg's meals, or say that nothing has changed.
 - A confirmation is PARTIAL while any amendment is missing or disputed, even if every listed cabin has been restated, since the lost one may have added a cabin or a leg.
 - Two copies of an amendment are the same if they give the same changes, replacements and `ONLY`s, however they're spelled or laid out, so -0 is the same as +0. A further copy doesn't settle a dispute. The caller has to drop the wrong one.
 - A count that a change takes below zero stays unknown until it's replaced, even if a later change would bring it back. Too many special meals only matter after the last amendment.
