@@ -127,6 +127,11 @@ test "an amendment that names a leg and no meals isn't taken to change nothing" 
   }
 }
 
+test "a heading that's cut short isn't taken for another amendment's or another order's" {
+  expect read_heading(each("AMD A7 1", "ORDER A")) fails Refusal { line: 1, .. }
+  expect read_heading("AMD A7 12\nQX4") == Heading { reference: "A7", amendment: 12 }
+}
+
 test "a confirmation lists legs by date, and then services and cabins as the profile does" {
   two_legs = """
     ORDER A7
