@@ -4,7 +4,7 @@ import sim
 import time
 import ../src/counts { Entry }
 import ../src/inbox { Amendment, AmendmentNumber }
-import ../src/reader { read_amendment }
+import ../src/reader { Heading, read_amendment, read_heading }
 import ../src/refusals { Refusal }
 import ../src/samples { airline }
 import ../src/slots { Cabin, Instructions, Leg, Slot }
@@ -141,6 +141,25 @@ test "a message is refused unless each of its lines counts" (drawn: [AnyLine; 8]
         altered[at] = other
         expect read_lines(altered) != whole
       }
+    }
+  }
+}
+
+fn blanks() -> Text { sim.one_of(["", " ", "\t", "\r"]) }
+
+test "a message that's cut anywhere gives its true heading, or none until that line has ended" (
+  order_number: u16,
+  amendment: AmendmentNumber?,
+) {
+  reference = "A{order_number}"
+  words = if amendment is some(number) { "AMD {reference} {number}" } else { "ORDER {reference}" }
+  top = "{"{blanks()}\n".repeat(Sim.below(3))}{words}{blanks()}\n"
+  message = "{top}QX417/08JAN27 LHR-JFK\nDIN Y 5\nEND"
+  for size in 0..=message.size {
+    if size < top.size {
+      expect read_heading(message[..size]) fails Refusal { .. }
+    } else {
+      expect read_heading(message[..size]) == Heading { reference, amendment }
     }
   }
 }
