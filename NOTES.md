@@ -27,6 +27,7 @@ The ticket settles these two, and each goes when its fault is fixed.
 - A count that's never been given is 0. An amendment may add a leg, a service, a cabin or a special meal.
 - A held cabin lists each special meal that a message has named for it, even at 0, until an `ONLY` leaves it out. A loss after that `ONLY` lists it again, as `?`.
 - The crew's special meals follow the same rule as the passengers'.
+- A line ends with LF or CR LF, so `ReadHeading` refuses a heading that only has spaces or a CR after it.
 - A cabin may take several lines of a message, but a message that gives the same count twice is refused. So is an order that has a change in it, and a flight of another airline.
 - A count or an amendment number in a message is at most 4,294,967,295. A two-digit year is from 2000 to 2099. A reference is made of letters, digits and `-/._`. QX0417 is the same flight as QX417.
 - Legs are listed by date, and then alphabetically by flight and route, which needn't be the order in which they're flown. A cabin that's been cancelled is listed with a total of 0.

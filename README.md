@@ -53,7 +53,9 @@ for _, line := range confirmation.Cabins {
 }
 ```
 
-`ReadHeading` gives a message's order reference and amendment number, for filing it. If a message can't be read, `Confirm` returns a `*MessageError` that says where. To go on without a bad amendment, leave out every copy of it, and pass its number as the last argument, or the highest if there are several. It then counts as missing even if it was the latest. A readable copy that you leave in is trusted, though the bad one may have said something else, so only keep it if the airline says that it's the right one.
+`ReadHeading` gives a message's order reference and amendment number, for filing it, whatever is wrong below the heading. It refuses a heading that has no line end after it, since `AMD A7 1` may be all that's left of `AMD A7 12`. Ask the airline which message that was. Other damage to a number or a reference can't be seen if it leaves one that can be read, as when 12 arrives as 13, or as 2.
+
+If a message can't be read, `Confirm` returns a `*MessageError` that says where. To go on without a bad amendment, leave out every copy of it, and pass its number as the last argument, or the highest if there are several. It then counts as missing even if it was the latest. A readable copy that you leave in is trusted, though the bad one may have said something else, so only keep it if the airline says that it's the right one.
 
 ## Messages
     ORDER A7                        AMD A7 2
@@ -85,7 +87,7 @@ These hold for what `confirm` returns, for any messages, once they've been read.
 The proofs begin with what the reader makes of each message, and end at the `Confirmation` value and its `is_complete`. They'd hold even if the reader misread or refused every message. They say nothing of a call that panics, or of a last amendment whose loss nobody reported.
 
 ## What's only tested
-- **Reading the messages,** including which are refused, and which leg, cabin and sign a count has. tests/reading.tests reads generated amendments in many layouts, checks that no line is passed over, and damages one at every position.
+- **Reading the messages,** including which are refused, and which leg, cabin and sign a count has. tests/reading.tests reads generated amendments in many layouts, checks that no line is passed over, and damages one at every position. It also cuts generated headings at every position.
 - **Writing the text,** the order of services, cabins and special meals, and which unknown special meals a held cabin names before `OTHERS ?`. tests/model.tests compares the whole text of generated confirmations, over several legs and services, with a plain model's. tests/profiles.tests does so for one cabin, with generated codes and counts of any size.
 - **The Go wrapper and the command.** Their tests, which test/hosts.sh runs, compare the fields of generated confirmations with their text, and include concurrent callers and an order of 100,000 legs.
 

@@ -68,7 +68,8 @@ fn read_amendments(profile: Profile, reference: Str, messages: [Text]) -> List<A
   received
 }
 
-// Reads just a message's first line, so that a mailbox can file it with its order.
+// Reads just a message's first line, so that a mailbox can file it with its order. A line that has
+// no line end after it is refused, since it may have been cut short.
 export fn read_heading(message: Str) -> Heading fails Refusal { reader.read_heading(message) }
 
 // Writes a confirmation as a message, with a newline after each line.

@@ -128,7 +128,12 @@ test "an amendment that names a leg and no meals isn't taken to change nothing" 
 }
 
 test "a heading that's cut short isn't taken for another amendment's or another order's" {
-  expect read_heading(each("AMD A7 1", "ORDER A")) fails Refusal { line: 1, .. }
+  expect read_heading(each("AMD A7 1", "ORDER A")) fails Refusal {
+    problem: :cut_heading,
+    line: 1,
+    ..,
+  }
+
   expect read_heading("AMD A7 12\nQX4") == Heading { reference: "A7", amendment: 12 }
 }
 

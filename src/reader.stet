@@ -22,7 +22,13 @@ fn Line.refusal(self, problem: Problem, word: Str = "") -> Refusal {
 
 pub fn read_heading(message: Str) -> Heading {
   upper = message.upper_ascii()
-  heading_of(lines_of(upper)[0])
+  lines = lines_of(upper)
+  heading = heading_of(lines[0])
+
+  // AMD A7 12 could have been cut to AMD A7 1. Where a whole message is read, its END shows that it
+  // wasn't, but here only the line's own end can.
+  if message.count("\n") < lines[0].number { fail lines[0].refusal(:cut_heading) }
+  heading
 }
 
 pub fn read_order(profile: Profile, message: Str) -> Order {

@@ -49,14 +49,14 @@ test "an amendment has to have the whole of its order's reference" {
 
 test "a reference is made of letters, digits and four marks" {
   mark = Char(u8(each(33..127)))
-  heading = read_heading("ORDER A{mark}7") catch _ { Heading { reference: "", amendment: none } }
+  heading = read_heading("ORDER A{mark}7\n") catch _ { Heading { reference: "", amendment: none } }
   allowed = "ABCDEFGHIJKLMNOPQRSTUVWXYZabcdefghijklmnopqrstuvwxyz0123456789-/._"
   expect heading.reference == if allowed.contains("{mark}") { "A{mark}7".upper_ascii() } else { "" }
 }
 
 test "a heading can be read when the rest can't" {
   expect read_heading("amd a7 02\n%%%") == Heading { reference: "A7", amendment: 2 }
-  expect read_heading("ORDER A7") == Heading { reference: "A7", amendment: none }
+  expect read_heading("ORDER A7\n") == Heading { reference: "A7", amendment: none }
   damaged = each(
     "",
     " \n",

@@ -17,6 +17,7 @@ pub table Problem  | explanation: Str {
   repeated_count   | "the message already gives this count"
   no_end           | "there's no END, so the message may have been cut short"
   after_end        | "nothing may follow END"
+  cut_heading      | "the heading has no line end after it, so it may have been cut short"
 }
 
 pub data Refusal {

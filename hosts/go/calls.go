@@ -52,7 +52,8 @@ func Confirm(profile Profile, order string, amendments []string, sentThrough uin
 	return goConfirmation(confirmation, text, bool(*complete)), nil
 }
 
-// ReadHeading reads just a message's first line, so that a mailbox can file it with its order.
+// ReadHeading reads just a message's first line, so that a mailbox can file it with its order. A
+// line that has no line end after it is refused, since it may have been cut short.
 func ReadHeading(message string) (Heading, error) {
 	s := openSession()
 	defer s.close()

@@ -120,3 +120,11 @@ func TestReadHeading(t *testing.T) {
 		expectEqual(t, err != nil, message == "")
 	}
 }
+
+func TestAHeadingThatMayHaveBeenCutIsRefused(t *testing.T) {
+	for _, message := range []string{"AMD A7 1", "ORDER A"} {
+		got, err := ReadHeading(message)
+		expectEqual(t, got, Heading{})
+		expectEqual[error](t, err, &MessageError{-1, 1, "", "the heading has no line end after it, so it may have been cut short"})
+	}
+}
