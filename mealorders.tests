@@ -127,6 +127,22 @@ test "an amendment that names a leg and no meals isn't taken to change nothing" 
   }
 }
 
+test "an amendment with no legs isn't taken to change nothing" {
+  expect confirm(airline(), order, ["AMD A7 1\nEND"]) fails Refusal {
+    line: 2,
+    amendment_index: some(0),
+    ..,
+  }
+}
+
+test "an order with no legs isn't confirmed" {
+  expect confirm(airline(), "ORDER A7\nEND", []) fails Refusal {
+    line: 2,
+    amendment_index: none,
+    ..,
+  }
+}
+
 test "a heading that's cut short isn't taken for another amendment's or another order's" {
   expect read_heading(each("AMD A7 1", "ORDER A")) fails Refusal {
     problem: :cut_heading,
