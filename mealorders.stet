@@ -23,6 +23,9 @@ export fn confirm(
     }
   }
 
+  // The kitchen is never sent a confirmation with nothing on it.
+  claim if succeeds { result.cabins.size > 0 }
+
   // An order is confirmed from all of its messages, and is refused only if one of them is.
   claim if reader.read_order(profile, order) returns original {
     if read_amendments(profile, original.reference, amendments) returns received {

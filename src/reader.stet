@@ -20,6 +20,9 @@ fn Line.refusal(self, problem: Problem, word: Str = "") -> Refusal {
   Refusal { problem, line: @number, word }
 }
 
+// Every slot is on a leg, so it's enough that there is one.
+spec fn names_a_leg(instructions: Instructions) -> Bool { instructions.size > 0 }
+
 pub fn read_heading(message: Str) -> Heading {
   upper = message.upper_ascii()
   lines = lines_of(upper)
@@ -32,6 +35,8 @@ pub fn read_heading(message: Str) -> Heading {
 }
 
 pub fn read_order(profile: Profile, message: Str) -> Order {
+  claim if succeeds { names_a_leg(result.instructions) }
+
   upper = message.upper_ascii()
   lines = lines_of(upper)
   heading = heading_of(lines[0])
@@ -40,6 +45,8 @@ pub fn read_order(profile: Profile, message: Str) -> Order {
 }
 
 pub fn read_amendment(profile: Profile, reference: Str, message: Str) -> Amendment {
+  claim if succeeds { names_a_leg(result.instructions) }
+
   upper = message.upper_ascii()
   lines = lines_of(upper)
   heading = heading_of(lines[0])
