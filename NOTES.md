@@ -1,10 +1,9 @@
 # Notes
 
 ## Open questions
-The ticket settles these two, and each goes when its fault is fixed.
+The ticket settles this one, and it goes when its fault is fixed.
 
 7. **May an amendment give counts for a leg or a cabin that wasn't ordered?** Yes, since that's how one is added. But a mistyped date, or a new route, then shows up as an extra leg in a COMPLETE confirmation, and the leg that was meant keeps its old meals. Even `DIN Y +3` confirms 3 trays there. The alternative is to hold a new leg unless the amendment marks it as new.
-8. **May a message have no legs at all?** Yes. Such an order is COMPLETE with no trays, and such an amendment uses up its number and changes nothing. If an airline cancels a whole order that way, it should be refused instead.
 
 ## Rules that must always hold
 1. Ordinary and special trays add up exactly to each cabin's confirmed total, and no number of trays is negative.
@@ -13,6 +12,7 @@ The ticket settles these two, and each goes when its fault is fixed.
 4. A missing amendment blocks every count that no later replacement has restated. Whatever it turns out to say, what was confirmed without it is still right.
 5. No meal is dropped silently. Every cabin that was ordered is confirmed or held, and a message that can't be read in full is refused.
 6. Crew trays never count toward a passenger cabin.
+7. A message that names no leg is never accepted.
 
 ## Other rules
 - The library reads one format of its own, and the airline's profile supplies the codes and the conventions.

@@ -66,6 +66,7 @@ If a message can't be read, `Confirm` returns a `*MessageError` that says where.
     END                             END
 
 - The first line gives the order's reference, and an amendment's number, from 1. The last is `END`. Case, blank lines and extra spaces don't matter.
+- A message needs at least one leg. An airline with nothing to change can send a leg with `DIN Y +0`.
 - A leg's line applies to the lines below it, up to the next leg, and there has to be at least one. Each of those has a service, a cabin or `CREW`, the cabin's figure if it's given, and then any special meals with their counts. The codes have to be in the profile.
 - The profile says whether the figure is the cabin's total, with the special meals included, or its ordinary meals, with the special meals added.
 - In an amendment, `+3` and `-3` are changes, `=40` is a replacement, and the profile says which a bare `40` is. Counts that aren't named stay as they were.
@@ -74,6 +75,7 @@ If a message can't be read, `Confirm` returns a `*MessageError` that says where.
 ## What's proved
 These hold for what `confirm` returns, for any messages, once they've been read. The claims are in mealorders.stet, src/confirmations.stet and proved.stet.
 - Every amendment that's passed in is used. The confirmation runs through the highest of their numbers and `sent_through`, and an order is refused just when one of its messages can't be read.
+- Each message that's accepted has been read as naming at least one leg, and no confirmation is empty.
 - Ordinary and special trays add up exactly to each confirmed total. None is negative, and no special meal is listed twice.
 - Each count that's reported is what the order and its amendments, applied in order of number, give for that cabin. The airline's figure is the total if specials are included, and the ordinary trays if they're added. No meal that's ordered for the crew or another cabin enters it, though a dispute about any cabin blocks them all.
 - Each cabin that any message gives a count or an `ONLY` for has exactly one line, and no other has any. Legs are in order of date, flight and route, each with its lines together.

@@ -135,6 +135,11 @@ test "an amendment with no legs isn't taken to change nothing" {
   }
 }
 
+test "an airline with nothing to change can send +0" {
+  confirmation = confirm(airline(), order, [amendment(1, "DIN Y +0")])
+  expect confirmation.is_complete() and confirmation.cabins == confirm(airline(), order, []).cabins
+}
+
 test "an order with no legs isn't confirmed" {
   expect confirm(airline(), "ORDER A7\nEND", []) fails Refusal {
     line: 2,
@@ -212,9 +217,9 @@ test "legs of one day keep their own meals, and go alphabetically by flight and 
     """
 }
 
-test "a confirmation carries its order's reference, even if nothing was ordered" {
-  expect write_confirmation(confirm(airline(), "order b2/x\nend", []))
-    == "CONFIRM B2/X COMPLETE\nEND\n"
+test "a confirmation carries its order's reference, even if no trays were ordered" {
+  expect write_confirmation(confirm(airline(), "order b2/x\n{leg}\ndin y 0\nend", []))
+    == "CONFIRM B2/X COMPLETE\n{leg}\nDIN Y TOTAL 0 ORDINARY 0\nEND\n"
 }
 
 test "a partial confirmation says what's lost, and why each cabin is held" {

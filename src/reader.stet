@@ -96,6 +96,9 @@ fn read_body(profile: Profile, lines: [Line], is_order: Bool) -> Instructions {
     else fail lines[lines.size - 1].refusal(:no_end)
   if lines.get(end + 1) is some(extra) { fail extra.refusal(:after_end, extra.first) }
 
+  // An empty message may be meant to cancel everything, or may have lost its body.
+  if end == 1 { fail lines[end].refusal(:empty_message) }
+
   var instructions = Instructions(), leg: Leg? = none
 
   // A leg with no meals may be meant as cancelled, or as sharing the next leg's meals, so it's

@@ -124,6 +124,13 @@ test "a leg with no meals is refused on its own line, even if it had some earlie
     and refusal == Refusal { problem: :no_meals, line: 4, word: "QX417/08JAN27" }
 }
 
+test "a message with no legs is refused at its END" {
+  empty = Refusal { problem: :empty_message, line: 4, word: "" }
+  expect read_order(airline(), "\nORDER A7\n \nend\n\n") fails Refusal(refusal) and refusal == empty
+  expect read_amendment(airline(), "A7", "AMD A7 1\n\n\nEND") fails Refusal(refusal)
+    and refusal == empty
+}
+
 test "a message that's cut short anywhere is refused" {
   message = "ORDER A7\nQX417/08JAN27 LHR-JFK\nDIN Y 210 VGML 12\nEND"
   expect read_order(airline(), message[..each(0..message.size)]) fails Refusal { .. }

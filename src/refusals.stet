@@ -18,6 +18,7 @@ pub table Problem  | explanation: Str {
   no_end           | "there's no END, so the message may have been cut short"
   after_end        | "nothing may follow END"
   cut_heading      | "the heading has no line end after it, so it may have been cut short"
+  empty_message    | "a message needs at least one leg"
 }
 
 pub data Refusal {

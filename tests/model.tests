@@ -209,6 +209,25 @@ fn Model.text(self, rule: SpecialRule) -> Text {
   "CONFIRM A7{through} {if is_partial { "PARTIAL" } else { "COMPLETE" }}\n{body}END\n"
 }
 
+// A message has to have a leg, so an airline with nothing to say sends +0, or orders 0.
+fn with_a_leg(message: Message, places: [Place]) -> Message {
+  if message[..places.size].any(line => not line_text(line, false).is_empty()) { return message }
+
+  var sendable = message
+  figure = Count { sign: :plus, meals: 0 }
+  sendable[0] = Line { figure, kosher: none, vegetarian: none, is_only: false }
+  sendable
+}
+
+fn Sent.with_legs(self, places: [Place]) -> Sent {
+  message = with_a_leg(@message, places)
+  :garbled_copy(line) = @fate else return Sent { message, fate: @fate }
+
+  var garbled = copy message
+  garbled[0] = line
+  Sent { message, fate: :garbled_copy(with_a_leg(garbled, places)[0]) }
+}
+
 // The messages that arrive, in a random order.
 fn deliver(places: [Place], sent: [Sent]) -> List<Text> {
   var mailbox = List<Text>()
@@ -235,13 +254,15 @@ fn deliver(places: [Place], sent: [Sent]) -> List<Text> {
 
 test "a confirmation agrees with a plain model" (
   drawn: [Place; 4],
-  order: Message,
-  sent: List<Sent>,
+  drawn_order: Message,
+  drawn_amendments: List<Sent>,
   rule: SpecialRule,
   style: AmendmentStyle,
 ) {
   var places = List<Place>()
   for place in drawn { places.push_unique(place) }
+  order = with_a_leg(drawn_order, places)
+  sent = drawn_amendments.map(amendment => amendment.with_legs(places))
   profile = Profile { ..airline(rule, style), cabins: ["Y", "J"] }
   order_text = message_text("ORDER A7", places, order)
 

@@ -60,7 +60,9 @@ func TestEachConventionReachesTheLibrary(t *testing.T) {
 
 func TestAProfileHasNoDefaultConventions(t *testing.T) {
 	for _, airline := range []Profile{{SpecialRule: SpecialsAdded}, {AmendmentStyle: Changes}} {
-		if _, err := Confirm(airline, "ORDER A7\nEND", nil, 0); err == nil {
+		airline.Airline, airline.Services = profile.Airline, profile.Services
+		airline.Cabins, airline.Specials = profile.Cabins, profile.Specials
+		if _, err := Confirm(airline, order, nil, 0); err == nil {
 			t.Errorf("%+v was accepted", airline)
 		}
 	}
@@ -111,6 +113,13 @@ func TestARefusalSaysWhere(t *testing.T) {
 		t.Fatal(err)
 	}
 	expectEqual(t, refusal.AmendmentIndex, -1)
+}
+
+func TestAMessageWithNoLegsIsRefused(t *testing.T) {
+	_, err := Confirm(profile, order, []string{"AMD A7 1\nEND"}, 0)
+	expectEqual[error](t, err, &MessageError{0, 2, "", "a message needs at least one leg"})
+	_, err = Confirm(profile, "ORDER A7\nEND", nil, 0)
+	expectEqual[error](t, err, &MessageError{-1, 2, "", "a message needs at least one leg"})
 }
 
 func TestReadHeading(t *testing.T) {

@@ -54,6 +54,9 @@ func randomMessage(random *rand.Rand, heading string, signs ...string) string {
 			text += leg + "\n" + meals
 		}
 	}
+	if text == heading+"\n" {
+		return randomMessage(random, heading, signs...) // A message needs a leg.
+	}
 	return text + "END"
 }
 
