@@ -22,7 +22,7 @@ The ticket settles this one, and it goes when its fault is fixed.
 - The messages can't show that the last amendment was lost. The caller may pass the highest number that it knows was sent, and the confirmation names the last amendment that it covers.
 - A leg with no meals below it is refused, since it might cancel the leg, share the next leg's meals, or say that nothing has changed.
 - A confirmation is PARTIAL while any amendment is missing or disputed, even if every listed cabin has been restated, since the lost one may have added a cabin or a leg.
-- Two copies of an amendment are the same if they give the same changes, replacements and `ONLY`s, however they're spelled or laid out, so -0 is the same as +0. A further copy doesn't settle a dispute. The caller has to drop the wrong one.
+- Two copies of an amendment are the same if they give the same changes, replacements and `ONLY`s, and mark the same legs `NEW`, however they're spelled or laid out. So -0 is the same as +0, but a `NEW` that only one copy has makes a dispute, even on a leg that's already ordered. A further copy doesn't settle a dispute. The caller has to drop the wrong one.
 - A count that a change takes below zero stays unknown until it's replaced, even if a later change would bring it back. Too many special meals only matter after the last amendment.
 - A count that's never been given is 0. An amendment may add a leg, a service, a cabin or a special meal.
 - A held cabin lists each special meal that a message has named for it, even at 0, until an `ONLY` leaves it out. A loss after that `ONLY` lists it again, as `?`.

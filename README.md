@@ -68,6 +68,7 @@ If a message can't be read, `Confirm` returns a `*MessageError` that says where.
 - The first line gives the order's reference, and an amendment's number, from 1. The last is `END`. Case, blank lines and extra spaces don't matter.
 - A message needs at least one leg. An airline with nothing to change can send a leg with `DIN Y +0`.
 - A leg's line applies to the lines below it, up to the next leg, and there has to be at least one. Each of those has a service, a cabin or `CREW`, the cabin's figure if it's given, and then any special meals with their counts. The codes have to be in the profile.
+- An amendment that adds a leg ends the leg's line with `NEW`, as in `QX417/09JAN27 LHR-JFK NEW`. That changes no count and restates none, and it's harmless in the order or on a leg that's already ordered. If a message gives a leg's line twice, one `NEW` is enough. A new service, cabin or special meal needs no mark.
 - The profile says whether the figure is the cabin's total, with the special meals included, or its ordinary meals, with the special meals added.
 - In an amendment, `+3` and `-3` are changes, `=40` is a replacement, and the profile says which a bare `40` is. Counts that aren't named stay as they were.
 - `ONLY` says that the cabin has no special meals besides those that this message names. So `DIN Y =0 ONLY` cancels a cabin. If a bare number is a change, that needs its `=`.

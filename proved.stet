@@ -46,26 +46,29 @@ proof fn agreed_copies_carry_over(a: [Amendment], b: [Amendment], number: Int) {
   require every amendment in a { b.has(amendment) }
   require every amendment in b { a.has(amendment) }
   claim if first_copy(a, number) is some(in_a) and not copies_differ(a, number) {
-    first_copy(b, number) is some(in_b)
-      and a[in_a].instructions == b[in_b].instructions
-      and not copies_differ(b, number)
+    first_copy(b, number) is some(in_b) and a[in_a] == b[in_b] and not copies_differ(b, number)
   }
 
   if first_copy(a, number) is some(in_a)
       and first_copy(b, number) is some(in_b)
       and not copies_differ(a, number) {
-    first = a[in_a].instructions
+    prove every i in 0..b.size { b[i].number != number or a[in_a] == b[i] } by {
+      if a.find(b[i]) is some(same) { amendment_equality_carries_over(a[same], a[in_a], b[i]) }
+    }
 
-    equality_carries_over(b[in_b].instructions, first, b[in_b].instructions)
-    prove every i in 0..b.size {
-      b[i].number != number or b[i].instructions == b[in_b].instructions
-    } by {
-      equality_carries_over(b[i].instructions, first, b[i].instructions)
+    prove every i in 0..b.size { b[i].number != number or b[i] == b[in_b] } by {
+      amendment_equality_carries_over(a[in_a], b[i], b[in_b])
     }
   }
 }
 
-// Equal Maps may hold their entries in different orders, so this has to be proved.
+// Equal Maps and Sets may hold their entries in different orders, so these have to be proved.
+proof fn amendment_equality_carries_over(a: Amendment, b: Amendment, c: Amendment) {
+  claim if a == b and a == c { b == c }
+
+  equality_carries_over(a.instructions, b.instructions, c.instructions)
+}
+
 proof fn equality_carries_over(a: Instructions, b: Instructions, c: Instructions) {
   claim if a == b and a == c { b == c }
 

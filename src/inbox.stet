@@ -1,9 +1,15 @@
 // Sorts out the amendments that arrived, which may be repeated, out of order or missing.
-import ./slots { Instructions }
+import ./slots { Instructions, Leg }
 
 pub type AmendmentNumber = u32 where it >= 1
 
-pub data Amendment { number: AmendmentNumber, instructions: Instructions }
+// Two copies of an amendment say the same if they're equal.
+pub data Amendment {
+  number: AmendmentNumber,
+  instructions: Instructions,
+  // The legs that it marks NEW.
+  new_legs: Set<Leg> = Set(),
+}
 
 // A run of amendments that never arrived, with both ends included.
 pub data Gap { first: Int, last: Int }
@@ -13,9 +19,8 @@ pub spec fn first_copy(amendments: [Amendment], number: Int) -> Int? {
 }
 
 pub spec fn copies_differ(amendments: [Amendment], number: Int) -> Bool {
-  first_copy(amendments, number) is some(first) and any other in amendments {
-    other.number == number and other.instructions != amendments[first].instructions
-  }
+  first_copy(amendments, number) is some(first)
+    and any other in amendments { other.number == number and other != amendments[first] }
 }
 
 // The gaps are the numbers up to `through` that never arrived. They're in order, and as few as can
@@ -70,13 +75,12 @@ pub fn Inbox.of(amendments: [Amendment]) -> Inbox {
     invariant every number: Int {
       disputed.has(number)
         == (first_copies.get(number) is some(first) and any i in 0..at {
-          amendments[i].number == number
-            and amendments[i].instructions != amendments[first].instructions
+          amendments[i].number == number and amendments[i] != amendments[first]
         })
     }
 
     if first_copies.get(amendment.number) is some(first) {
-      if amendment.instructions != amendments[first].instructions { disputed.add(amendment.number) }
+      if amendment != amendments[first] { disputed.add(amendment.number) }
     } else {
       first_copies[amendment.number] = at
     }

@@ -13,6 +13,9 @@ pub data Heading { reference: Text, amendment: AmendmentNumber? }
 
 pub data Order { reference: Text, instructions: Instructions }
 
+// What's between a message's heading and its END.
+type Body { instructions: Instructions, new_legs: Set<Leg> }
+
 // A line that isn't blank.
 type Line { number: Int, first: Str, rest: List<Str> }
 
@@ -41,7 +44,10 @@ pub fn read_order(profile: Profile, message: Str) -> Order {
   lines = lines_of(upper)
   heading = heading_of(lines[0])
   if heading.amendment is not none { fail lines[0].refusal(:not_an_order, lines[0].first) }
-  Order { reference: heading.reference, instructions: read_body(profile, lines, is_order: true) }
+
+  // NEW adds nothing here, since each leg that the order lists is ordered.
+  body = read_body(profile, lines, is_order: true)
+  Order { reference: heading.reference, instructions: body.instructions }
 }
 
 pub fn read_amendment(profile: Profile, reference: Str, message: Str) -> Amendment {
@@ -52,7 +58,8 @@ pub fn read_amendment(profile: Profile, reference: Str, message: Str) -> Amendme
   heading = heading_of(lines[0])
   number = heading.amendment else fail lines[0].refusal(:not_an_amendment, lines[0].first)
   if heading.reference != reference { fail lines[0].refusal(:other_order, heading.reference) }
-  Amendment { number, instructions: read_body(profile, lines, is_order: false) }
+  body = read_body(profile, lines, is_order: false)
+  Amendment { number, instructions: body.instructions, new_legs: body.new_legs }
 }
 
 fn lines_of(message: Str) -> List<Line> {
@@ -89,7 +96,7 @@ fn read_amendment_number(digits: Str) -> AmendmentNumber? {
 }
 
 // Reads the lines from after the heading to END.
-fn read_body(profile: Profile, lines: [Line], is_order: Bool) -> Instructions {
+fn read_body(profile: Profile, lines: [Line], is_order: Bool) -> Body {
   require lines.size > 0
 
   end = lines.find_where(line => line.first == "END" and line.rest.is_empty())
@@ -99,7 +106,7 @@ fn read_body(profile: Profile, lines: [Line], is_order: Bool) -> Instructions {
   // An empty message may be meant to cancel everything, or may have lost its body.
   if end == 1 { fail lines[end].refusal(:empty_message) }
 
-  var instructions = Instructions(), leg: Leg? = none
+  var instructions = Instructions(), new_legs = Set<Leg>(), leg: Leg? = none
 
   // A leg with no meals may be meant as cancelled, or as sharing the next leg's meals, so it's
   // refused. This is the refusal for the latest leg, until it has had some.
@@ -111,7 +118,9 @@ fn read_body(profile: Profile, lines: [Line], is_order: Bool) -> Instructions {
       read_counts(profile, line, is_order, edit instructions.get_or_insert(slot, Instruction {}))
       no_meals = none
     } else if line.first.has('/') {
-      leg = read_leg(profile, line)
+      (named, is_new) = read_leg(profile, line)
+      if is_new { new_legs.add(named) }
+      leg = named
       if no_meals is some(refusal) { fail refusal }
       no_meals = line.refusal(:no_meals, line.first)
     } else {
@@ -120,18 +129,21 @@ fn read_body(profile: Profile, lines: [Line], is_order: Bool) -> Instructions {
   }
 
   if no_meals is some(refusal) { fail refusal }
-  instructions
+  Body { instructions, new_legs }
 }
 
-fn read_leg(profile: Profile, line: Line) -> Leg {
+// Returns the leg, and whether the line marks it NEW.
+fn read_leg(profile: Profile, line: Line) -> (Leg, Bool) {
   (flight, date_word) = line.first.cut('/')
   airline = profile.airline.upper_ascii()
   digits = flight.strip_prefix(airline) else fail line.refusal(:other_airline, flight)
   number = words.read_flight_number(digits) else fail line.refusal(:bad_leg, line.first)
   date = words.read_date(date_word else "") else fail line.refusal(:bad_leg, line.first)
-  [route] = line.rest else fail line.refusal(:bad_leg, line.rest.get(1) else "")
+  route = line.rest.first() else fail line.refusal(:bad_leg)
+  is_new = line.rest.get(1) == "NEW"
+  if line.rest.get(if is_new { 2 } else { 1 }) is some(extra) { fail line.refusal(:bad_leg, extra) }
   (origin, destination) = words.read_route(route) else fail line.refusal(:bad_leg, route)
-  Leg { date, flight: airline + number, origin, destination }
+  (Leg { date, flight: airline + number, origin, destination }, is_new)
 }
 
 fn read_cabin(profile: Profile, line: Line) -> Cabin {

@@ -92,6 +92,12 @@ test "a bad line is refused, with its number and the word at fault" {
     ("QX417/08JAN27", Problem.bad_leg, ""),
     ("QX417/08JAN27 LHRJFK", Problem.bad_leg, "LHRJFK"),
     ("QX417/08JAN27 LHR-JFK DIN Y 5", Problem.bad_leg, "DIN"),
+    ("QX417/08JAN27 NEW", Problem.bad_leg, "NEW"),
+    ("QX417/08JAN27 NEW LHR-JFK", Problem.bad_leg, "LHR-JFK"),
+    ("QX417/08JAN27 LHR-JFK NEWS", Problem.bad_leg, "NEWS"),
+    ("QX417/08JAN27 LHR-JFK NEW NEW", Problem.bad_leg, "NEW"),
+    ("QX417/08JAN27 LHR-JFK NEW DIN Y 5", Problem.bad_leg, "DIN"),
+    ("DIN Y 5 NEW", Problem.unknown_special, "NEW"),
   )
 
   expect order_with(meals) fails Refusal(refusal) and refusal == Refusal { problem, line: 3, word }
@@ -119,7 +125,8 @@ test "a message that doesn't hang together is refused" {
 }
 
 test "a leg with no meals is refused on its own line, even if it had some earlier" {
-  (leg, below) = ("QX417/08JAN27 LHR-JFK", each("", "QX418/09JAN27 JFK-LHR\nDIN Y 5"))
+  leg = "QX417/08JAN27 LHR-JFK{each("", " NEW")}"
+  below = each("", "QX418/09JAN27 JFK-LHR\nDIN Y 5")
   expect order_with("DIN Y 5\n{leg}\n{below}") fails Refusal(refusal)
     and refusal == Refusal { problem: :no_meals, line: 4, word: "QX417/08JAN27" }
 }

@@ -11,5 +11,5 @@ pub type Cabin = passengers(Text) | crew
 // One cabin at one service on one leg.
 pub data Slot { leg: Leg, service: Text, cabin: Cabin }
 
-// All that an order or an amendment says. Two messages say the same if these are equal.
+// All that an order or an amendment says about meals.
 pub type Instructions = Map<Slot, Instruction>

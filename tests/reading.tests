@@ -21,7 +21,7 @@ table Service | code: Str {
 
 type Eaters = first | economy | crew
 type Said = figure(Entry) | kosher(Entry) | vegetarian(Entry) | only
-type Item { is_return: Bool, service: Service, eaters: Eaters, said: Said }
+type Item { is_return: Bool, is_new: Bool, service: Service, eaters: Eaters, said: Said }
 
 fn Trip.leg(self) -> Leg {
   date = time.Date.of(2000, 1, 1)?.plus_days(@day) else panic("it's in the century")
@@ -84,6 +84,7 @@ test "an amendment is read as it was meant, in any layout, unless it gives a cou
   items: List<Item>,
 ) {
   var text = "AMD A7 {zeros()}{number}", instructions = Instructions(), previous: Slot? = none
+  var new_legs = Set<Leg>()
   for item in items {
     leg = if item.is_return { homeward.leg() } else { outward.leg() }
     service = item.service.code
@@ -94,8 +95,13 @@ test "an amendment is read as it was meant, in any layout, unless it gives a cou
     }
 
     slot = Slot { leg, service, cabin }
-    if previous != slot or item.said is :figure(_) or Sim.below(3) == 2 {
-      if previous?.leg != leg or Sim.below(3) == 2 { text.add("\n{leg_line(leg)}") }
+    if item.is_new or previous != slot or item.said is :figure(_) or Sim.below(3) == 2 {
+      if item.is_new or previous?.leg != leg or Sim.below(3) == 2 { text.add("\n{leg_line(leg)}") }
+      if item.is_new {
+        text.add(" NEW")
+        new_legs.add(leg)
+      }
+
       text.add("{"\n".repeat(1 + Sim.below(2))}{service} {code}")
     }
 
@@ -109,7 +115,7 @@ test "an amendment is read as it was meant, in any layout, unless it gives a cou
       return
     }
 
-    expect read_amendment(airline(), "A7", message) == Amendment { number, instructions }
+    expect read_amendment(airline(), "A7", message) == Amendment { number, instructions, new_legs }
   }
 }
 
@@ -170,7 +176,7 @@ const sample = """
   QX417A/18JAN27 LHR-JFK
   DIN Y 210 VGML +9 ONLY KSML -1
 
-  QX418/19JAN27 JFK-LHR
+  QX418/19JAN27 JFK-LHR NEW
   BRK CREW =13
   END
   """

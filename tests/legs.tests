@@ -1,0 +1,52 @@
+// Legs that an amendment adds, on purpose or by mistake.
+import ../mealorders { confirm, write_confirmation }
+import ../src/samples { airline }
+
+const ordered_leg = "QX417/08JAN27 LHR-JFK"
+const next_day = "QX417/09JAN27 LHR-JFK"
+const order = "ORDER A7\n{ordered_leg}\nDIN Y 200 VGML 9\nEND"
+
+fn amendment(number: Int, leg: Str, meals: Str) -> Text { "AMD A7 {number}\n{leg}\n{meals}\nEND" }
+
+fn confirmed(amendments: [Text]) -> Text {
+  write_confirmation(confirm(airline(:included, :changes), order, amendments))
+}
+
+test "an amendment adds a leg by marking it NEW" {
+  expect confirmed([amendment(1, "{next_day} NEW", "DIN Y =190")]) == """
+    CONFIRM A7 THROUGH AMD 1 COMPLETE
+    QX417/08JAN27 LHR-JFK
+    DIN Y TOTAL 200 ORDINARY 191 VGML 9
+    QX417/09JAN27 LHR-JFK
+    DIN Y TOTAL 190 ORDINARY 190
+    END
+
+    """
+}
+
+test "NEW restates nothing on a leg that's already ordered" {
+  expect confirmed([amendment(1, "{ordered_leg} NEW", "DIN Y +5")]) == """
+    CONFIRM A7 THROUGH AMD 1 COMPLETE
+    QX417/08JAN27 LHR-JFK
+    DIN Y TOTAL 205 ORDINARY 196 VGML 9
+    END
+
+    """
+}
+
+test "NEW is harmless in the order" {
+  marked = order.replace(ordered_leg, "{ordered_leg} NEW")
+  expect confirm(airline(), marked, []) == confirm(airline(), order, [])
+}
+
+test "copies that mark different legs are disputed, even if the leg is already ordered" {
+  leg = each(next_day, ordered_leg)
+  copies: List<Text> = [amendment(1, "{leg} NEW", "DIN Y =190"), amendment(1, leg, "DIN Y =190")]
+  expect confirm(airline(), order, copies).disputed == [1]
+}
+
+test "copies that mark the same legs agree, whichever lines they mark" {
+  first = amendment(1, "{next_day} NEW", "DIN Y 1\n{next_day}\nDIN J 2\n{ordered_leg} NEW\nDIN J 3")
+  second = amendment(1, "{ordered_leg} NEW", "DIN J 3\n{next_day} NEW\nDIN J 2\nDIN Y 1")
+  expect confirm(airline(), order, [first, second]).is_complete()
+}
