@@ -1,6 +1,6 @@
 // Laws about repeated and missing amendments. They're stated of `expected`, or of any confirmation
 // that `is_right`, as `confirm`'s is proved to be.
-import ./src/book { entry_for, expected, is_ordered }
+import ./src/book { entry_for, expected, is_mentioned }
 import ./src/confirmations { CabinLine, Confirmation }
 import ./src/inbox { Amendment, copies_differ, first_copy, is_in_a_gap }
 import ./src/reader { Order }
@@ -272,7 +272,7 @@ proof fn with_no_loss(
 ) {
   spec count = expected(order, amendments, through, slot, meal)
   claim if nothing_is_lost(amendments, through) {
-    count is not :blocked and (count == :known(0) or is_ordered(order, amendments, through, slot))
+    count is not :blocked and (count == :known(0) or is_mentioned(order, amendments, through, slot))
   }
 
   if through > 0 { with_no_loss(order, amendments, through - 1, slot, meal) }

@@ -30,7 +30,7 @@ pub spec fn expected(
 }
 
 // Whether the order, or any copy of an amendment up to `through`, mentions this cabin.
-pub spec fn is_ordered(
+pub spec fn is_mentioned(
   order: Instructions,
   amendments: [Amendment],
   through: Int,
@@ -58,7 +58,7 @@ pub fn replay(order: Instructions, amendments: [Amendment], inbox: Inbox, throug
   }
 
   claim every slot: Slot {
-    result.tallies.has(slot) == is_ordered(order, amendments, through, slot)
+    result.tallies.has(slot) == is_mentioned(order, amendments, through, slot)
   }
 
   last_lost = inbox.last_lost(through)
@@ -71,7 +71,7 @@ pub fn replay(order: Instructions, amendments: [Amendment], inbox: Inbox, throug
     for at, amendment in amendments {
       invariant book.is_all_blocked()
       invariant every slot: Slot {
-        book.tallies.has(slot) == is_ordered(order, amendments[..at], last_lost, slot)
+        book.tallies.has(slot) == is_mentioned(order, amendments[..at], last_lost, slot)
       }
 
       if amendment.number <= last_lost { book.list_as_blocked(amendment.instructions) }
@@ -80,7 +80,7 @@ pub fn replay(order: Instructions, amendments: [Amendment], inbox: Inbox, throug
 
   for number in last_lost + 1..through + 1 {
     invariant every slot: Slot {
-      book.tallies.has(slot) == is_ordered(order, amendments, number - 1, slot)
+      book.tallies.has(slot) == is_mentioned(order, amendments, number - 1, slot)
     }
 
     invariant every slot: Slot, meal: Meal {

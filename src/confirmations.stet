@@ -1,5 +1,5 @@
 // Confirms or holds each cabin of an order whose messages have been read.
-import ./book { Book, expected, is_ordered, replay }
+import ./book { Book, expected, is_mentioned, replay }
 import ./inbox { Amendment, Gap, Inbox, lists_disputed, lists_missing }
 import ./profile { Profile, find_code }
 import ./reader { Order }
@@ -58,7 +58,7 @@ spec fn is_last(through: Int, amendments: [Amendment], sent_through: Int) -> Boo
     and (through == sent_through or any amendment in amendments { amendment.number == through })
 }
 
-// Each cabin that was ordered has one line, and no other cabin has any.
+// Each cabin that a message mentions has one line, and no other cabin has any.
 spec fn lists_cabins(
   lines: [CabinLine],
   order: Instructions,
@@ -66,7 +66,7 @@ spec fn lists_cabins(
   through: Int,
 ) -> Bool {
   lines.all_distinct(line => line.slot) and every slot: Slot {
-    is_ordered(order, amendments, through, slot) == any line in lines { line.slot == slot }
+    is_mentioned(order, amendments, through, slot) == any line in lines { line.slot == slot }
   }
 }
 
