@@ -1,6 +1,7 @@
 // Reads an airline's meal order with its amendments, and confirms the trays for each cabin.
 import ./src/confirmations { Confirmation }
 import ./src/inbox { Amendment }
+import ./src/legs { is_ordered }
 import ./src/profile { Profile }
 import ./src/reader { Heading }
 import ./src/refusals { Problem, Refusal }
@@ -20,6 +21,16 @@ export fn confirm(
   claim if succeeds {
     every line in result.cabins {
       if line.outcome is :confirmed(trays) { trays.adds_up() }
+    }
+  }
+
+  // No tray is confirmed on a leg unless the order lists it or an undisputed amendment marks it
+  // NEW.
+  claim if succeeds and reader.read_order(profile, order) returns original {
+    if read_amendments(profile, original.reference, amendments) returns received {
+      every line in result.cabins {
+        line.outcome is :held(_) or is_ordered(original.instructions, received, line.slot.leg)
+      }
     }
   }
 
