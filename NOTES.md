@@ -1,18 +1,17 @@
 # Notes
 
 ## Open questions
-The ticket settles this one, and it goes when its fault is fixed.
-
-7. **May an amendment give counts for a leg or a cabin that wasn't ordered?** Yes, since that's how one is added. But a mistyped date, or a new route, then shows up as an extra leg in a COMPLETE confirmation, and the leg that was meant keeps its old meals. Even `DIN Y +3` confirms 3 trays there. The alternative is to hold a new leg unless the amendment marks it as new.
+None.
 
 ## Rules that must always hold
 1. Ordinary and special trays add up exactly to each cabin's confirmed total, and no number of trays is negative.
 2. Special meals are counted once, inside the airline's figure or on top of it, as its profile says.
 3. An amendment repeated under the same number is applied once, and the order of arrival changes nothing.
 4. A missing amendment blocks every count that no later replacement has restated. Whatever it turns out to say, what was confirmed without it is still right.
-5. No meal is dropped silently. Every cabin that was ordered is confirmed or held, and a message that can't be read in full is refused.
+5. No meal is dropped silently. Every cabin that a message mentions is confirmed or held, and a message that can't be read in full is refused.
 6. Crew trays never count toward a passenger cabin.
 7. A message that names no leg is never accepted.
+8. No tray is confirmed on a leg unless the order lists that leg or an undisputed amendment marks it `NEW`.
 
 ## Other rules
 - The library reads one format of its own, and the airline's profile supplies the codes and the conventions.
@@ -23,8 +22,9 @@ The ticket settles this one, and it goes when its fault is fixed.
 - A leg with no meals below it is refused, since it might cancel the leg, share the next leg's meals, or say that nothing has changed.
 - A confirmation is PARTIAL while any amendment is missing or disputed, even if every listed cabin has been restated, since the lost one may have added a cabin or a leg.
 - Two copies of an amendment are the same if they give the same changes, replacements and `ONLY`s, and mark the same legs `NEW`, however they're spelled or laid out. So -0 is the same as +0, but a `NEW` that only one copy has makes a dispute, even on a leg that's already ordered. A further copy doesn't settle a dispute. The caller has to drop the wrong one.
+- A disputed amendment orders no leg, even one that all of its copies mark `NEW`. A loss doesn't undo a `NEW` in another amendment.
 - A count that a change takes below zero stays unknown until it's replaced, even if a later change would bring it back. Too many special meals only matter after the last amendment.
-- A count that's never been given is 0. An amendment may add a leg, a service, a cabin or a special meal.
+- A count that's never been given is 0.
 - A held cabin lists each special meal that a message has named for it, even at 0, until an `ONLY` leaves it out. A loss after that `ONLY` lists it again, as `?`.
 - The crew's special meals follow the same rule as the passengers'.
 - A line ends with LF or CR LF, so `ReadHeading` refuses a heading that only has spaces or a CR after it.

@@ -27,7 +27,7 @@ Leave out sample/amd1.txt, and only the cabin that amendment 2 restates in full 
     DIN CREW HELD (MISSING AMENDMENT) TOTAL 13 OTHERS ?
     END
 
-`?` is a count that isn't known, and `OTHERS ?` means that there may be special meals that no message in hand mentions. Copies of an amendment that say different things are listed as `DISPUTED AMD`, and hold cabins as a missing one does. A cabin is also held if a change took a count `BELOW ZERO`, or if it has `TOO MANY SPECIALS` for the total that includes them.
+`?` is a count that isn't known, and `OTHERS ?` means that there may be special meals that no message in hand mentions. Copies of an amendment that say different things are listed as `DISPUTED AMD`, and hold cabins as a missing one does. A cabin is also held if it's on a `LEG NOT ORDERED`, if a change took a count `BELOW ZERO`, or if it has `TOO MANY SPECIALS` for the total that includes them. The reason that's given is the first that applies, in that order, after `MISSING AMENDMENT`.
 
 ## Calling it from Go
 hosts/go is the Go module `mealorders`. Build the library as above, and point a `replace` line in your go.mod at that folder.
@@ -73,6 +73,18 @@ If a message can't be read, `Confirm` returns a `*MessageError` that says where.
 - In an amendment, `+3` and `-3` are changes, `=40` is a replacement, and the profile says which a bare `40` is. Counts that aren't named stay as they were.
 - `ONLY` says that the cabin has no special meals besides those that this message names. So `DIN Y =0 ONLY` cancels a cabin. If a bare number is a change, that needs its `=`.
 
+## A leg that wasn't ordered
+A leg is ordered if the order lists it, or if an undisputed amendment marks it `NEW`, before or after the amendments that give its counts. Its date, flight and route all have to match. Any other leg may be a typing slip, so the order is PARTIAL, and every cabin on that leg is held, even the crew or one at 0:
+
+    QX417/09JAN27 LHR-JFK
+    DIN Y HELD (LEG NOT ORDERED) TOTAL 190
+
+Nobody can tell which leg was meant, so the other legs are still confirmed, and the one that was meant keeps its old meals. A slip can't be seen at all if it names another leg that's ordered, or is marked `NEW`.
+
+Ask the airline. There are two ways to clear the hold:
+- If the leg was a slip, pass a corrected copy of the amendment in place of the wrong one. If you pass both, they're disputed.
+- If the leg is real, a later amendment can mark it `NEW`, with `DIN Y +0` if there's nothing else to change. All the counts that were given for the leg then stand.
+
 ## What's proved
 These hold for what `confirm` returns, for any messages, once they've been read. The claims are in mealorders.stet, src/confirmations.stet and proved.stet.
 - Every amendment that's passed in is used. The confirmation runs through the highest of their numbers and `sent_through`, and an order is refused just when one of its messages can't be read.
@@ -80,7 +92,8 @@ These hold for what `confirm` returns, for any messages, once they've been read.
 - Ordinary and special trays add up exactly to each confirmed total. None is negative, and no special meal is listed twice.
 - Each count that's reported is what the order and its amendments, applied in order of number, give for that cabin. The airline's figure is the total if specials are included, and the ordinary trays if they're added. No meal that's ordered for the crew or another cabin enters it, though a dispute about any cabin blocks them all.
 - Each cabin that any message gives a count or an `ONLY` for has exactly one line, and no other has any. Legs are in order of date, flight and route, each with its lines together.
-- A cabin is held only if a count isn't known or its special meals don't fit, and the first reason that applies is given. A held cabin reports every count that's known: a special meal that it doesn't list is unknown if it has `OTHERS ?`, and 0 if it doesn't.
+- No tray is confirmed on a leg unless the order lists it or an undisputed amendment marks it `NEW`.
+- A cabin is held only if a count isn't known, its leg wasn't ordered or its special meals don't fit, and the first reason that applies is given. A held cabin reports every count that's known: a special meal that it doesn't list is unknown if it has `OTHERS ?`, and 0 if it doesn't.
 - Repeating amendments, or changing the order in which they arrive, changes no count.
 - The missing amendments are just those that never arrived, and the disputed ones just those whose copies differ. Both lists are in order.
 - A missing or disputed amendment blocks each count that no later replacement has restated, and a cabin with such a count is held. A replacement that has no loss at or after its number lifts the block. With no loss, no cabin is held for a missing amendment.

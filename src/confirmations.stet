@@ -1,6 +1,7 @@
 // Confirms or holds each cabin of an order whose messages have been read.
 import ./book { Book, expected, is_mentioned, replay }
 import ./inbox { Amendment, Gap, Inbox, lists_disputed, lists_missing }
+import ./legs { is_ordered, ordered_legs }
 import ./profile { Profile, find_code }
 import ./reader { Order }
 import ./slots { Instructions, Leg, Slot }
@@ -21,7 +22,8 @@ pub data Confirmation {
   cabins: List<CabinLine>,
 }
 
-// The line gives every count as `expected` does, and is held only for a reason that they bear out.
+// The line gives every count as `expected` does, and is held only for a reason that they or its
+// leg bear out.
 pub spec fn CabinLine.is_right(
   self,
   rule: SpecialRule,
@@ -29,7 +31,7 @@ pub spec fn CabinLine.is_right(
   amendments: [Amendment],
   through: Int,
 ) -> Bool {
-  @outcome.is_consistent(rule) and every meal: Meal {
+  @outcome.is_consistent(rule, is_ordered(order, amendments, @slot.leg)) and every meal: Meal {
     @outcome.count(meal, rule) == expected(order, amendments, through, @slot, meal)
   }
 }
@@ -108,25 +110,29 @@ pub fn Confirmation.of(
     through,
     missing: inbox.gaps(through),
     disputed: inbox.disputed.keys().sorted(),
-    cabins: settle_cabins(profile, book),
+    cabins: settle_cabins(profile, book, ordered_legs(order.instructions, amendments, inbox)),
   }
 }
 
-fn settle_cabins(profile: Profile, book: Book) -> List<CabinLine> {
+fn settle_cabins(profile: Profile, book: Book, ordered: Set<Leg>) -> List<CabinLine> {
   claim result.all_distinct(line => line.slot)
   claim every slot: Slot {
     book.tallies.has(slot) == any line in result { line.slot == slot }
   }
 
   claim every line in result {
-    line.outcome.follows_from(book.tallies[line.slot], profile.special_rule)
+    line.outcome.follows_from(
+      book.tallies[line.slot],
+      profile.special_rule,
+      ordered.has(line.slot.leg),
+    )
   }
 
   claim is_in_order_of_legs(result)
 
   lines = book.tallies.map((slot, tally) => CabinLine {
     slot,
-    outcome: settle(tally, profile.special_rule),
+    outcome: settle(tally, profile.special_rule, is_leg_ordered: ordered.has(slot.leg)),
   })
 
   lines.sorted_by(line => {

@@ -1,10 +1,41 @@
 // Tells the legs that the airline has ordered from those that may be a slip of its typing.
-import ./inbox { Amendment, copies_differ }
+import ./inbox { Amendment, Inbox, copies_differ }
 import ./slots { Instructions, Leg }
 
 // The order lists the leg, or an undisputed amendment marks it NEW, whatever its number.
 pub spec fn is_ordered(order: Instructions, amendments: [Amendment], leg: Leg) -> Bool {
-  (any slot, _ in order { slot.leg == leg }) or any amendment in amendments {
+  lists(order, leg) or any amendment in amendments {
     amendment.new_legs.has(leg) and not copies_differ(amendments, amendment.number)
   }
+}
+
+spec fn lists(order: Instructions, leg: Leg) -> Bool {
+  any slot, _ in order { slot.leg == leg }
+}
+
+pub fn ordered_legs(order: Instructions, amendments: [Amendment], inbox: Inbox) -> Set<Leg> {
+  proved require inbox.describes(amendments)
+  claim every leg: Leg { result.has(leg) == is_ordered(order, amendments, leg) }
+
+  var legs = Set<Leg>()
+  for slot, _ in order {
+    invariant every leg: Leg {
+      legs.has(leg) == any done, _ in order { not _rest.has(done) and done.leg == leg }
+    }
+
+    legs.add(slot.leg)
+  }
+
+  for at, amendment in amendments {
+    invariant every leg: Leg {
+      legs.has(leg)
+        == (lists(order, leg) or any i in 0..at {
+          amendments[i].new_legs.has(leg) and not copies_differ(amendments, amendments[i].number)
+        })
+    }
+
+    if not inbox.disputed.has(amendment.number) { legs.add_all(amendment.new_legs) }
+  }
+
+  legs
 }

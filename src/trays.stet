@@ -15,7 +15,7 @@ pub data Special { code: Text, trays: Size }
 pub data Trays { total: Int, ordinary: Int, specials: List<Special> }
 
 // If several reasons apply, the first of them is given.
-pub type Reason = missing_amendment | below_zero | too_many_specials
+pub type Reason = missing_amendment | leg_not_ordered | below_zero | too_many_specials
 
 pub data SpecialCount { code: Text, count: Count }
 
@@ -65,9 +65,10 @@ spec fn Hold.shows(self, count: Count) -> Bool {
   @figure == count or any special in @specials { special.count == count }
 }
 
-// The first reason that the hold's own counts bear out. It's none if they could be confirmed.
-pub spec fn Hold.first_reason(self, rule: SpecialRule) -> Reason? {
+// The first reason that the hold's leg and counts bear out. It's none if they could be confirmed.
+pub spec fn Hold.first_reason(self, rule: SpecialRule, is_leg_ordered: Bool) -> Reason? {
   if @may_have_other_specials or @shows(:blocked) { return :missing_amendment }
+  if not is_leg_ordered { return :leg_not_ordered }
   if @shows(:below_zero) { return :below_zero }
   special_meals = @specials.sum(special => known_meals(special.count))
   if rule is :included and known_meals(@figure) < special_meals { :too_many_specials } else { none }
@@ -77,12 +78,14 @@ spec fn known_meals(count: Count) -> Int {
   if count is :known(meals) { meals } else { 0 }
 }
 
-// No special meal is listed twice, confirmed trays add up, and a hold has the right reason.
-pub spec fn Outcome.is_consistent(self, rule: SpecialRule) -> Bool {
+// No special meal is listed twice, confirmed trays add up and are on a leg that was ordered, and a
+// hold has the right reason.
+pub spec fn Outcome.is_consistent(self, rule: SpecialRule, is_leg_ordered: Bool) -> Bool {
   match self {
-    :confirmed(trays) => trays.specials.all_distinct(special => special.code) and trays.adds_up()
-    :held(hold) =>
-      hold.specials.all_distinct(special => special.code) and hold.first_reason(rule) == hold.reason
+    :confirmed(trays) =>
+      is_leg_ordered and trays.specials.all_distinct(special => special.code) and trays.adds_up()
+    :held(hold) => hold.specials.all_distinct(special => special.code)
+      and hold.first_reason(rule, is_leg_ordered) == hold.reason
   }
 }
 
@@ -108,17 +111,24 @@ spec fn Hold.matches(self, tally: Tally) -> Bool {
     })
 }
 
-pub spec fn Outcome.follows_from(self, tally: Tally, rule: SpecialRule) -> Bool {
-  @is_consistent(rule) and every meal: Meal { @count(meal, rule) == tally.count(meal).exact() }
+pub spec fn Outcome.follows_from(
+  self,
+  tally: Tally,
+  rule: SpecialRule,
+  is_leg_ordered: Bool,
+) -> Bool {
+  @is_consistent(rule, is_leg_ordered)
+    and every meal: Meal { @count(meal, rule) == tally.count(meal).exact() }
 }
 
-pub fn settle(tally: Tally, rule: SpecialRule) -> Outcome {
-  claim result.follows_from(tally, rule)
+pub fn settle(tally: Tally, rule: SpecialRule, is_leg_ordered: Bool) -> Outcome {
+  claim result.follows_from(tally, rule, is_leg_ordered)
 
   if tally.may_have_other_specials or has_count(tally, :blocked) {
     return hold(tally, :missing_amendment)
   }
 
+  if not is_leg_ordered { return hold(tally, :leg_not_ordered) }
   :known(figure) = tally.figure else return hold(tally, :below_zero)
   specials = special_trays(tally) else return hold(tally, :below_zero)
   special_total = specials.sum(special => special.trays)

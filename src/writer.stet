@@ -66,6 +66,7 @@ fn hold_text(hold: Hold, rule: SpecialRule) -> Text {
 
 table reason_text(reason: Reason) -> Str {
   :missing_amendment => "MISSING AMENDMENT"
+  :leg_not_ordered   => "LEG NOT ORDERED"
   :below_zero        => "BELOW ZERO"
   :too_many_specials => "TOO MANY SPECIALS"
 }

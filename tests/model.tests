@@ -28,7 +28,9 @@ type Place { leg: Int, service: Int, cabin: Int }
 type Small = Int where 0 <= it <= 6
 type Sign = bare | equals | plus | minus
 type Count { sign: Sign, meals: Small }
-type Line { figure: Count?, kosher: Count?, vegetarian: Count?, is_only: Bool }
+
+// A line that says nothing isn't sent. Otherwise `is_new` puts its leg above it, marked NEW.
+type Line { figure: Count?, kosher: Count?, vegetarian: Count?, is_only: Bool, is_new: Bool }
 
 // What a message says about each of the order's places.
 type Message = [Line?; 4]
@@ -68,12 +70,26 @@ fn message_text(heading: Str, places: [Place], message: Message) -> Text {
     at = left.remove(Sim.below(left.size))
     counts = line_text(message[at], heading.starts_with("ORDER"))
     if counts.is_empty() { continue }
-    if places[at].leg != leg { text.add("{legs[places[at].leg]}\n") }
+    mark = if message[at]?.is_new == true { " NEW" } else { "" }
+    if places[at].leg != leg or mark != "" { text.add("{legs[places[at].leg]}{mark}\n") }
     leg = places[at].leg
     text.add("{places[at].name()}{counts}\n")
   }
 
   text + "END"
+}
+
+fn marked_legs(places: [Place], message: Message) -> Set<Int> {
+  var marked = Set<Int>()
+  for at, place in places {
+    if message[at]?.is_new == true and line_text(message[at], false) != "" { marked.add(place.leg) }
+  }
+
+  marked
+}
+
+fn garbled(message: Message, first_line: Line?) -> Message {
+  [first_line, message[1], message[2], message[3]]
 }
 
 type Meaning = nothing | becomes(Int) | moves_by(Int)
@@ -127,9 +143,10 @@ fn Cabin.lose_an_amendment(edit self) {
   }
 }
 
-fn Cabin.text(self, rule: SpecialRule) -> Text {
+fn Cabin.text(self, rule: SpecialRule, is_leg_ordered: Bool) -> Text {
   states = @meals.map(meal => meal.state)
   if states.has(:lost) { return @held_text("MISSING AMENDMENT", rule) }
+  if not is_leg_ordered { return @held_text("LEG NOT ORDERED", rule) }
   [:known(figure), :known(kosher), :known(vegetarian), _] =
     states else return @held_text("BELOW ZERO", rule)
   total = if rule is :included { figure } else { figure + kosher + vegetarian }
@@ -153,6 +170,7 @@ fn Cabin.held_text(self, reason: Str, rule: SpecialRule) -> Text {
 type Model {
   places: List<Place>,
   cabins: List<Cabin>,
+  ordered_legs: Set<Int> = Set(),
   through: Int = 0,
   missing: List<Int> = [],
   disputed: List<Int> = [],
@@ -160,7 +178,11 @@ type Model {
 
 fn Model.new(places: [Place], order: Message) -> Model {
   var model = Model { places, cabins: List.filled(places.size, Cabin {}) }
-  for at in 0..places.size { model.cabins[at].receive(order[at], true, :replacements) }
+  for at, place in places {
+    model.cabins[at].receive(order[at], true, :replacements)
+    if model.cabins[at].is_mentioned { model.ordered_legs.add(place.leg) }
+  }
+
   model
 }
 
@@ -172,14 +194,18 @@ fn Model.amend(edit self, sent: Sent, style: AmendmentStyle) {
     for at in 0..@places.size { @cabins[at].receive(sent.message[at], false, style) }
   }
 
+  marked = marked_legs(@places, sent.message)
   if sent.fate is :garbled_copy(line)
-      and read(line, false, style) != read(sent.message[0], false, style) {
+      and (read(line, false, style) != read(sent.message[0], false, style)
+        or marked_legs(@places, garbled(sent.message, line)) != marked) {
     @disputed.push(@through)
     @cabins[0].receive(line, false, style)
   }
 
   if @missing.has(@through) or @disputed.has(@through) {
     for edit cabin in @cabins { cabin.lose_an_amendment() }
+  } else {
+    @ordered_legs.add_all(marked)
   }
 }
 
@@ -197,7 +223,8 @@ fn Model.text(self, rule: SpecialRule) -> Text {
     for service in 0..services.size {
       for cabin in 0..cabins.size {
         at = @places.find(Place { leg, service, cabin }) else continue
-        if @cabins[at].is_mentioned { lines.add("{@places[at].name()} {@cabins[at].text(rule)}\n") }
+        if not @cabins[at].is_mentioned { continue }
+        lines.add("{@places[at].name()} {@cabins[at].text(rule, @ordered_legs.has(leg))}\n")
       }
     }
 
@@ -215,17 +242,14 @@ fn with_a_leg(message: Message, places: [Place]) -> Message {
 
   var sendable = message
   figure = Count { sign: :plus, meals: 0 }
-  sendable[0] = Line { figure, kosher: none, vegetarian: none, is_only: false }
+  sendable[0] = Line { figure, kosher: none, vegetarian: none, is_only: false, is_new: false }
   sendable
 }
 
 fn Sent.with_legs(self, places: [Place]) -> Sent {
   message = with_a_leg(@message, places)
   :garbled_copy(line) = @fate else return Sent { message, fate: @fate }
-
-  var garbled = copy message
-  garbled[0] = line
-  Sent { message, fate: :garbled_copy(with_a_leg(garbled, places)[0]) }
+  Sent { message, fate: :garbled_copy(with_a_leg(garbled(message, line), places)[0]) }
 }
 
 // The messages that arrive, in a random order.
@@ -237,10 +261,7 @@ fn deliver(places: [Place], sent: [Sent]) -> List<Text> {
       :arrives => {}
       :arrives_twice => copies.push(amendment.message)
       :lost => copies.clear()
-      :garbled_copy(line) => {
-        copies.push(amendment.message)
-        copies[1][0] = line
-      }
+      :garbled_copy(line) => copies.push(garbled(amendment.message, line))
     }
 
     for nth, message in copies {

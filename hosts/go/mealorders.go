@@ -80,13 +80,15 @@ type Trays struct {
 	Specials map[string]int64
 }
 
-// Reason says why a cabin is held.
+// Reason says why a cabin is held. If several apply, it's the first of MissingAmendment,
+// LegNotOrdered, BelowZero and TooManySpecials.
 type Reason int
 
 const (
 	MissingAmendment Reason = iota + 1 // A missing or disputed amendment may have altered a count.
 	BelowZero                          // A change took away more meals than there were.
 	TooManySpecials                    // The special meals don't fit in the total that includes them.
+	LegNotOrdered                      // The leg isn't in the order, and no undisputed amendment marks it NEW.
 )
 
 // Hold is a cabin that can't be confirmed, with the airline's counts as far as they're known.

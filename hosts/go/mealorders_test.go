@@ -100,6 +100,17 @@ END
 	})
 }
 
+func TestALegThatWasNotOrderedIsHeld(t *testing.T) {
+	got := mustConfirm(t, profile, order, "AMD A7 1\nQX417/09JAN27 LHR-JFK\nDIN Y =190\nEND")
+	expectEqual(t, got.Complete, false)
+	expectEqual(t, got.Cabins[1].Hold, &Hold{LegNotOrdered, Count{true, 190}, map[string]Count{}, false})
+}
+
+// Callers may have stored these.
+func TestEachReasonKeepsItsValue(t *testing.T) {
+	expectEqual(t, []Reason{MissingAmendment, BelowZero, TooManySpecials, LegNotOrdered}, []Reason{1, 2, 3, 4})
+}
+
 func TestARefusalSaysWhere(t *testing.T) {
 	var refusal *MessageError
 	_, err := Confirm(profile, order, []string{amendment(1, "DIN Y 5"), amendment(2, "DIN Y VG\xffL 1")}, 0)

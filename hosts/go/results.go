@@ -82,6 +82,7 @@ func goTrays(c *C.mealorders_Trays) *Trays {
 
 var reasons = map[C.mealorders_Reason]Reason{
 	C.mealorders_Reason_missing_amendment: MissingAmendment,
+	C.mealorders_Reason_leg_not_ordered:   LegNotOrdered,
 	C.mealorders_Reason_below_zero:        BelowZero,
 	C.mealorders_Reason_too_many_specials: TooManySpecials,
 }

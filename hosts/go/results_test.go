@@ -51,7 +51,7 @@ func randomMessage(random *rand.Rand, heading string, signs ...string) string {
 			}
 		}
 		if meals != "" {
-			text += leg + "\n" + meals
+			text += leg + []string{"", "", "", " NEW"}[random.Intn(4)] + "\n" + meals
 		}
 	}
 	if text == heading+"\n" {
@@ -98,7 +98,7 @@ func writeHold(hold *Hold) string {
 	if hold == nil {
 		return ""
 	}
-	reason := map[Reason]string{MissingAmendment: "MISSING AMENDMENT", BelowZero: "BELOW ZERO", TooManySpecials: "TOO MANY SPECIALS"}[hold.Reason]
+	reason := map[Reason]string{MissingAmendment: "MISSING AMENDMENT", LegNotOrdered: "LEG NOT ORDERED", BelowZero: "BELOW ZERO", TooManySpecials: "TOO MANY SPECIALS"}[hold.Reason]
 	text := fmt.Sprintf(" HELD (%s) TOTAL %s%s", reason, writeCount(hold.Figure), writeSpecials(hold.Specials, writeCount))
 	if hold.MayHaveOtherSpecials {
 		text += " OTHERS ?"
