@@ -94,11 +94,11 @@ These hold for what `confirm` returns, for any messages, once they've been read.
 - Each cabin that any message gives a count or an `ONLY` for has exactly one line, and no other has any. Legs are in order of date, flight and route, each with its lines together.
 - No tray is confirmed on a leg unless the order lists it or an undisputed amendment marks it `NEW`.
 - A cabin is held only if a count isn't known, its leg wasn't ordered or its special meals don't fit, and the first reason that applies is given. A held cabin reports every count that's known: a special meal that it doesn't list is unknown if it has `OTHERS ?`, and 0 if it doesn't.
-- Repeating amendments, or changing the order in which they arrive, changes no count.
+- Repeating amendments, or changing the order in which they arrive, changes no count, nor which legs are ordered.
 - The missing amendments are just those that never arrived, and the disputed ones just those whose copies differ. Both lists are in order.
 - A missing or disputed amendment blocks each count that no later replacement has restated, and a cabin with such a count is held. A replacement that has no loss at or after its number lifts the block. With no loss, no cabin is held for a missing amendment.
 - An order is complete just when no amendment is missing or disputed and no cabin is held.
-- A count that's reported in spite of a loss is the one that all of the airline's amendments, up to the last one covered, would have given. A complete order has every meal that they ask for. Both assume that each message in hand is as it was sent, unless its number is disputed.
+- A count that's reported in spite of a loss is the one that all of the airline's amendments, up to the last one covered, would have given, and a cabin that's confirmed is on a leg that they ordered. A complete order has every meal that they ask for. These assume that each message in hand is as it was sent, unless its number is disputed.
 
 The proofs begin with what the reader makes of each message, and end at the `Confirmation` value and its `is_complete`. They'd hold even if the reader misread or refused every message. They say nothing of a call that panics, or of a last amendment whose loss nobody reported.
 

@@ -3,8 +3,9 @@
 import ./src/book { entry_for, expected, is_mentioned }
 import ./src/confirmations { CabinLine, Confirmation }
 import ./src/inbox { Amendment, copies_differ, first_copy, is_in_a_gap }
+import ./src/legs { is_ordered }
 import ./src/reader { Order }
-import ./src/slots { Instructions, Slot }
+import ./src/slots { Instructions, Leg, Slot }
 import ./src/tally { Instruction, Meal }
 import ./src/trays { SpecialRule }
 
@@ -39,6 +40,25 @@ pub proof fn repeats_and_order_change_nothing(
         and not copies_differ(a, through) {
       equal_messages_have_equal_entries(a[in_a].instructions, b[in_b].instructions, slot, meal)
     }
+  }
+}
+
+// That goes for which legs are ordered too.
+pub proof fn repeats_and_order_change_no_leg(
+  order: Instructions,
+  a: [Amendment],
+  b: [Amendment],
+  leg: Leg,
+) {
+  require every amendment in a { b.has(amendment) }
+  require every amendment in b { a.has(amendment) }
+  claim is_ordered(order, a, leg) == is_ordered(order, b, leg)
+
+  prove every amendment in a {
+    copies_differ(a, amendment.number) == copies_differ(b, amendment.number)
+  } by {
+    agreed_copies_carry_over(a, b, amendment.number)
+    agreed_copies_carry_over(b, a, amendment.number)
   }
 }
 
@@ -154,6 +174,31 @@ pub proof fn a_known_count_is_what_was_sent(
   if through > 0 {
     a_known_count_is_what_was_sent(order, sent, received, through - 1, slot, meal)
   }
+}
+
+// Whatever a lost amendment turns out to say, a cabin that was confirmed without it is on a leg
+// that the airline ordered, and has the meals that it asked for.
+pub proof fn a_confirmed_cabin_is_what_was_sent(
+  line: CabinLine,
+  rule: SpecialRule,
+  order: Instructions,
+  sent: [Amendment],
+  received: [Amendment],
+  through: Int,
+  meal: Meal,
+) {
+  require line.is_right(rule, order, received, through)
+  require sent.all_distinct(amendment => amendment.number)
+  require every amendment in received {
+    sent.has(amendment) or copies_differ(received, amendment.number)
+  }
+
+  claim if line.outcome is :confirmed(trays) {
+    is_ordered(order, sent, line.slot.leg)
+      and expected(order, sent, through, line.slot, meal) == :known(trays.meals(meal, rule))
+  }
+
+  a_known_count_is_what_was_sent(order, sent, received, through, line.slot, meal)
 }
 
 // Crew trays never count toward a passenger cabin, and no cabin's count toward another's. Two sets
