@@ -63,3 +63,17 @@ func TestAVeryLargeOrder(t *testing.T) {
 	expectEqual(t, len(partial.Missing), legs/2)
 	expectEqual(t, strings.Count(partial.Text, "DIN Y HELD"), legs)
 }
+
+// Nor would a search of the amendments for each leg's NEW.
+func TestVeryManyAddedLegs(t *testing.T) {
+	const legs = 100_000
+	var amendments []string
+	for number := 1; number <= legs; number++ {
+		mark := []string{"", " NEW"}[number%2]
+		amendments = append(amendments, fmt.Sprintf("AMD A7 %d\nQX%d/09JAN27 LHR-JFK%s\nDIN Y 7\nEND", number, number, mark))
+	}
+
+	got := mustConfirm(t, profile, order, amendments...)
+	expectEqual(t, strings.Count(got.Text, "DIN Y TOTAL 7 ORDINARY 7\n"), legs/2)
+	expectEqual(t, strings.Count(got.Text, "DIN Y HELD (LEG NOT ORDERED) TOTAL 7\n"), legs/2)
+}
