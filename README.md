@@ -86,9 +86,9 @@ Ask the airline. There are two ways to clear the hold:
 - If the leg is real, a later amendment can mark it `NEW`, with `DIN Y +0` if there's nothing else to change. All the counts that were given for the leg then stand.
 
 ## What's proved
-These hold for what `confirm` returns, for any messages, once they've been read. The claims are in mealorders.stet, src/confirmations.stet and proved.stet.
+These hold for what `confirm` returns, for any messages, once they've been read. The claims are in mealorders.stet, src/reader.stet, src/confirmations.stet and proved.stet.
 - Every amendment that's passed in is used. The confirmation runs through the highest of their numbers and `sent_through`, and an order is refused just when one of its messages can't be read.
-- Each message that's accepted has been read as naming at least one leg, and no confirmation is empty.
+- The reader finds at least one leg in each message that it accepts, and no confirmation is empty.
 - Ordinary and special trays add up exactly to each confirmed total. None is negative, and no special meal is listed twice.
 - Each count that's reported is what the order and its amendments, applied in order of number, give for that cabin. The airline's figure is the total if specials are included, and the ordinary trays if they're added. No meal that's ordered for the crew or another cabin enters it, though a dispute about any cabin blocks them all.
 - Each cabin that any message gives a count or an `ONLY` for has exactly one line, and no other has any. Legs are in order of date, flight and route, each with its lines together.
@@ -100,12 +100,12 @@ These hold for what `confirm` returns, for any messages, once they've been read.
 - An order is complete just when no amendment is missing or disputed and no cabin is held.
 - A count that's reported in spite of a loss is the one that all of the airline's amendments, up to the last one covered, would have given, and a cabin that's confirmed is on a leg that they ordered. A complete order has every meal that they ask for. These assume that each message in hand is as it was sent, unless its number is disputed.
 
-The proofs begin with what the reader makes of each message, and end at the `Confirmation` value and its `is_complete`. They'd hold even if the reader misread or refused every message. They say nothing of a call that panics, or of a last amendment whose loss nobody reported.
+Apart from its finding a leg, the proofs begin with what the reader makes of each message, and end at the `Confirmation` value and its `is_complete`. They'd hold even if the reader misread every leg and count, or refused every message. They say nothing of a call that panics, or of a last amendment whose loss nobody reported.
 
 ## What's only tested
-- **Reading the messages,** including which are refused, and which leg, cabin and sign a count has. tests/reading.tests reads generated amendments in many layouts, checks that no line is passed over, and damages one at every position. It also cuts generated headings at every position.
+- **Reading the messages,** including which are refused, which legs are marked `NEW`, and which leg, cabin and sign a count has. tests/reading.tests reads generated amendments in many layouts, checks that no line is passed over, and damages one at every position. It also cuts generated headings at every position.
 - **Writing the text,** the order of services, cabins and special meals, and which unknown special meals a held cabin names before `OTHERS ?`. tests/model.tests compares the whole text of generated confirmations, over several legs and services, with a plain model's. tests/profiles.tests does so for one cabin, with generated codes and counts of any size.
-- **The Go wrapper and the command.** Their tests, which test/hosts.sh runs, compare the fields of generated confirmations with their text, and include concurrent callers and an order of 100,000 legs.
+- **The Go wrapper and the command.** Their tests, which test/hosts.sh runs, compare the fields of generated confirmations with their text, and include concurrent callers and orders of 100,000 legs.
 
 ## What's checked at run time
 Overflow is checked on every call, and would take millions of the largest changes to one count. So are a few things that only a bug could break, such as that each service and cabin that was read is in the profile. If a check fails, Go gets an error and no confirmation.
