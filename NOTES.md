@@ -1,7 +1,8 @@
 # Notes
 
 ## Open questions
-None.
+1. Under a `FULL` heading, marking a leg `FULL` adds nothing. If only one copy of the amendment has that mark, should the copies agree? For now they're disputed, since their marks differ, as with a needless `NEW`.
+2. A whole order supersedes a lost amendment, but not the `NEW` that it may have had. So a leg that only the lost one added is held as `LEG NOT ORDERED`, though the line for that amendment says `SUPERSEDED`. Should airlines be told to repeat `NEW` in a whole order?
 
 ## Rules that must always hold
 1. Ordinary and special trays add up exactly to each cabin's confirmed total, and no number of trays is negative.
@@ -12,20 +13,26 @@ None.
 6. Crew trays never count toward a passenger cabin.
 7. A message that names no leg is never accepted.
 8. No tray is confirmed on a leg unless the order lists that leg or an undisputed amendment marks it `NEW`.
+9. Once an undisputed amendment has restated a leg in full or cancelled it, nothing earlier changes or blocks that leg's counts, whether it's late, lost or disputed.
+10. A leg that's shown as `CANCELLED` has no trays.
+11. Whatever a missing amendment turns out to say, a leg that was `CANCELLED` without it stays so, and an order that was COMPLETE stays so, with the same trays.
 
 ## Other rules
 - The library reads one format of its own, and the airline's profile supplies the codes and the conventions.
-- A replacement restates just the counts that it names. Restating a cabin's figure leaves its special meals alone, since a kosher meal would otherwise be dropped without anyone having said so. `ONLY` says that there are no others.
+- A replacement restates just the counts that it names, unless its leg or its heading is marked `FULL`. Restating a cabin's figure leaves its special meals alone, since a kosher meal would otherwise be dropped without anyone having said so. `ONLY` says that there are no others.
 - After a missing amendment, a cabin is held until all of its counts have been restated, since the lost one may have ordered a special meal that nothing else mentions. The counts that stand are reported with it.
 - If two amendments have the same number and say different things, neither is trusted. The number is reported as disputed, and blocks counts as a missing one does.
 - The messages can't show that the last amendment was lost. The caller may pass the highest number that it knows was sent, and the confirmation names the last amendment that it covers.
-- A leg with no meals below it is refused, since it might cancel the leg, share the next leg's meals, or say that nothing has changed.
-- A confirmation is PARTIAL while any amendment is missing or disputed, even if every listed cabin has been restated, since the lost one may have added a cabin or a leg.
-- Two copies of an amendment are the same if they give the same changes, replacements and `ONLY`s, and mark the same legs `NEW`, however they're spelled or laid out. So -0 is the same as +0, but a `NEW` that only one copy has makes a dispute, even on a leg that's already ordered. A further copy doesn't settle a dispute. The caller has to drop the wrong one.
-- A disputed amendment orders no leg, even one that all of its copies mark `NEW`. A loss doesn't undo a `NEW` in another amendment.
+- Unless the message marks the leg `CANCEL`, each of a leg's lines needs meals below it, even a second one that only adds `FULL`. Otherwise it might cancel the leg, share the next leg's meals, or say that nothing has changed.
+- A change on a `FULL` leg, or a meal on a `CANCEL` leg, is refused at its own line, even if the mark comes further down. A leg with both marks is refused at the second. A mark that's given twice on one line is refused, as `NEW NEW` is.
+- `ReadHeading` refuses `ORDER A7 FULL`, and doesn't say whether an amendment's heading has `FULL`.
+- A confirmation is PARTIAL while any amendment is missing or disputed, even if every listed cabin has been restated, since the lost one may have added a cabin or a leg. Only a later, undisputed amendment with `FULL` on its heading supersedes it.
+- Two copies of an amendment are the same if they give the same changes, replacements and `ONLY`s, and have the same `NEW`, `FULL` and `CANCEL` marks, however they're spelled or laid out. So -0 is the same as +0, but a mark or an `ONLY` that only one copy has makes a dispute, even where it adds nothing. A further copy doesn't settle a dispute. The caller has to drop the wrong one.
+- A disputed amendment orders no leg, even one that all of its copies mark `NEW`. A loss, a cancellation or a whole order doesn't undo a `NEW` in another amendment.
 - A count that a change takes below zero stays unknown until it's replaced, even if a later change would bring it back. Too many special meals only matter after the last amendment.
 - A count that's never been given is 0.
-- A held cabin lists each special meal that a message has named for it, even at 0, until an `ONLY` leaves it out. A loss after that `ONLY` lists it again, as `?`.
+- A held cabin lists each special meal that a message has named for it, even at 0, until an `ONLY`, a `FULL` or a cancellation leaves it out. A loss after that lists it again, as `?`.
+- The cabins of a leg whose cancellation is held are held too, for the same reason.
 - The crew's special meals follow the same rule as the passengers'.
 - A line ends with LF or CR LF, so `ReadHeading` refuses a heading that only has spaces or a CR after it.
 - A cabin may take several lines of a message, but a message that gives the same count twice is refused. So is an order that has a change in it, and a flight of another airline.
