@@ -1,6 +1,7 @@
 // Works out every count of an order, by applying its amendments in the order of their numbers.
 import ./counts { ExactCount, Entry, expected_after }
 import ./inbox { Amendment, Inbox, copies_differ, first_copy }
+import ./restatements { Restatements }
 import ./slots { Instructions, Slot }
 import ./tally { Meal, Tally }
 
@@ -23,10 +24,9 @@ pub spec fn expected(
 
   first = first_copy(amendments, through) else return :blocked
   if copies_differ(amendments, through) { return :blocked }
-  expected_after(
-    expected(order, amendments, through - 1, slot, meal),
-    entry_for(amendments[first].instructions, slot, meal),
-  )
+  entry = entry_for(amendments[first].instructions, slot, meal)
+  if amendments[first].restates(slot.leg) { return expected_after(:known(0), entry) }
+  expected_after(expected(order, amendments, through - 1, slot, meal), entry)
 }
 
 // Whether the order, or any copy of an amendment up to `through`, mentions this cabin.
@@ -43,12 +43,17 @@ pub spec fn is_mentioned(
 
 pub data Book {
   tallies: Map<Slot, Tally>,
-  // A lost amendment may have ordered for a cabin that no other message mentions.
-  has_lost_amendment: Bool,
+  // The last amendment that's missing or disputed, or 0.
+  last_lost: Size,
+  restatements: Restatements,
 }
 
+// A lost amendment may have ordered for any cabin, even one that no other message mentions, unless
+// its leg has been restated since.
+fn Book.starts_blocked(self, slot: Slot) -> Bool { @last_lost > @restatements.last(slot.leg) }
+
 pub fn Book.tally(self, slot: Slot) -> Tally {
-  @tallies.get(slot) else if @has_lost_amendment { Tally.blocked() } else { Tally.empty() }
+  @tallies.get(slot) else if @starts_blocked(slot) { Tally.blocked() } else { Tally.empty() }
 }
 
 pub fn replay(order: Instructions, amendments: [Amendment], inbox: Inbox, through: Size) -> Book {
@@ -62,9 +67,9 @@ pub fn replay(order: Instructions, amendments: [Amendment], inbox: Inbox, throug
   }
 
   last_lost = inbox.last_lost(through)
-  var book = Book { tallies: Map(), has_lost_amendment: last_lost > 0 }
+  var book = Book { tallies: Map(), last_lost, restatements: Restatements.of(amendments, inbox) }
   if last_lost == 0 {
-    book.apply(order)
+    book.apply(0, order)
   } else {
     // No number from before the loss can be trusted, but the kitchen has to see what's blocked.
     book.list_as_blocked(order)
@@ -87,14 +92,15 @@ pub fn replay(order: Instructions, amendments: [Amendment], inbox: Inbox, throug
       book.tally(slot).count(meal).exact() == expected(order, amendments, number - 1, slot, meal)
     }
 
-    book.apply(amendments[inbox.first_copies[number]].instructions)
+    book.apply(number, amendments[inbox.first_copies[number]].instructions)
   }
 
   book
 }
 
-fn Book.apply(edit self, instructions: Instructions) {
-  claim @has_lost_amendment == old @has_lost_amendment
+// A message from before a leg's last restatement only lists the leg's cabins.
+fn Book.apply(edit self, number: Int, instructions: Instructions) {
+  claim @last_lost == old @last_lost and identical(@restatements, old @restatements)
   claim every slot: Slot {
     @tallies.has(slot) == ((old @tallies).has(slot) or instructions.has(slot))
   }
@@ -107,7 +113,7 @@ fn Book.apply(edit self, instructions: Instructions) {
   }
 
   for slot, instruction in instructions {
-    invariant @has_lost_amendment == old @has_lost_amendment
+    invariant @last_lost == old @last_lost and identical(@restatements, old @restatements)
     invariant every other: Slot {
       @tallies.has(other)
         == ((old @tallies).has(other) or (instructions.has(other) and not _rest.has(other)))
@@ -126,12 +132,12 @@ fn Book.apply(edit self, instructions: Instructions) {
     }
 
     if not @tallies.has(slot) { @tallies[slot] = @tally(slot) }
-    @tallies[slot].apply(instruction)
+    if number >= @restatements.last(slot.leg) { @tallies[slot].apply(instruction) }
   }
 }
 
 spec fn Book.is_all_blocked(self) -> Bool {
-  @has_lost_amendment and every _, tally in @tallies {
+  @last_lost > 0 and every _, tally in @tallies {
     tally.figure is :blocked
       and tally.may_have_other_specials
       and every _, count in tally.specials { count is :blocked }
@@ -146,7 +152,11 @@ fn Book.list_as_blocked(edit self, instructions: Instructions) {
   }
 
   for slot, instruction in instructions {
-    edit tally = @tallies.get_or_insert(slot, Tally.blocked())
-    for code, _ in instruction.specials { tally.specials[code] = :blocked }
+    if @starts_blocked(slot) {
+      edit tally = @tallies.get_or_insert(slot, Tally.blocked())
+      for code, _ in instruction.specials { tally.specials[code] = :blocked }
+    } else {
+      @tallies[slot] = Tally.empty()
+    }
   }
 }

@@ -3,13 +3,22 @@ import ./slots { Instructions, Leg }
 
 pub type AmendmentNumber = u32 where it >= 1
 
+// What a leg's line can say of all of the leg's meals.
+pub table Mark | word: Str {
+  full         | "FULL"
+}
+
 // Two copies of an amendment say the same if they're equal.
 pub data Amendment {
   number: AmendmentNumber,
   instructions: Instructions,
   // The legs that it marks NEW.
   new_legs: Set<Leg> = Set(),
+  marks: Map<Leg, Mark> = Map(),
 }
+
+// Whether it replaces every count on the leg, by 0 if it doesn't give one.
+pub spec fn Amendment.restates(self, leg: Leg) -> Bool { @marks.has(leg) }
 
 // A run of amendments that never arrived, with both ends included.
 pub data Gap { first: Int, last: Int }

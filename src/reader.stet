@@ -1,7 +1,7 @@
 // Reads an order or an amendment. README.md describes the format. A message is read in full or
 // refused, since a line that was skipped would be meals that nobody makes.
 import ./counts { Entry }
-import ./inbox { Amendment, AmendmentNumber }
+import ./inbox { Amendment, AmendmentNumber, Mark }
 import ./profile { Profile, find_code }
 import ./refusals { Problem, Refusal }
 import ./slots { Cabin, Instructions, Leg, Slot }
@@ -14,7 +14,12 @@ pub data Heading { reference: Text, amendment: AmendmentNumber? }
 pub data Order { reference: Text, instructions: Instructions }
 
 // What's between a message's heading and its END.
-type Body { instructions: Instructions, new_legs: Set<Leg> }
+type Body { instructions: Instructions, new_legs: Set<Leg>, marks: Map<Leg, Mark> }
+
+type LegLine { leg: Leg, is_new: Bool, mark: Mark? }
+
+// What a count is a part of. Only a partial amendment can have changes.
+type Scope = order | partial | full
 
 // A line that isn't blank.
 type Line { number: Int, first: Str, rest: List<Str> }
@@ -46,7 +51,7 @@ pub fn read_order(profile: Profile, message: Str) -> Order {
   if heading.amendment is not none { fail lines[0].refusal(:not_an_order, lines[0].first) }
 
   // NEW adds nothing here, since each leg that the order lists is ordered.
-  body = read_body(profile, lines, is_order: true)
+  body = read_body(profile, lines, :order)
   Order { reference: heading.reference, instructions: body.instructions }
 }
 
@@ -58,8 +63,8 @@ pub fn read_amendment(profile: Profile, reference: Str, message: Str) -> Amendme
   heading = heading_of(lines[0])
   number = heading.amendment else fail lines[0].refusal(:not_an_amendment, lines[0].first)
   if heading.reference != reference { fail lines[0].refusal(:other_order, heading.reference) }
-  body = read_body(profile, lines, is_order: false)
-  Amendment { number, instructions: body.instructions, new_legs: body.new_legs }
+  body = read_body(profile, lines, :partial)
+  Amendment { number, instructions: body.instructions, new_legs: body.new_legs, marks: body.marks }
 }
 
 fn lines_of(message: Str) -> List<Line> {
@@ -96,7 +101,7 @@ fn read_amendment_number(digits: Str) -> AmendmentNumber? {
 }
 
 // Reads the lines from after the heading to END.
-fn read_body(profile: Profile, lines: [Line], is_order: Bool) -> Body {
+fn read_body(profile: Profile, lines: [Line], scope: Scope) -> Body {
   require lines.size > 0
 
   end = lines.find_where(line => line.first == "END" and line.rest.is_empty())
@@ -106,6 +111,7 @@ fn read_body(profile: Profile, lines: [Line], is_order: Bool) -> Body {
   // An empty message may be meant to cancel everything, or may have lost its body.
   if end == 1 { fail lines[end].refusal(:empty_message) }
 
+  marks = if scope is :order { Map<Leg, Mark>() } else { find_marks(profile, lines[1..end]) }
   var instructions = Instructions(), new_legs = Set<Leg>(), leg: Leg? = none
 
   // A leg with no meals may be meant as cancelled, or as sharing the next leg's meals, so it's
@@ -115,13 +121,18 @@ fn read_body(profile: Profile, lines: [Line], is_order: Bool) -> Body {
     if find_code(profile.services, line.first) is not none {
       current = leg else fail line.refusal(:no_leg, line.first)
       slot = Slot { leg: current, service: line.first, cabin: read_cabin(profile, line) }
-      read_counts(profile, line, is_order, edit instructions.get_or_insert(slot, Instruction {}))
+      leg_scope: Scope = if marks.has(current) { :full } else { scope }
+      read_counts(profile, line, leg_scope, edit instructions.get_or_insert(slot, Instruction {}))
       no_meals = none
     } else if line.first.has('/') {
-      (named, is_new) = read_leg(profile, line)
-      if is_new { new_legs.add(named) }
-      leg = named
+      named = read_leg(profile, line)
+      if named.is_new { new_legs.add(named.leg) }
+      leg = named.leg
       if no_meals is some(refusal) { fail refusal }
+      if named.mark is some(mark) and scope is :order {
+        fail line.refusal(:mark_in_order, mark.word)
+      }
+
       no_meals = line.refusal(:no_meals, line.first)
     } else {
       fail line.refusal(:unknown_service, line.first)
@@ -129,21 +140,47 @@ fn read_body(profile: Profile, lines: [Line], is_order: Bool) -> Body {
   }
 
   if no_meals is some(refusal) { fail refusal }
-  Body { instructions, new_legs }
+  Body { instructions, new_legs, marks }
 }
 
-// Returns the leg, and whether the line marks it NEW.
-fn read_leg(profile: Profile, line: Line) -> (Leg, Bool) {
+// A mark covers all of a leg's lines, even those above it, so the marks are found before any meals
+// are read.
+fn find_marks(profile: Profile, lines: [Line]) -> Map<Leg, Mark> {
+  var marks = Map<Leg, Mark>()
+  for line in lines {
+    if not (line.first.has('/') and line.rest.any(word => read_mark(word) is not none)) { continue }
+
+    // read_body refuses a bad line in its turn, so that the first fault is the one that's reported.
+    named = read_leg(profile, line) catch _ { continue }
+    if named.mark is some(mark) { marks[named.leg] = mark }
+  }
+
+  marks
+}
+
+fn read_mark(word: Str) -> Mark? { Mark.all.first_where(mark => mark.word == word) }
+
+fn read_leg(profile: Profile, line: Line) -> LegLine {
   (flight, date_word) = line.first.cut('/')
   airline = profile.airline.upper_ascii()
   digits = flight.strip_prefix(airline) else fail line.refusal(:other_airline, flight)
   number = words.read_flight_number(digits) else fail line.refusal(:bad_leg, line.first)
   date = words.read_date(date_word else "") else fail line.refusal(:bad_leg, line.first)
   route = line.rest.first() else fail line.refusal(:bad_leg)
-  is_new = line.rest.get(1) == "NEW"
-  if line.rest.get(if is_new { 2 } else { 1 }) is some(extra) { fail line.refusal(:bad_leg, extra) }
+
+  var is_new = false, mark: Mark? = none
+  for word in line.rest[1..] {
+    if word == "NEW" and not is_new {
+      is_new = true
+    } else if read_mark(word) is some(found) and mark is none {
+      mark = found
+    } else {
+      fail line.refusal(:bad_leg, word)
+    }
+  }
+
   (origin, destination) = words.read_route(route) else fail line.refusal(:bad_leg, route)
-  (Leg { date, flight: airline + number, origin, destination }, is_new)
+  LegLine { leg: Leg { date, flight: airline + number, origin, destination }, is_new, mark }
 }
 
 fn read_cabin(profile: Profile, line: Line) -> Cabin {
@@ -155,7 +192,7 @@ fn read_cabin(profile: Profile, line: Line) -> Cabin {
 
 // Reads what follows the cabin. A cabin may go on over several lines, but a count that's given
 // twice could mean either a sum or a correction.
-fn read_counts(profile: Profile, line: Line, is_order: Bool, edit instruction: Instruction) {
+fn read_counts(profile: Profile, line: Line, scope: Scope, edit instruction: Instruction) {
   if line.rest.size < 2 { fail line.refusal(:bad_count) }
 
   var at = 1
@@ -165,23 +202,26 @@ fn read_counts(profile: Profile, line: Line, is_order: Bool, edit instruction: I
     } else if find_code(profile.specials, word) is not none {
       if instruction.specials.has(word) { fail line.refusal(:repeated_count, word) }
       at += 1
-      instruction.specials[word] = read_entry(profile, line, is_order, line.rest.get(at) else "")
+      instruction.specials[word] = read_entry(profile, line, scope, line.rest.get(at) else "")
     } else if word.bytes.first() is some('A'..='Z') {
       fail line.refusal(:unknown_special, word)
     } else {
       // Anywhere else, a number would be a special meal's count whose code was lost.
       if at != 1 { fail line.refusal(:unknown_special, word) }
       if instruction.figure is not none { fail line.refusal(:repeated_count, word) }
-      instruction.figure = read_entry(profile, line, is_order, word)
+      instruction.figure = read_entry(profile, line, scope, word)
     }
 
     at += 1
   }
 }
 
-fn read_entry(profile: Profile, line: Line, is_order: Bool, word: Str) -> Entry {
-  style = if is_order { :replacements } else { profile.amendment_style }
+fn read_entry(profile: Profile, line: Line, scope: Scope, word: Str) -> Entry {
+  style = if scope is :partial { profile.amendment_style } else { :replacements }
   entry = words.read_entry(word, style) else fail line.refusal(:bad_count, word)
-  if is_order and entry is not :replace(_) { fail line.refusal(:change_in_order, word) }
-  entry
+  match (scope, entry) {
+    (:partial, _) | (_, :replace(_)) => entry
+    (:order, _) => fail line.refusal(:change_in_order, word)
+    (:full, _) => fail line.refusal(:change_in_full, word)
+  }
 }

@@ -19,6 +19,8 @@ pub table Problem  | explanation: Str {
   after_end        | "nothing may follow END"
   cut_heading      | "the heading has no line end after it, so it may have been cut short"
   empty_message    | "a message needs at least one leg"
+  mark_in_order    | "only an amendment can have FULL or CANCEL"
+  change_in_full   | "FULL gives counts afresh, so there's nothing to change"
 }
 
 pub data Refusal {

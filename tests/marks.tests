@@ -1,0 +1,94 @@
+// Amendments that restate or cancel a whole leg, or the whole order.
+import ../mealorders { confirm, write_confirmation }
+import ../src/refusals { Problem, Refusal }
+import ../src/samples { airline }
+
+const leg_a = "QX417/08JAN27 LHR-JFK"
+const leg_b = "QX417/09JAN27 LHR-JFK"
+const order = "ORDER A7\n{leg_a}\nDIN J 42 KSML 1\nDIN Y 200 VGML 9\nBRK CREW 12\nEND"
+
+fn amendment(number: Int, body: Str) -> Text { "AMD A7 {number}\n{body}\nEND" }
+
+fn confirmed(amendments: [Text], sent_through: u32 = 0) -> Text {
+  write_confirmation(confirm(airline(:included, :changes), order, amendments, sent_through))
+}
+
+test "FULL replaces each count that it doesn't give by 0, whichever of the leg's lines has it" {
+  body = each(
+    "{leg_a} FULL\nDIN Y 190 CHML 2",
+    "{leg_a}\nDIN Y 190\n{leg_a} full\nDIN Y CHML 2",
+    "{leg_a} FULL\nDIN Y 190\n{leg_a}\nDIN Y CHML 2",
+  )
+
+  expect confirmed([amendment(1, body)]) == """
+    CONFIRM A7 THROUGH AMD 1 COMPLETE
+    QX417/08JAN27 LHR-JFK
+    DIN J TOTAL 0 ORDINARY 0
+    DIN Y TOTAL 190 ORDINARY 188 CHML 2
+    BRK CREW TOTAL 0 ORDINARY 0
+    END
+
+    """
+}
+
+test "no earlier loss blocks a FULL leg, even for a cabin that's first mentioned later" {
+  expect confirmed([
+    amendment(2, "{leg_a} FULL\nDIN Y 190 CHML 2"),
+    amendment(3, "{leg_a}\nDIN Y 5\nBRK J +10"),
+  ]) == """
+    CONFIRM A7 THROUGH AMD 3 PARTIAL
+    MISSING AMD 1
+    QX417/08JAN27 LHR-JFK
+    DIN J TOTAL 0 ORDINARY 0
+    DIN Y TOTAL 195 ORDINARY 193 CHML 2
+    BRK J TOTAL 10 ORDINARY 10
+    BRK CREW TOTAL 0 ORDINARY 0
+    END
+
+    """
+}
+
+test "FULL doesn't order a leg, and says nothing of another" {
+  (marks, line) = each(
+    ("FULL", "DIN Y HELD (LEG NOT ORDERED) TOTAL 7"),
+    ("FULL NEW", "DIN Y TOTAL 7 ORDINARY 7"),
+    ("NEW FULL", "DIN Y TOTAL 7 ORDINARY 7"),
+  )
+
+  text = confirmed([amendment(1, "{leg_b} {marks}\nDIN Y 7\n{leg_a}\nDIN Y 5")])
+  expect text.lines().has(line) and text.lines().has("DIN Y TOTAL 205 ORDINARY 196 VGML 9")
+}
+
+test "copies that differ in a FULL are disputed, and restate nothing" {
+  expect confirmed([amendment(1, "{leg_a} FULL\nDIN Y =190"), amendment(1, "{leg_a}\nDIN Y =190")])
+    == """
+      CONFIRM A7 THROUGH AMD 1 PARTIAL
+      DISPUTED AMD 1
+      QX417/08JAN27 LHR-JFK
+      DIN J HELD (MISSING AMENDMENT) TOTAL ? KSML ? OTHERS ?
+      DIN Y HELD (MISSING AMENDMENT) TOTAL ? VGML ? OTHERS ?
+      BRK CREW HELD (MISSING AMENDMENT) TOTAL ? OTHERS ?
+      END
+
+      """
+}
+
+test "a leg's mark is refused where it makes no sense" {
+  (body, problem, line, word) = each(
+    ("{leg_a} FULL\nDIN Y +0", Problem.change_in_full, 3, "+0"),
+    ("{leg_a} FULL\nDIN Y 5 VGML -0", Problem.change_in_full, 3, "-0"),
+    ("{leg_a}\nDIN Y +1\n{leg_a} FULL\nDIN J 5", Problem.change_in_full, 3, "+1"),
+    ("{leg_a} FULL", Problem.no_meals, 2, "QX417/08JAN27"),
+    ("{leg_a}\nDIN Y 5\n{leg_a} FULL", Problem.no_meals, 4, "QX417/08JAN27"),
+    ("{leg_a} FULL FULL\nDIN Y 5", Problem.bad_leg, 2, "FULL"),
+    ("{leg_a}\nDIN W 5\n{leg_a} FULL X\nDIN Y 5", Problem.unknown_cabin, 3, "W"),
+  )
+
+  expect confirmed([amendment(1, body)]) fails Refusal(refusal)
+    and refusal == Refusal { problem, line, word, amendment_index: 0 }
+}
+
+test "an order can't mark a leg" {
+  expect confirm(airline(), order.replace(leg_a, "{leg_a} FULL"), []) fails Refusal(refusal)
+    and refusal == Refusal { problem: :mark_in_order, line: 2, word: "FULL" }
+}
