@@ -2,17 +2,12 @@
 // that `is_right`, as `confirm`'s is proved to be.
 import ./src/book { entry_for, expected, is_mentioned }
 import ./src/confirmations { CabinLine, Confirmation }
-import ./src/inbox { Amendment, copies_differ, first_copy, is_in_a_gap }
+import ./src/inbox { Amendment, copies_differ, first_copy, is_in_a_gap, is_lost }
 import ./src/legs { is_ordered }
 import ./src/reader { Order }
 import ./src/slots { Instructions, Leg, Slot }
 import ./src/tally { Instruction, Meal }
 import ./src/trays { SpecialRule }
-
-spec fn is_lost(amendments: [Amendment], number: Int) -> Bool {
-  (every amendment in amendments { amendment.number != number })
-    or copies_differ(amendments, number)
-}
 
 spec fn restates(amendment: Amendment, slot: Slot, meal: Meal) -> Bool {
   entry_for(amendment.instructions, slot, meal) is some(:replace(_))

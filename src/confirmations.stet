@@ -1,5 +1,6 @@
 // Confirms or holds each cabin of an order whose messages have been read.
 import ./book { Book, expected, is_mentioned, replay }
+import ./cancellations { Cancellation, find_cancellations }
 import ./inbox { Amendment, Gap, Inbox, lists_disputed, lists_missing }
 import ./legs { is_ordered, ordered_legs }
 import ./profile { Profile, find_code }
@@ -20,6 +21,9 @@ pub data Confirmation {
   disputed: List<Int>,
   // By date, flight and route, and then in the profile's order, with the crew last.
   cabins: List<CabinLine>,
+  // The legs that are cancelled, or whose cancellation is held, in the same order. They include
+  // every leg that has no cabins.
+  cancellations: List<Cancellation>,
 }
 
 // The line gives every count as `expected` does, and is held only for a reason that they or its
@@ -104,13 +108,16 @@ pub fn Confirmation.of(
   for amendment in amendments { through = max(through, amendment.number) }
   inbox = Inbox.of(amendments)
   book = replay(order.instructions, amendments, inbox, through)
+  ordered = ordered_legs(order.instructions, amendments, inbox)
+  cancellations = find_cancellations(amendments, book.last_lost, ordered)
   Confirmation {
     reference: order.reference,
     special_rule: profile.special_rule,
     through,
     missing: inbox.gaps(through),
     disputed: inbox.disputed.keys().sorted(),
-    cabins: settle_cabins(profile, book, ordered_legs(order.instructions, amendments, inbox)),
+    cabins: settle_cabins(profile, book, ordered),
+    cancellations,
   }
 }
 
@@ -161,4 +168,5 @@ export fn Confirmation.is_complete(self) -> Bool {
   @missing.is_empty()
     and @disputed.is_empty()
     and @cabins.all(line => line.outcome is :confirmed(_))
+    and @cancellations.all(cancellation => cancellation.status is :cancelled)
 }

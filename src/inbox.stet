@@ -1,11 +1,12 @@
 // Sorts out the amendments that arrived, which may be repeated, out of order or missing.
-import ./slots { Instructions, Leg }
+import ./slots { Instructions, Leg, lists }
 
 pub type AmendmentNumber = u32 where it >= 1
 
 // What a leg's line can say of all of the leg's meals.
 pub table Mark | word: Str {
   full         | "FULL"
+  cancel       | "CANCEL"
 }
 
 // Two copies of an amendment say the same if they're equal.
@@ -15,7 +16,11 @@ pub data Amendment {
   // The legs that it marks NEW.
   new_legs: Set<Leg> = Set(),
   marks: Map<Leg, Mark> = Map(),
-}
+} where marks.is_empty() or instructions.all((slot, _) => marks.get(slot.leg) != Mark.cancel)
+
+pub spec fn Amendment.names(self, leg: Leg) -> Bool { lists(@instructions, leg) or @marks.has(leg) }
+
+pub spec fn Amendment.cancels(self, leg: Leg) -> Bool { @marks.get(leg) == Mark.cancel }
 
 // Whether it replaces every count on the leg, by 0 if it doesn't give one.
 pub spec fn Amendment.restates(self, leg: Leg) -> Bool { @marks.has(leg) }
@@ -30,6 +35,11 @@ pub spec fn first_copy(amendments: [Amendment], number: Int) -> Int? {
 pub spec fn copies_differ(amendments: [Amendment], number: Int) -> Bool {
   first_copy(amendments, number) is some(first)
     and any other in amendments { other.number == number and other != amendments[first] }
+}
+
+pub spec fn is_lost(amendments: [Amendment], number: Int) -> Bool {
+  (every amendment in amendments { amendment.number != number })
+    or copies_differ(amendments, number)
 }
 
 // The gaps are the numbers up to `through` that never arrived. They're in order, and as few as can

@@ -1,16 +1,12 @@
 // Tells the legs that the airline has ordered from those that may be a slip of its typing.
 import ./inbox { Amendment, Inbox, copies_differ }
-import ./slots { Instructions, Leg }
+import ./slots { Instructions, Leg, lists }
 
 // The order lists the leg, or an undisputed amendment marks it NEW, whatever its number.
 pub spec fn is_ordered(order: Instructions, amendments: [Amendment], leg: Leg) -> Bool {
   lists(order, leg) or any amendment in amendments {
     amendment.new_legs.has(leg) and not copies_differ(amendments, amendment.number)
   }
-}
-
-spec fn lists(order: Instructions, leg: Leg) -> Bool {
-  any slot, _ in order { slot.leg == leg }
 }
 
 pub fn ordered_legs(order: Instructions, amendments: [Amendment], inbox: Inbox) -> Set<Leg> {

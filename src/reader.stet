@@ -56,7 +56,7 @@ pub fn read_order(profile: Profile, message: Str) -> Order {
 }
 
 pub fn read_amendment(profile: Profile, reference: Str, message: Str) -> Amendment {
-  claim if succeeds { names_a_leg(result.instructions) }
+  claim if succeeds { names_a_leg(result.instructions) or result.marks.size > 0 }
 
   upper = message.upper_ascii()
   lines = lines_of(upper)
@@ -115,13 +115,16 @@ fn read_body(profile: Profile, lines: [Line], scope: Scope) -> Body {
   var instructions = Instructions(), new_legs = Set<Leg>(), leg: Leg? = none
 
   // A leg with no meals may be meant as cancelled, or as sharing the next leg's meals, so it's
-  // refused. This is the refusal for the latest leg, until it has had some.
+  // refused unless it's marked CANCEL. This is the refusal for the latest leg, until it has had
+  // some.
   var no_meals: Refusal? = none
   for line in lines[1..end] {
     if find_code(profile.services, line.first) is not none {
       current = leg else fail line.refusal(:no_leg, line.first)
+      mark = marks.get(current)
+      if mark is some(:cancel) { fail line.refusal(:cancelled_meals, line.first) }
       slot = Slot { leg: current, service: line.first, cabin: read_cabin(profile, line) }
-      leg_scope: Scope = if marks.has(current) { :full } else { scope }
+      leg_scope: Scope = if mark is some(:full) { :full } else { scope }
       read_counts(profile, line, leg_scope, edit instructions.get_or_insert(slot, Instruction {}))
       no_meals = none
     } else if line.first.has('/') {
@@ -129,11 +132,12 @@ fn read_body(profile: Profile, lines: [Line], scope: Scope) -> Body {
       if named.is_new { new_legs.add(named.leg) }
       leg = named.leg
       if no_meals is some(refusal) { fail refusal }
-      if named.mark is some(mark) and scope is :order {
-        fail line.refusal(:mark_in_order, mark.word)
+      if named.mark is some(mark) {
+        if scope is :order { fail line.refusal(:mark_in_order, mark.word) }
+        if marks[named.leg] != mark { fail line.refusal(:full_and_cancel, mark.word) }
       }
 
-      no_meals = line.refusal(:no_meals, line.first)
+      if marks.get(named.leg) != Mark.cancel { no_meals = line.refusal(:no_meals, line.first) }
     } else {
       fail line.refusal(:unknown_service, line.first)
     }
@@ -144,7 +148,7 @@ fn read_body(profile: Profile, lines: [Line], scope: Scope) -> Body {
 }
 
 // A mark covers all of a leg's lines, even those above it, so the marks are found before any meals
-// are read.
+// are read. A leg that has two gets the first.
 fn find_marks(profile: Profile, lines: [Line]) -> Map<Leg, Mark> {
   var marks = Map<Leg, Mark>()
   for line in lines {
@@ -152,7 +156,7 @@ fn find_marks(profile: Profile, lines: [Line]) -> Map<Leg, Mark> {
 
     // read_body refuses a bad line in its turn, so that the first fault is the one that's reported.
     named = read_leg(profile, line) catch _ { continue }
-    if named.mark is some(mark) { marks[named.leg] = mark }
+    if named.mark is some(mark) and not marks.has(named.leg) { marks[named.leg] = mark }
   }
 
   marks
@@ -172,7 +176,8 @@ fn read_leg(profile: Profile, line: Line) -> LegLine {
   for word in line.rest[1..] {
     if word == "NEW" and not is_new {
       is_new = true
-    } else if read_mark(word) is some(found) and mark is none {
+    } else if read_mark(word) is some(found) and mark != found {
+      if mark is not none { fail line.refusal(:full_and_cancel, word) }
       mark = found
     } else {
       fail line.refusal(:bad_leg, word)

@@ -21,6 +21,8 @@ pub table Problem  | explanation: Str {
   empty_message    | "a message needs at least one leg"
   mark_in_order    | "only an amendment can have FULL or CANCEL"
   change_in_full   | "FULL gives counts afresh, so there's nothing to change"
+  full_and_cancel  | "a leg can't be both FULL and CANCEL"
+  cancelled_meals  | "a leg that the message cancels can't have meals"
 }
 
 pub data Refusal {

@@ -1,4 +1,5 @@
 // Writes a confirmation as the text that README.md describes.
+import ./cancellations { CancelStatus, Cancellation }
 import ./confirmations { CabinLine, Confirmation }
 import ./counts { Count }
 import ./slots { Leg }
@@ -18,11 +19,19 @@ pub fn write(confirmation: Confirmation) -> Text {
   }
 
   for number in confirmation.disputed { lines.push("DISPUTED AMD {number}") }
+
+  // Both lists are in order of legs, and a leg may be in either or both.
+  var waiting = confirmation.cancellations[..]
   for cabins in confirmation.cabins.chunks_by(line => line.slot.leg) {
-    lines.push(leg_text(cabins[0].slot.leg))
+    leg = cabins[0].slot.leg
+    due = waiting.partition_point(cancellation => cancellation.leg <= leg)
+    for cancellation in waiting[..due] { lines.push(cancellation_text(cancellation)) }
+    if due == 0 or waiting[due - 1].leg != leg { lines.push(leg_text(leg)) }
+    waiting = waiting[due..]
     for line in cabins { lines.push(cabin_text(line, confirmation.special_rule)) }
   }
 
+  for cancellation in waiting { lines.push(cancellation_text(cancellation)) }
   lines.push("END\n")
   lines.join("\n")
 }
@@ -35,6 +44,16 @@ fn heading(confirmation: Confirmation) -> Text {
 
 fn leg_text(leg: Leg) -> Text {
   "{leg.flight}/{write_date(leg.date)} {leg.origin}-{leg.destination}"
+}
+
+fn cancellation_text(cancellation: Cancellation) -> Text {
+  "{leg_text(cancellation.leg)} {status_text(cancellation.status)}"
+}
+
+table status_text(status: CancelStatus) -> Str {
+  :cancelled              => "CANCELLED"
+  :held_missing_amendment => "CANCEL HELD (MISSING AMENDMENT)"
+  :held_leg_not_ordered   => "CANCEL HELD (LEG NOT ORDERED)"
 }
 
 fn cabin_text(line: CabinLine, rule: SpecialRule) -> Text {

@@ -73,6 +73,63 @@ test "copies that differ in a FULL are disputed, and restate nothing" {
       """
 }
 
+test "CANCEL leaves a leg no trays, whichever of its lines has it" {
+  body = each("{leg_a} CANCEL", "{leg_a}\n{leg_a} cancel", "{leg_a} CANCEL\n{leg_a} NEW")
+  expect confirmed([amendment(1, body)]) == """
+    CONFIRM A7 THROUGH AMD 1 COMPLETE
+    QX417/08JAN27 LHR-JFK CANCELLED
+    DIN J TOTAL 0 ORDINARY 0
+    DIN Y TOTAL 0 ORDINARY 0
+    BRK CREW TOTAL 0 ORDINARY 0
+    END
+
+    """
+}
+
+test "a cancelled leg can be given meals again, counting from 0" {
+  expect confirmed([amendment(1, "{leg_a} CANCEL"), amendment(2, "{leg_a}\nDIN Y +150")]) == """
+    CONFIRM A7 THROUGH AMD 2 COMPLETE
+    QX417/08JAN27 LHR-JFK
+    DIN J TOTAL 0 ORDINARY 0
+    DIN Y TOTAL 150 ORDINARY 150
+    BRK CREW TOTAL 0 ORDINARY 0
+    END
+
+    """
+}
+
+test "a cancellation is held while a later amendment is missing" {
+  expect confirmed([amendment(1, "{leg_a} CANCEL")], sent_through: 2) == """
+    CONFIRM A7 THROUGH AMD 2 PARTIAL
+    MISSING AMD 2
+    QX417/08JAN27 LHR-JFK CANCEL HELD (MISSING AMENDMENT)
+    DIN J HELD (MISSING AMENDMENT) TOTAL ? KSML ? OTHERS ?
+    DIN Y HELD (MISSING AMENDMENT) TOTAL ? VGML ? OTHERS ?
+    BRK CREW HELD (MISSING AMENDMENT) TOTAL ? OTHERS ?
+    END
+
+    """
+}
+
+test "a cancellation is held on a leg that wasn't ordered, which is listed with no cabins" {
+  (marks, status, ending) = each(
+    ("CANCEL", "PARTIAL", "CANCEL HELD (LEG NOT ORDERED)"),
+    ("CANCEL NEW", "COMPLETE", "CANCELLED"),
+    ("NEW CANCEL", "COMPLETE", "CANCELLED"),
+  )
+
+  expect confirmed([amendment(1, "{leg_b} {marks}")]) == """
+    CONFIRM A7 THROUGH AMD 1 {status}
+    QX417/08JAN27 LHR-JFK
+    DIN J TOTAL 42 ORDINARY 41 KSML 1
+    DIN Y TOTAL 200 ORDINARY 191 VGML 9
+    BRK CREW TOTAL 12 ORDINARY 12
+    QX417/09JAN27 LHR-JFK {ending}
+    END
+
+    """
+}
+
 test "a leg's mark is refused where it makes no sense" {
   (body, problem, line, word) = each(
     ("{leg_a} FULL\nDIN Y +0", Problem.change_in_full, 3, "+0"),
@@ -82,6 +139,14 @@ test "a leg's mark is refused where it makes no sense" {
     ("{leg_a}\nDIN Y 5\n{leg_a} FULL", Problem.no_meals, 4, "QX417/08JAN27"),
     ("{leg_a} FULL FULL\nDIN Y 5", Problem.bad_leg, 2, "FULL"),
     ("{leg_a}\nDIN W 5\n{leg_a} FULL X\nDIN Y 5", Problem.unknown_cabin, 3, "W"),
+    ("{leg_a} CANCEL\nDIN Y =0", Problem.cancelled_meals, 3, "DIN"),
+    ("{leg_a}\nDIN Y =0\n{leg_a} CANCEL", Problem.cancelled_meals, 3, "DIN"),
+    ("{leg_a} CANCEL\n{leg_a}\nDIN Y ONLY", Problem.cancelled_meals, 4, "DIN"),
+    ("{leg_a} FULL CANCEL", Problem.full_and_cancel, 2, "CANCEL"),
+    ("{leg_a} CANCEL NEW FULL\nDIN Y 5", Problem.full_and_cancel, 2, "FULL"),
+    ("{leg_a} FULL\nDIN Y 5\n{leg_a} CANCEL", Problem.full_and_cancel, 4, "CANCEL"),
+    ("{leg_a} CANCEL\n{leg_a} FULL\nDIN Y 5", Problem.full_and_cancel, 3, "FULL"),
+    ("{leg_a}\n{leg_b} CANCEL", Problem.no_meals, 2, "QX417/08JAN27"),
   )
 
   expect confirmed([amendment(1, body)]) fails Refusal(refusal)
@@ -89,6 +154,7 @@ test "a leg's mark is refused where it makes no sense" {
 }
 
 test "an order can't mark a leg" {
-  expect confirm(airline(), order.replace(leg_a, "{leg_a} FULL"), []) fails Refusal(refusal)
-    and refusal == Refusal { problem: :mark_in_order, line: 2, word: "FULL" }
+  word = each("FULL", "CANCEL")
+  expect confirm(airline(), order.replace(leg_a, "{leg_a} {word}"), []) fails Refusal(refusal)
+    and refusal == Refusal { problem: :mark_in_order, line: 2, word }
 }
