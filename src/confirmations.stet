@@ -19,6 +19,9 @@ pub data Confirmation {
   missing: List<Gap>,
   // The amendments whose copies differ, in order.
   disputed: List<Int>,
+  // The last undisputed amendment that gives the whole order, or 0. Any missing or disputed one
+  // with a lower number is superseded.
+  superseded_below: Size,
   // By date, flight and route, and then in the profile's order, with the crew last.
   cabins: List<CabinLine>,
   // The legs that are cancelled, or whose cancellation is held, in the same order. They include
@@ -109,19 +112,29 @@ pub fn Confirmation.of(
   inbox = Inbox.of(amendments)
   book = replay(order.instructions, amendments, inbox, through)
   ordered = ordered_legs(order.instructions, amendments, inbox)
-  cancellations = find_cancellations(amendments, book.last_lost, ordered)
+  cancellations = find_cancellations(order.instructions, amendments, book.last_lost, ordered)
   Confirmation {
     reference: order.reference,
     special_rule: profile.special_rule,
     through,
     missing: inbox.gaps(through),
     disputed: inbox.disputed.keys().sorted(),
-    cabins: settle_cabins(profile, book, ordered),
+    superseded_below: book.restatements.whole_order,
+    cabins: settle_cabins(profile, book, accepted_legs(ordered, cancellations)),
     cancellations,
   }
 }
 
-fn settle_cabins(profile: Profile, book: Book, ordered: Set<Leg>) -> List<CabinLine> {
+// A cancelled leg has no trays, so its cabins can be confirmed even if it was never ordered.
+fn accepted_legs(take ordered: Set<Leg>, cancellations: [Cancellation]) -> Set<Leg> {
+  for cancellation in cancellations {
+    if cancellation.status is :cancelled { ordered.add(cancellation.leg) }
+  }
+
+  ordered
+}
+
+fn settle_cabins(profile: Profile, book: Book, accepted: Set<Leg>) -> List<CabinLine> {
   claim result.all_distinct(line => line.slot)
   claim every slot: Slot {
     book.tallies.has(slot) == any line in result { line.slot == slot }
@@ -131,7 +144,7 @@ fn settle_cabins(profile: Profile, book: Book, ordered: Set<Leg>) -> List<CabinL
     line.outcome.follows_from(
       book.tallies[line.slot],
       profile.special_rule,
-      ordered.has(line.slot.leg),
+      accepted.has(line.slot.leg),
     )
   }
 
@@ -139,7 +152,7 @@ fn settle_cabins(profile: Profile, book: Book, ordered: Set<Leg>) -> List<CabinL
 
   lines = book.tallies.map((slot, tally) => CabinLine {
     slot,
-    outcome: settle(tally, profile.special_rule, is_leg_ordered: ordered.has(slot.leg)),
+    outcome: settle(tally, profile.special_rule, is_leg_accepted: accepted.has(slot.leg)),
   })
 
   lines.sorted_by(line => {
@@ -161,12 +174,14 @@ fn place_in_leg(profile: Profile, slot: Slot) -> (Int, Int) {
   }
 }
 
-// Whether the kitchen has the whole order. While an amendment is lost it doesn't, even if each
-// cabin has been restated, since that amendment may have added a cabin or a leg. The laws
+pub fn Confirmation.is_superseded(self, number: Int) -> Bool { number < @superseded_below }
+
+// Whether the kitchen has the whole order. Until a lost amendment is superseded it doesn't, even if
+// each cabin has been restated, since that amendment may have added a cabin or a leg. The laws
 // about this are in proved.stet.
 export fn Confirmation.is_complete(self) -> Bool {
-  @missing.is_empty()
-    and @disputed.is_empty()
+  @missing.all(gap => @is_superseded(gap.last))
+    and @disputed.all(number => @is_superseded(number))
     and @cabins.all(line => line.outcome is :confirmed(_))
     and @cancellations.all(cancellation => cancellation.status is :cancelled)
 }

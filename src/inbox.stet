@@ -16,14 +16,18 @@ pub data Amendment {
   // The legs that it marks NEW.
   new_legs: Set<Leg> = Set(),
   marks: Map<Leg, Mark> = Map(),
+  // Its heading is marked FULL.
+  is_whole_order: Bool = false,
 } where marks.is_empty() or instructions.all((slot, _) => marks.get(slot.leg) != Mark.cancel)
 
 pub spec fn Amendment.names(self, leg: Leg) -> Bool { lists(@instructions, leg) or @marks.has(leg) }
 
-pub spec fn Amendment.cancels(self, leg: Leg) -> Bool { @marks.get(leg) == Mark.cancel }
+pub spec fn Amendment.cancels(self, leg: Leg) -> Bool {
+  @marks.get(leg) == Mark.cancel or (@is_whole_order and not lists(@instructions, leg))
+}
 
 // Whether it replaces every count on the leg, by 0 if it doesn't give one.
-pub spec fn Amendment.restates(self, leg: Leg) -> Bool { @marks.has(leg) }
+pub spec fn Amendment.restates(self, leg: Leg) -> Bool { @is_whole_order or @marks.has(leg) }
 
 // A run of amendments that never arrived, with both ends included.
 pub data Gap { first: Int, last: Int }

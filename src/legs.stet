@@ -1,6 +1,6 @@
 // Tells the legs that the airline has ordered from those that may be a slip of its typing.
 import ./inbox { Amendment, Inbox, copies_differ }
-import ./slots { Instructions, Leg, lists }
+import ./slots { Instructions, Leg, legs_of, lists }
 
 // The order lists the leg, or an undisputed amendment marks it NEW, whatever its number.
 pub spec fn is_ordered(order: Instructions, amendments: [Amendment], leg: Leg) -> Bool {
@@ -13,15 +13,7 @@ pub fn ordered_legs(order: Instructions, amendments: [Amendment], inbox: Inbox) 
   proved require inbox.describes(amendments)
   claim every leg: Leg { result.has(leg) == is_ordered(order, amendments, leg) }
 
-  var legs = Set<Leg>()
-  for slot, _ in order {
-    invariant every leg: Leg {
-      legs.has(leg) == any done, _ in order { not _rest.has(done) and done.leg == leg }
-    }
-
-    legs.add(slot.leg)
-  }
-
+  var legs = legs_of(order)
   for at, amendment in amendments {
     invariant every leg: Leg {
       legs.has(leg)

@@ -63,8 +63,10 @@ pub fn read_amendment(profile: Profile, reference: Str, message: Str) -> Amendme
   heading = heading_of(lines[0])
   number = heading.amendment else fail lines[0].refusal(:not_an_amendment, lines[0].first)
   if heading.reference != reference { fail lines[0].refusal(:other_order, heading.reference) }
-  body = read_body(profile, lines, :partial)
-  Amendment { number, instructions: body.instructions, new_legs: body.new_legs, marks: body.marks }
+  is_whole_order = lines[0].rest.get(2) == "FULL"
+  Body { instructions, new_legs, marks } =
+    read_body(profile, lines, if is_whole_order { :full } else { :partial })
+  Amendment { number, instructions, new_legs, marks, is_whole_order }
 }
 
 fn lines_of(message: Str) -> List<Line> {
@@ -85,7 +87,8 @@ fn lines_of(message: Str) -> List<Line> {
 fn heading_of(line: Line) -> Heading {
   heading = match (line.first, line.rest[..]) {
     ("ORDER", [reference]) => Heading { reference, amendment: none }
-    ("AMD", [reference, digits]) => {
+    ("ORDER", [_, "FULL"]) => fail line.refusal(:mark_in_order, "FULL")
+    ("AMD", [reference, digits] | [reference, digits, "FULL"]) => {
       number = read_amendment_number(digits) else fail line.refusal(:no_heading, digits)
       Heading { reference, amendment: number }
     }

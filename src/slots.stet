@@ -21,3 +21,18 @@ pub type Instructions = Map<Slot, Instruction>
 pub spec fn lists(instructions: Instructions, leg: Leg) -> Bool {
   any slot, _ in instructions { slot.leg == leg }
 }
+
+pub fn legs_of(instructions: Instructions) -> Set<Leg> {
+  claim every leg: Leg { result.has(leg) == lists(instructions, leg) }
+
+  var legs = Set<Leg>()
+  for slot, _ in instructions {
+    invariant every leg: Leg {
+      legs.has(leg) == any done, _ in instructions { not _rest.has(done) and done.leg == leg }
+    }
+
+    legs.add(slot.leg)
+  }
+
+  legs
+}

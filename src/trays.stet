@@ -66,9 +66,9 @@ spec fn Hold.shows(self, count: Count) -> Bool {
 }
 
 // The first reason that the hold's leg and counts bear out. It's none if they could be confirmed.
-pub spec fn Hold.first_reason(self, rule: SpecialRule, is_leg_ordered: Bool) -> Reason? {
+pub spec fn Hold.first_reason(self, rule: SpecialRule, is_leg_accepted: Bool) -> Reason? {
   if @may_have_other_specials or @shows(:blocked) { return :missing_amendment }
-  if not is_leg_ordered { return :leg_not_ordered }
+  if not is_leg_accepted { return :leg_not_ordered }
   if @shows(:below_zero) { return :below_zero }
   special_meals = @specials.sum(special => known_meals(special.count))
   if rule is :included and known_meals(@figure) < special_meals { :too_many_specials } else { none }
@@ -78,14 +78,14 @@ spec fn known_meals(count: Count) -> Int {
   if count is :known(meals) { meals } else { 0 }
 }
 
-// No special meal is listed twice, confirmed trays add up and are on a leg that was ordered, and a
+// No special meal is listed twice, confirmed trays add up and are on a leg that's accepted, and a
 // hold has the right reason.
-pub spec fn Outcome.is_consistent(self, rule: SpecialRule, is_leg_ordered: Bool) -> Bool {
+pub spec fn Outcome.is_consistent(self, rule: SpecialRule, is_leg_accepted: Bool) -> Bool {
   match self {
     :confirmed(trays) =>
-      is_leg_ordered and trays.specials.all_distinct(special => special.code) and trays.adds_up()
+      is_leg_accepted and trays.specials.all_distinct(special => special.code) and trays.adds_up()
     :held(hold) => hold.specials.all_distinct(special => special.code)
-      and hold.first_reason(rule, is_leg_ordered) == hold.reason
+      and hold.first_reason(rule, is_leg_accepted) == hold.reason
   }
 }
 
@@ -115,20 +115,21 @@ pub spec fn Outcome.follows_from(
   self,
   tally: Tally,
   rule: SpecialRule,
-  is_leg_ordered: Bool,
+  is_leg_accepted: Bool,
 ) -> Bool {
-  @is_consistent(rule, is_leg_ordered)
+  @is_consistent(rule, is_leg_accepted)
     and every meal: Meal { @count(meal, rule) == tally.count(meal).exact() }
 }
 
-pub fn settle(tally: Tally, rule: SpecialRule, is_leg_ordered: Bool) -> Outcome {
-  claim result.follows_from(tally, rule, is_leg_ordered)
+// A leg is accepted if it's ordered or cancelled.
+pub fn settle(tally: Tally, rule: SpecialRule, is_leg_accepted: Bool) -> Outcome {
+  claim result.follows_from(tally, rule, is_leg_accepted)
 
   if tally.may_have_other_specials or has_count(tally, :blocked) {
     return hold(tally, :missing_amendment)
   }
 
-  if not is_leg_ordered { return hold(tally, :leg_not_ordered) }
+  if not is_leg_accepted { return hold(tally, :leg_not_ordered) }
   :known(figure) = tally.figure else return hold(tally, :below_zero)
   specials = special_trays(tally) else return hold(tally, :below_zero)
   special_total = specials.sum(special => special.trays)

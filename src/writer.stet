@@ -9,16 +9,13 @@ import ./words { write_date }
 pub fn write(confirmation: Confirmation) -> Text {
   var lines: List<Text> = [heading(confirmation)]
   for gap in confirmation.missing {
-    lines.push(
-      if gap.first == gap.last {
-        "MISSING AMD {gap.first}"
-      } else {
-        "MISSING AMD {gap.first}-{gap.last}"
-      }
-    )
+    numbers = if gap.first == gap.last { "{gap.first}" } else { "{gap.first}-{gap.last}" }
+    lines.push("MISSING AMD {numbers}{loss_ending(confirmation, gap.last)}")
   }
 
-  for number in confirmation.disputed { lines.push("DISPUTED AMD {number}") }
+  for number in confirmation.disputed {
+    lines.push("DISPUTED AMD {number}{loss_ending(confirmation, number)}")
+  }
 
   // Both lists are in order of legs, and a leg may be in either or both.
   var waiting = confirmation.cancellations[..]
@@ -40,6 +37,10 @@ fn heading(confirmation: Confirmation) -> Text {
   through = if confirmation.through == 0 { "" } else { " THROUGH AMD {confirmation.through}" }
   status = if confirmation.is_complete() { "COMPLETE" } else { "PARTIAL" }
   "CONFIRM {confirmation.reference}{through} {status}"
+}
+
+fn loss_ending(confirmation: Confirmation, number: Int) -> Str {
+  if confirmation.is_superseded(number) { " SUPERSEDED" } else { "" }
 }
 
 fn leg_text(leg: Leg) -> Text {

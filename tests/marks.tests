@@ -1,5 +1,6 @@
 // Amendments that restate or cancel a whole leg, or the whole order.
-import ../mealorders { confirm, write_confirmation }
+import ../mealorders { confirm, read_heading, write_confirmation }
+import ../src/reader { Heading }
 import ../src/refusals { Problem, Refusal }
 import ../src/samples { airline }
 
@@ -8,6 +9,8 @@ const leg_b = "QX417/09JAN27 LHR-JFK"
 const order = "ORDER A7\n{leg_a}\nDIN J 42 KSML 1\nDIN Y 200 VGML 9\nBRK CREW 12\nEND"
 
 fn amendment(number: Int, body: Str) -> Text { "AMD A7 {number}\n{body}\nEND" }
+
+fn whole_order(number: Int, body: Str) -> Text { "AMD A7 {number} FULL\n{body}\nEND" }
 
 fn confirmed(amendments: [Text], sent_through: u32 = 0) -> Text {
   write_confirmation(confirm(airline(:included, :changes), order, amendments, sent_through))
@@ -157,4 +160,120 @@ test "an order can't mark a leg" {
   word = each("FULL", "CANCEL")
   expect confirm(airline(), order.replace(leg_a, "{leg_a} {word}"), []) fails Refusal(refusal)
     and refusal == Refusal { problem: :mark_in_order, line: 2, word }
+}
+
+test "a whole order supersedes the amendments that were lost before it" {
+  expect confirmed([
+    whole_order(2, "{leg_a}\nDIN Y 190 CHML 2"),
+    amendment(3, "{leg_a}\nDIN Y 5\nBRK J +10"),
+  ]) == """
+    CONFIRM A7 THROUGH AMD 3 COMPLETE
+    MISSING AMD 1 SUPERSEDED
+    QX417/08JAN27 LHR-JFK
+    DIN J TOTAL 0 ORDINARY 0
+    DIN Y TOTAL 195 ORDINARY 193 CHML 2
+    BRK J TOTAL 10 ORDINARY 10
+    BRK CREW TOTAL 0 ORDINARY 0
+    END
+
+    """
+}
+
+test "a whole order doesn't supersede a later loss, however high its number" {
+  text = confirmed([whole_order(4_294_967_294, "{leg_a}\nDIN Y 1")], sent_through: 4_294_967_295)
+  expect text.lines()[..3] == [
+    "CONFIRM A7 THROUGH AMD 4294967295 PARTIAL",
+    "MISSING AMD 1-4294967293 SUPERSEDED",
+    "MISSING AMD 4294967295",
+  ]
+}
+
+test "a whole order cancels the legs that it leaves out, and orders none without NEW" {
+  (mark, status, trays) = each(
+    (" NEW", "COMPLETE", "TOTAL 200 ORDINARY 191 VGML 9"),
+    ("", "PARTIAL", "HELD (LEG NOT ORDERED) TOTAL 200 VGML 9"),
+  )
+
+  expect confirmed([whole_order(1, "{leg_b}{mark}\nDIN Y 200 VGML 9")]) == """
+    CONFIRM A7 THROUGH AMD 1 {status}
+    QX417/08JAN27 LHR-JFK CANCELLED
+    DIN J TOTAL 0 ORDINARY 0
+    DIN Y TOTAL 0 ORDINARY 0
+    BRK CREW TOTAL 0 ORDINARY 0
+    QX417/09JAN27 LHR-JFK
+    DIN Y {trays}
+    END
+
+    """
+}
+
+fn after_a_slip_and_a_dispute() -> List<Text> {
+  [
+    amendment(1, "{leg_b}\nDIN Y =190"),
+    amendment(2, "{leg_a}\nDIN Y +1"),
+    amendment(2, "{leg_a}\nDIN Y +2"),
+    whole_order(3, "{leg_a}\nDIN Y =180"),
+  ]
+}
+
+test "a whole order withdraws a stray leg, and supersedes a dispute" {
+  expect confirmed(after_a_slip_and_a_dispute()) == """
+    CONFIRM A7 THROUGH AMD 3 COMPLETE
+    DISPUTED AMD 2 SUPERSEDED
+    QX417/08JAN27 LHR-JFK
+    DIN J TOTAL 0 ORDINARY 0
+    DIN Y TOTAL 180 ORDINARY 180
+    BRK CREW TOTAL 0 ORDINARY 0
+    QX417/09JAN27 LHR-JFK CANCELLED
+    DIN Y TOTAL 0 ORDINARY 0
+    END
+
+    """
+}
+
+test "a disputed whole order restates and supersedes nothing" {
+  expect confirmed(after_a_slip_and_a_dispute() + [amendment(3, "{leg_a}\nDIN Y =180")]) == """
+    CONFIRM A7 THROUGH AMD 3 PARTIAL
+    DISPUTED AMD 2
+    DISPUTED AMD 3
+    QX417/08JAN27 LHR-JFK
+    DIN J HELD (MISSING AMENDMENT) TOTAL ? KSML ? OTHERS ?
+    DIN Y HELD (MISSING AMENDMENT) TOTAL ? VGML ? OTHERS ?
+    BRK CREW HELD (MISSING AMENDMENT) TOTAL ? OTHERS ?
+    QX417/09JAN27 LHR-JFK CANCEL HELD (MISSING AMENDMENT)
+    DIN Y HELD (MISSING AMENDMENT) TOTAL ? OTHERS ?
+    END
+
+    """
+}
+
+test "copies of a whole order are disputed if only one has a needless mark" {
+  meals = "{leg_a}\nDIN Y 180"
+  marked = each("{leg_a} FULL\nDIN Y 180", "{meals}\n{leg_b} CANCEL")
+  expect confirmed([whole_order(1, meals), whole_order(1, marked)]).lines().has("DISPUTED AMD 1")
+}
+
+test "a whole order withdraws a stray CANCEL only by leaving it out" {
+  (repeated, ending) = each(("", "CANCELLED"), ("{leg_b} CANCEL", "CANCEL HELD (LEG NOT ORDERED)"))
+  text = confirmed([amendment(1, "{leg_b} CANCEL"), whole_order(2, "{leg_a} CANCEL\n{repeated}")])
+  expect text.lines().has("{leg_a} CANCELLED") and text.lines().has("{leg_b} {ending}")
+}
+
+test "a whole order needs a leg with meals or CANCEL, and can't have changes" {
+  (message, problem, line) = each(
+    (whole_order(1, "{leg_a}\nDIN Y -3"), Problem.change_in_full, 3),
+    (whole_order(1, leg_a), Problem.no_meals, 2),
+    (whole_order(1, "{leg_a} CANCEL\nDIN Y 3"), Problem.cancelled_meals, 3),
+    ("AMD A7 1 FULL\nEND", Problem.empty_message, 2),
+    ("AMD A7 1 {each("CANCEL", "FULL FULL")}\n{leg_a} CANCEL\nEND", Problem.no_heading, 1),
+  )
+
+  expect confirmed([message]) fails Refusal(refusal)
+    and (refusal.problem, refusal.line) == (problem, line)
+}
+
+test "a whole order is filed by its number, and an order's heading can't have FULL" {
+  expect read_heading("AMD A7 12 FULL\n") == Heading { reference: "A7", amendment: 12 }
+  expect confirm(airline(), order.replace("A7", "A7 FULL"), []) fails Refusal(refusal)
+    and refusal == Refusal { problem: :mark_in_order, line: 1, word: "FULL" }
 }
