@@ -6,6 +6,7 @@ import (
 	"strings"
 	"sync"
 	"testing"
+	"time"
 )
 
 func TestGoroutinesGetTheirOwnAnswers(t *testing.T) {
@@ -76,4 +77,41 @@ func TestVeryManyAddedLegs(t *testing.T) {
 	got := mustConfirm(t, profile, order, amendments...)
 	expectEqual(t, strings.Count(got.Text, "DIN Y TOTAL 7 ORDINARY 7\n"), legs/2)
 	expectEqual(t, strings.Count(got.Text, "DIN Y HELD (LEG NOT ORDERED) TOTAL 7\n"), legs/2)
+}
+
+// Nor would a visit to every leg for each cancellation, each whole order or each copy of one.
+func TestVeryManyRestatements(t *testing.T) {
+	const legs = 100_000
+	var text strings.Builder
+	text.WriteString("ORDER A7\n")
+	var cancels, wholeOrders, copies []string
+	for number := 1; number <= legs; number++ {
+		leg := fmt.Sprintf("QX%d/08JAN27 LHR-JFK", number)
+		text.WriteString(leg + "\nDIN Y 200\n")
+		cancels = append(cancels, fmt.Sprintf("AMD A7 %d\n%s CANCEL\nEND", number, leg))
+		wholeOrders = append(wholeOrders, fmt.Sprintf("AMD A7 %d FULL\nQX1/08JAN27 LHR-JFK\nDIN Y 5\nEND", number))
+		copies = append(copies, fmt.Sprintf("AMD A7 1 FULL\n%s\nDIN Y 5\nEND", leg))
+	}
+	text.WriteString("END")
+
+	confirmInTime := func(amendments []string) *Confirmation {
+		start := time.Now()
+		got := mustConfirm(t, profile, text.String(), amendments...)
+		if took := time.Since(start); took > 10*time.Second {
+			t.Errorf("it took %v", took)
+		}
+		return got
+	}
+
+	got := confirmInTime(cancels)
+	expectEqual(t, got.Complete, true)
+	expectEqual(t, strings.Count(got.Text, " CANCELLED\nDIN Y TOTAL 0 ORDINARY 0\n"), legs)
+
+	got = confirmInTime(wholeOrders)
+	expectEqual(t, got.Complete, true)
+	expectEqual(t, strings.Count(got.Text, "QX1/08JAN27 LHR-JFK\nDIN Y TOTAL 5 ORDINARY 5\n"), 1)
+	expectEqual(t, strings.Count(got.Text, " CANCELLED\nDIN Y TOTAL 0 ORDINARY 0\n"), legs-1)
+
+	got = confirmInTime(copies)
+	expectEqual(t, strings.Count(got.Text, " CANCEL HELD (MISSING AMENDMENT)\n"), legs)
 }

@@ -44,11 +44,19 @@ type Heading struct {
 type Confirmation struct {
 	Reference string
 	Through   uint32 // The last amendment that's covered, or 0.
-	Complete  bool   // No amendment is missing or disputed, and no cabin is held.
+	Complete  bool   // Any missing or disputed amendment is superseded, and no cabin or cancellation is held.
 	Missing   []Gap
 	Disputed  []uint32 // The amendments whose copies differ.
 	Cabins    []CabinLine
-	Text      string // The same, as a message.
+	Text      string // The whole confirmation, as a message.
+
+	// The last undisputed amendment with FULL on its heading, or 0. Any lower number in Missing or
+	// Disputed is superseded. A Gap is either all below it or all above.
+	SupersededBelow uint32
+
+	// The legs that are cancelled, or whose cancellation is held, in the same order of legs as
+	// Cabins. They include every leg that has no cabins.
+	Cancellations []Cancellation
 }
 
 // Gap is a run of amendments that never arrived, with both ends included.
@@ -60,6 +68,21 @@ type Leg struct {
 	Date                time.Time // The date that the order gives, at midnight UTC.
 	Origin, Destination string
 }
+
+// Cancellation is a leg that the airline has cancelled, and hasn't given meals since.
+type Cancellation struct {
+	Leg    Leg
+	Status CancelStatus
+}
+
+// CancelStatus says whether the kitchen can act on a cancellation.
+type CancelStatus int
+
+const (
+	Cancelled                  CancelStatus = iota + 1 // Any cabins on the leg are confirmed at 0.
+	CancelHeldMissingAmendment                         // That amendment or a later one is missing or disputed.
+	CancelHeldLegNotOrdered                            // The leg isn't ordered, so the real flight may still be catered.
+)
 
 // Crew is the Cabin of a line that's for the crew.
 const Crew = "CREW"

@@ -106,6 +106,18 @@ func TestALegThatWasNotOrderedIsHeld(t *testing.T) {
 	expectEqual(t, got.Cabins[1].Hold, &Hold{LegNotOrdered, Count{true, 190}, map[string]Count{}, false})
 }
 
+func TestCancellationsAndSupersededAmendmentsComeBack(t *testing.T) {
+	got := mustConfirm(t, profile, order, "AMD A7 2 FULL\nQX417/09JAN27 LHR-JFK CANCEL\nEND")
+	on := func(day int) Leg {
+		return Leg{"QX417", time.Date(2027, time.January, day, 0, 0, 0, 0, time.UTC), "LHR", "JFK"}
+	}
+	expectEqual(t, got.Complete, false)
+	expectEqual(t, got.Missing, []Gap{{1, 1}})
+	expectEqual(t, got.SupersededBelow, 2)
+	expectEqual(t, got.Cancellations, []Cancellation{{on(8), Cancelled}, {on(9), CancelHeldLegNotOrdered}})
+	expectEqual(t, got.Cabins, []CabinLine{{on(8), "DIN", "Y", &Trays{0, 0, map[string]int64{}}, nil}})
+}
+
 // Callers may have stored these.
 func TestEachReasonKeepsItsValue(t *testing.T) {
 	expectEqual(t, []Reason{MissingAmendment, BelowZero, TooManySpecials, LegNotOrdered}, []Reason{1, 2, 3, 4})
@@ -134,7 +146,7 @@ func TestAMessageWithNoLegsIsRefused(t *testing.T) {
 }
 
 func TestReadHeading(t *testing.T) {
-	for message, want := range map[string]Heading{order: {"A7", 0}, "amd b2 12\n\xff": {"B2", 12}, "": {}} {
+	for message, want := range map[string]Heading{order: {"A7", 0}, "amd b2 12\n\xff": {"B2", 12}, "AMD A7 12 FULL\n": {"A7", 12}, "": {}} {
 		got, err := ReadHeading(message)
 		expectEqual(t, got, want)
 		expectEqual(t, err != nil, message == "")

@@ -31,10 +31,11 @@ func goString(c *C.mealorders_Text) string {
 
 func goConfirmation(c *C.mealorders_Confirmation, text *C.mealorders_Text, complete bool) *Confirmation {
 	confirmation := &Confirmation{
-		Reference: goString(&c.reference),
-		Through:   uint32(c.through),
-		Complete:  complete,
-		Text:      goString(text),
+		Reference:       goString(&c.reference),
+		Through:         uint32(c.through),
+		Complete:        complete,
+		Text:            goString(text),
+		SupersededBelow: uint32(c.superseded_below),
 	}
 	for _, gap := range items(&c.missing.data, c.missing.size) {
 		confirmation.Missing = append(confirmation.Missing, Gap{uint32(gap.first), uint32(gap.last)})
@@ -46,7 +47,21 @@ func goConfirmation(c *C.mealorders_Confirmation, text *C.mealorders_Text, compl
 	for i := range lines {
 		confirmation.Cabins = append(confirmation.Cabins, goCabinLine(&lines[i]))
 	}
+	cancellations := items(&c.cancellations.data, c.cancellations.size)
+	for i := range cancellations {
+		confirmation.Cancellations = append(confirmation.Cancellations, goCancellation(&cancellations[i]))
+	}
 	return confirmation
+}
+
+var cancelStatuses = map[C.mealorders_CancelStatus]CancelStatus{
+	C.mealorders_CancelStatus_cancelled:              Cancelled,
+	C.mealorders_CancelStatus_held_missing_amendment: CancelHeldMissingAmendment,
+	C.mealorders_CancelStatus_held_leg_not_ordered:   CancelHeldLegNotOrdered,
+}
+
+func goCancellation(c *C.mealorders_Cancellation) Cancellation {
+	return Cancellation{Leg: goLeg(&c.leg), Status: cancelStatuses[c.status]}
 }
 
 func goCabinLine(c *C.mealorders_CabinLine) CabinLine {

@@ -17,9 +17,9 @@ func TestTheFieldsSayWhatTheTextDoes(t *testing.T) {
 	for range 3000 {
 		var amendments []string
 		for range random.Intn(8) {
-			amendments = append(amendments, randomMessage(random, fmt.Sprint("AMD B2 ", 1+random.Intn(5)), "", "+", "-"))
+			amendments = append(amendments, randomAmendment(random))
 		}
-		got := mustConfirm(t, airline, randomMessage(random, "ORDER B2", ""), amendments...)
+		got := mustConfirm(t, airline, randomMessage(random, "ORDER B2", []string{""}, ""), amendments...)
 		if written := writeFields(got); written != got.Text {
 			t.Fatalf("the fields say\n%sand the text says\n%s", written, got.Text)
 		}
@@ -32,30 +32,43 @@ func TestADisputeAloneLeavesAnOrderIncomplete(t *testing.T) {
 	expectEqual(t, got.Complete, false)
 }
 
-func randomMessage(random *rand.Rand, heading string, signs ...string) string {
+func randomAmendment(random *rand.Rand) string {
+	heading := fmt.Sprint("AMD B2 ", 1+random.Intn(5))
+	marks := []string{"", "", "", "", " FULL", " CANCEL"}
+	if random.Intn(6) == 0 {
+		return randomMessage(random, heading+" FULL", marks, "")
+	}
+	return randomMessage(random, heading, marks, "", "+", "-")
+}
+
+func randomMessage(random *rand.Rand, heading string, marks []string, signs ...string) string {
 	text := heading + "\n"
 	for _, leg := range []string{"QX417/08JAN27 LHR-JFK", "QX418A/29FEB28 JFK-MAN"} {
-		meals := ""
+		mark, meals := marks[random.Intn(len(marks))], ""
 		for _, cabin := range []string{"DIN Y", "DIN CREW", "BRK J"} {
 			counts := ""
 			for _, code := range []string{"", "VGML", "KSML"} {
 				if random.Intn(3) == 0 {
-					counts += fmt.Sprintf(" %s %s%d", code, signs[random.Intn(len(signs))], random.Intn(5))
+					sign := signs[random.Intn(len(signs))]
+					if mark == " FULL" {
+						sign = ""
+					}
+					counts += fmt.Sprintf(" %s %s%d", code, sign, random.Intn(5))
 				}
 			}
 			if random.Intn(3) == 0 {
 				counts += " ONLY"
 			}
-			if counts != "" {
+			if counts != "" && mark != " CANCEL" {
 				meals += cabin + counts + "\n"
 			}
 		}
-		if meals != "" {
-			text += leg + []string{"", "", "", " NEW"}[random.Intn(4)] + "\n" + meals
+		if meals != "" || mark == " CANCEL" {
+			text += leg + mark + []string{"", "", "", " NEW"}[random.Intn(4)] + "\n" + meals
 		}
 	}
 	if text == heading+"\n" {
-		return randomMessage(random, heading, signs...) // A message needs a leg.
+		return randomMessage(random, heading, marks, signs...) // A message needs a leg.
 	}
 	return text + "END"
 }
@@ -66,24 +79,43 @@ func writeFields(c *Confirmation) string {
 		text += fmt.Sprint(" THROUGH AMD ", c.Through)
 	}
 	text += map[bool]string{true: " COMPLETE\n", false: " PARTIAL\n"}[c.Complete]
+	superseded := map[bool]string{true: " SUPERSEDED"}
 	for _, gap := range c.Missing {
 		text += fmt.Sprint("MISSING AMD ", gap.First)
 		if gap.Last != gap.First {
 			text += fmt.Sprint("-", gap.Last)
 		}
-		text += "\n"
+		text += superseded[gap.First < c.SupersededBelow] + "\n"
 	}
 	for _, number := range c.Disputed {
-		text += fmt.Sprintln("DISPUTED AMD", number)
+		text += fmt.Sprint("DISPUTED AMD ", number, superseded[number < c.SupersededBelow], "\n")
 	}
+	waiting := c.Cancellations
 	for i, line := range c.Cabins {
 		if leg := line.Leg; i == 0 || leg != c.Cabins[i-1].Leg {
-			date := strings.ToUpper(leg.Date.Format("02Jan06"))
-			text += fmt.Sprintf("%s/%s %s-%s\n", leg.Flight, date, leg.Origin, leg.Destination)
+			var status CancelStatus
+			// No two of the generated legs have the same date.
+			for ; len(waiting) > 0 && !waiting[0].Leg.Date.After(leg.Date); waiting = waiting[1:] {
+				if waiting[0].Leg == leg {
+					status = waiting[0].Status
+				} else {
+					text += writeLeg(waiting[0].Leg, waiting[0].Status)
+				}
+			}
+			text += writeLeg(leg, status)
 		}
 		text += line.Service + " " + line.Cabin + writeTrays(line.Trays) + writeHold(line.Hold) + "\n"
 	}
+	for _, cancellation := range waiting {
+		text += writeLeg(cancellation.Leg, cancellation.Status)
+	}
 	return text + "END\n"
+}
+
+func writeLeg(leg Leg, status CancelStatus) string {
+	ending := map[CancelStatus]string{Cancelled: " CANCELLED", CancelHeldMissingAmendment: " CANCEL HELD (MISSING AMENDMENT)", CancelHeldLegNotOrdered: " CANCEL HELD (LEG NOT ORDERED)"}[status]
+	date := strings.ToUpper(leg.Date.Format("02Jan06"))
+	return fmt.Sprintf("%s/%s %s-%s%s\n", leg.Flight, date, leg.Origin, leg.Destination, ending)
 }
 
 func writeTrays(trays *Trays) string {
