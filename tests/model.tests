@@ -35,10 +35,16 @@ type Line { figure: Count?, kosher: Count?, vegetarian: Count?, is_only: Bool, i
 // What a message says about each of the order's places.
 type Message = [Line?; 4]
 
+type LegMark = full | cancel | cancel_new
+type Marks { legs: [LegMark?; 5] = [none; 5], is_whole_order: Bool = false }
+
+// One copy of a message.
+type Telex { message: Message, marks: Marks = Marks {} }
+
 // What becomes of an amendment on its way. A garbled copy arrives beside the true one, with another
-// line for the first place.
-type Fate = arrives | arrives_twice | lost | garbled_copy(Line?)
-type Sent { message: Message, fate: Fate }
+// line for the first place, and a remarked copy does so with other marks.
+type Fate = arrives | arrives_twice | lost | garbled_copy(Line?) | remarked_copy(Marks)
+type Sent { message: Message, marks: Marks?, fate: Fate }
 
 fn Place.name(self) -> Text { "{services[@service]} {cabins[@cabin]}" }
 
@@ -63,33 +69,79 @@ fn line_text(given: Line?, is_order: Bool) -> Text {
     + if line.is_only { " ONLY" } else { "" }
 }
 
-// Each call may put the lines in another order, and may come back to a leg that it has left.
-fn message_text(heading: Str, places: [Place], message: Message) -> Text {
-  var text = "{heading}\n", leg = -1, left = List.filled_by(places.size, at => at)
+// Each call may put the lines in another order, and may come back to a leg that it has left. Then
+// FULL is on any one of that leg's lines.
+fn Telex.text(self, heading: Str, places: [Place]) -> Text {
+  var blocks = List<(Int, Text, Text)>(), left = List.filled_by(places.size, at => at)
   while not left.is_empty() {
     at = left.remove(Sim.below(left.size))
-    counts = line_text(message[at], heading.starts_with("ORDER"))
+    counts = line_text(@message[at], heading.starts_with("ORDER"))
     if counts.is_empty() { continue }
-    mark = if message[at]?.is_new == true { " NEW" } else { "" }
-    if places[at].leg != leg or mark != "" { text.add("{legs[places[at].leg]}{mark}\n") }
-    leg = places[at].leg
-    text.add("{places[at].name()}{counts}\n")
+    mark = if @message[at]?.is_new == true { " NEW" } else { "" }
+    if blocks.last()?.0 != places[at].leg or mark != "" { blocks.push((places[at].leg, mark, "")) }
+    blocks[blocks.size - 1].2.add("{places[at].name()}{counts}\n")
   }
 
-  text + "END"
+  for leg, given in @marks.legs {
+    mark = given else continue
+    if mark is :full {
+      own = List.filled_by(blocks.size, at => at).filter(at => blocks[at].0 == leg)
+      blocks[sim.one_of(own)].1.add(" FULL")
+    } else {
+      words = if mark is :cancel { " CANCEL" } else { sim.one_of([" CANCEL NEW", " NEW CANCEL"]) }
+      blocks.insert(Sim.below(blocks.size + 1), (leg, words, ""))
+    }
+  }
+
+  body = blocks.map(((leg, marks, meals)) => "{legs[leg]}{marks}\n{meals}").join("")
+  "{heading}{if @marks.is_whole_order { " FULL" } else { "" }}\n{body}END"
 }
 
-fn marked_legs(places: [Place], message: Message) -> Set<Int> {
+fn Telex.new_legs(self, places: [Place]) -> Set<Int> {
   var marked = Set<Int>()
   for at, place in places {
-    if message[at]?.is_new == true and line_text(message[at], false) != "" { marked.add(place.leg) }
+    if @message[at]?.is_new == true and line_text(@message[at], false) != "" {
+      marked.add(place.leg)
+    }
+  }
+
+  for leg, mark in @marks.legs {
+    if mark is some(:cancel_new) { marked.add(leg) }
   }
 
   marked
 }
 
-fn garbled(message: Message, first_line: Line?) -> Message {
-  [first_line, message[1], message[2], message[3]]
+fn Telex.gives_meals(self, places: [Place], leg: Int) -> Bool {
+  for at, place in places {
+    if place.leg == leg and line_text(@message[at], false) != "" { return true }
+  }
+
+  false
+}
+
+fn Telex.says_cancel(self, leg: Int) -> Bool { @marks.legs[leg] is some(:cancel | :cancel_new) }
+
+fn Telex.cancels(self, places: [Place], leg: Int) -> Bool {
+  @says_cancel(leg) or (@marks.is_whole_order and not @gives_meals(places, leg))
+}
+
+fn Telex.is_full(self, leg: Int) -> Bool {
+  @marks.is_whole_order or @marks.legs[leg] is some(:full)
+}
+
+fn Telex.style(self, leg: Int, usual: AmendmentStyle) -> AmendmentStyle {
+  if @is_full(leg) { :replacements } else { usual }
+}
+
+fn Telex.agrees_with(self, other: Telex, places: [Place], usual: AmendmentStyle) -> Bool {
+  if @marks != other.marks or @new_legs(places) != other.new_legs(places) { return false }
+  for at, place in places {
+    style = @style(place.leg, usual)
+    if read(@message[at], false, style) != read(other.message[at], false, style) { return false }
+  }
+
+  true
 }
 
 type Meaning = nothing | becomes(Int) | moves_by(Int)
@@ -137,16 +189,20 @@ fn Cabin.receive(edit self, given: Line?, is_order: Bool, style: AmendmentStyle)
   }
 }
 
+fn Cabin.replace_by_zero(edit self) {
+  for edit meal in @meals { meal = Meal { ..meal, state: :known(0), is_listed: false } }
+}
+
 fn Cabin.lose_an_amendment(edit self) {
   for edit meal in @meals {
     meal = Meal { ..meal, state: :lost, is_listed: meal.is_named }
   }
 }
 
-fn Cabin.text(self, rule: SpecialRule, is_leg_ordered: Bool) -> Text {
+fn Cabin.text(self, rule: SpecialRule, is_leg_accepted: Bool) -> Text {
   states = @meals.map(meal => meal.state)
   if states.has(:lost) { return @held_text("MISSING AMENDMENT", rule) }
-  if not is_leg_ordered { return @held_text("LEG NOT ORDERED", rule) }
+  if not is_leg_accepted { return @held_text("LEG NOT ORDERED", rule) }
   [:known(figure), :known(kosher), :known(vegetarian), _] =
     states else return @held_text("BELOW ZERO", rule)
   total = if rule is :included { figure } else { figure + kosher + vegetarian }
@@ -167,10 +223,16 @@ fn Cabin.held_text(self, reason: Str, rule: SpecialRule) -> Text {
   text
 }
 
+// The highest amendment in hand that names a leg or cancels it.
+type LastWord { number: Int = 0, cancels: Bool = false, says_cancel: Bool = false }
+
 type Model {
   places: List<Place>,
   cabins: List<Cabin>,
   ordered_legs: Set<Int> = Set(),
+  named_legs: Set<Int> = Set(),
+  last_words: List<LastWord> = List.filled(legs.size, LastWord {}),
+  superseded: List<Int> = [],
   through: Int = 0,
   missing: List<Int> = [],
   disputed: List<Int> = [],
@@ -183,30 +245,55 @@ fn Model.new(places: [Place], order: Message) -> Model {
     if model.cabins[at].is_mentioned { model.ordered_legs.add(place.leg) }
   }
 
+  model.named_legs = model.ordered_legs
   model
 }
 
-fn Model.amend(edit self, sent: Sent, style: AmendmentStyle) {
+fn Model.amend(edit self, copies: [Telex], style: AmendmentStyle) {
   @through += 1
-  if sent.fate is :lost {
-    @missing.push(@through)
+  for leg in 0..legs.size { @hear_of(leg, copies) }
+  if copies.size > 0 and copies.all(other => other.agrees_with(copies[0], @places, style)) {
+    @receive(copies[0], style)
+    @ordered_legs.add_all(copies[0].new_legs(@places))
+    if copies[0].marks.is_whole_order { @superseded = @missing + @disputed }
   } else {
-    for at in 0..@places.size { @cabins[at].receive(sent.message[at], false, style) }
-  }
-
-  marked = marked_legs(@places, sent.message)
-  if sent.fate is :garbled_copy(line)
-      and (read(line, false, style) != read(sent.message[0], false, style)
-        or marked_legs(@places, garbled(sent.message, line)) != marked) {
-    @disputed.push(@through)
-    @cabins[0].receive(line, false, style)
-  }
-
-  if @missing.has(@through) or @disputed.has(@through) {
+    if copies.is_empty() { @missing.push(@through) } else { @disputed.push(@through) }
+    for telex in copies { @receive(telex, style) }
     for edit cabin in @cabins { cabin.lose_an_amendment() }
-  } else {
-    @ordered_legs.add_all(marked)
   }
+}
+
+fn Model.hear_of(edit self, leg: Int, copies: [Telex]) {
+  says_cancel = copies.any(telex => telex.says_cancel(leg))
+  names = says_cancel or copies.any(telex => telex.gives_meals(@places, leg))
+  cancels = copies.any(telex => telex.cancels(@places, leg))
+  if names { @named_legs.add(leg) }
+  if names or cancels {
+    @last_words[leg] = LastWord { number: @through, cancels, says_cancel }
+  }
+}
+
+fn Model.receive(edit self, telex: Telex, style: AmendmentStyle) {
+  for at in 0..@places.size {
+    leg = @places[at].leg
+    if telex.is_full(leg) or telex.cancels(@places, leg) { @cabins[at].replace_by_zero() }
+    @cabins[at].receive(telex.message[at], false, telex.style(leg, style))
+  }
+}
+
+fn Model.loss_ending(self, number: Int) -> Text {
+  if @superseded.has(number) { " SUPERSEDED" } else { "" }
+}
+
+fn Model.leg_ending(self, leg: Int) -> Text {
+  last = @last_words[leg]
+  if not last.cancels { return "" }
+  if (@missing + @disputed).any(number => number >= last.number) {
+    return " CANCEL HELD (MISSING AMENDMENT)"
+  }
+
+  if last.says_cancel and not @ordered_legs.has(leg) { return " CANCEL HELD (LEG NOT ORDERED)" }
+  " CANCELLED"
 }
 
 fn Model.text(self, rule: SpecialRule) -> Text {
@@ -214,58 +301,87 @@ fn Model.text(self, rule: SpecialRule) -> Text {
   for first in @missing.filter(number => not @missing.has(number - 1)) {
     var last = first
     while @missing.has(last + 1) { last += 1 }
-    body.add(if last == first { "MISSING AMD {first}\n" } else { "MISSING AMD {first}-{last}\n" })
+    numbers = if last == first { "{first}" } else { "{first}-{last}" }
+    body.add("MISSING AMD {numbers}{@loss_ending(first)}\n")
   }
 
-  for number in @disputed { body.add("DISPUTED AMD {number}\n") }
+  for number in @disputed { body.add("DISPUTED AMD {number}{@loss_ending(number)}\n") }
   for leg, leg_text in legs {
-    var lines = ""
+    if not @named_legs.has(leg) { continue }
+    body.add("{leg_text}{@leg_ending(leg)}\n")
+    is_accepted = @ordered_legs.has(leg) or @leg_ending(leg) == " CANCELLED"
     for service in 0..services.size {
       for cabin in 0..cabins.size {
         at = @places.find(Place { leg, service, cabin }) else continue
         if not @cabins[at].is_mentioned { continue }
-        lines.add("{@places[at].name()} {@cabins[at].text(rule, @ordered_legs.has(leg))}\n")
+        body.add("{@places[at].name()} {@cabins[at].text(rule, is_accepted)}\n")
       }
     }
-
-    if not lines.is_empty() { body.add("{leg_text}\n{lines}") }
   }
 
-  is_partial = ["MISSING", "DISPUTED", "HELD"].any(word => body.contains(word))
+  is_partial = body.contains("HELD") or @superseded.size < @missing.size + @disputed.size
   through = if @through == 0 { "" } else { " THROUGH AMD {@through}" }
   "CONFIRM A7{through} {if is_partial { "PARTIAL" } else { "COMPLETE" }}\n{body}END\n"
 }
 
-// A message has to have a leg, so an airline with nothing to say sends +0, or orders 0.
-fn with_a_leg(message: Message, places: [Place]) -> Message {
-  if message[..places.size].any(line => not line_text(line, false).is_empty()) { return message }
+// Makes a message that can be read. A cancelled leg has no meals, a FULL one has meals and no
+// changes, and an airline with nothing to say sends +0, or orders 0.
+fn sendable(message: Message, marks: Marks, places: [Place]) -> Telex {
+  var telex = Telex { message, marks }
+  if message[..places.size].all(line => line_text(line, false).is_empty()) {
+    figure = Count { sign: :plus, meals: 0 }
+    telex.message[0] = Line {
+      figure,
+      kosher: none,
+      vegetarian: none,
+      is_only: false,
+      is_new: false,
+    }
+  }
 
-  var sendable = message
-  figure = Count { sign: :plus, meals: 0 }
-  sendable[0] = Line { figure, kosher: none, vegetarian: none, is_only: false, is_new: false }
-  sendable
+  for at, place in places {
+    if telex.says_cancel(place.leg) { telex.message[at] = none }
+    if telex.is_full(place.leg) and edit telex.message[at] is some(line) {
+      line.figure = without_change(line.figure)
+      line.kosher = without_change(line.kosher)
+      line.vegetarian = without_change(line.vegetarian)
+    }
+  }
+
+  for leg, mark in marks.legs {
+    if mark is some(:full) and not telex.gives_meals(places, leg) { telex.marks.legs[leg] = none }
+  }
+
+  telex
 }
 
-fn Sent.with_legs(self, places: [Place]) -> Sent {
-  message = with_a_leg(@message, places)
-  :garbled_copy(line) = @fate else return Sent { message, fate: @fate }
-  Sent { message, fate: :garbled_copy(with_a_leg(garbled(message, line), places)[0]) }
+fn without_change(given: Count?) -> Count? {
+  count = try given
+  if count.sign is :plus | :minus { Count { ..count, sign: :bare } } else { count }
+}
+
+// The copies that arrive.
+fn Sent.copies(self, places: [Place]) -> List<Telex> {
+  marks = @marks else Marks {}
+  telex = sendable(@message, marks, places)
+  match @fate {
+    :arrives => [telex]
+    :arrives_twice => [telex, telex]
+    :lost => []
+    :garbled_copy(line) => [
+      telex,
+      sendable([line, @message[1], @message[2], @message[3]], marks, places),
+    ]
+    :remarked_copy(other) => [telex, sendable(@message, other, places)]
+  }
 }
 
 // The messages that arrive, in a random order.
 fn deliver(places: [Place], sent: [Sent]) -> List<Text> {
   var mailbox = List<Text>()
   for at, amendment in sent {
-    var copies: List<Message> = [amendment.message]
-    match amendment.fate {
-      :arrives => {}
-      :arrives_twice => copies.push(amendment.message)
-      :lost => copies.clear()
-      :garbled_copy(line) => copies.push(garbled(amendment.message, line))
-    }
-
-    for nth, message in copies {
-      text = message_text("AMD A7 {at + 1}", places, message)
+    for nth, telex in amendment.copies(places) {
+      text = telex.text("AMD A7 {at + 1}", places)
       mailbox.insert(Sim.below(mailbox.size + 1), if nth == 0 { text } else { text.lower_ascii() })
     }
   }
@@ -273,28 +389,53 @@ fn deliver(places: [Place], sent: [Sent]) -> List<Text> {
   mailbox
 }
 
-test "a confirmation agrees with a plain model" (
-  drawn: [Place; 4],
+fn compare_with_model(
+  drawn: [Place],
   drawn_order: Message,
-  drawn_amendments: List<Sent>,
+  sent: [Sent],
   rule: SpecialRule,
   style: AmendmentStyle,
 ) {
   var places = List<Place>()
   for place in drawn { places.push_unique(place) }
-  order = with_a_leg(drawn_order, places)
-  sent = drawn_amendments.map(amendment => amendment.with_legs(places))
+  order = sendable(drawn_order, Marks {}, places)
   profile = Profile { ..airline(rule, style), cabins: ["Y", "J"] }
-  order_text = message_text("ORDER A7", places, order)
+  order_text = order.text("ORDER A7", places)
 
   // A loss hides what came before it, so the kitchen asks after each amendment.
-  var model = Model.new(places, order)
+  var model = Model.new(places, order.message)
   expect write_confirmation(confirm(profile, order_text, [])) == model.text(rule)
   for at, amendment in sent {
-    model.amend(amendment, style)
+    model.amend(amendment.copies(places), style)
     mailbox = deliver(places, sent[..at + 1])
     sent_through = if amendment.fate is :lost { at + 1 } else { Sim.below(at + 2) }
     confirmation = confirm(profile, order_text, mailbox, u32(sent_through))
     expect write_confirmation(confirmation) == model.text(rule)
   }
+}
+
+test "a confirmation agrees with a plain model" (
+  places: [Place; 4],
+  order: Message,
+  sent: List<Sent>,
+  rule: SpecialRule,
+  style: AmendmentStyle,
+) {
+  // FULL and CANCEL cut a count's history short, so they have a test of their own.
+  unmarked = sent.map(amendment => {
+    fate: Fate = if amendment.fate is :remarked_copy(_) { :arrives } else { amendment.fate }
+    Sent { ..amendment, marks: none, fate }
+  })
+
+  compare_with_model(places, order, unmarked, rule, style)
+}
+
+test "a confirmation agrees with the model when legs are restated and cancelled" (
+  places: [Place; 4],
+  order: Message,
+  sent: List<Sent>,
+  rule: SpecialRule,
+  style: AmendmentStyle,
+) {
+  compare_with_model(places, order, sent, rule, style)
 }

@@ -156,9 +156,16 @@ fn blanks() -> Text { sim.one_of(["", " ", "\t", "\r"]) }
 test "a message that's cut anywhere gives its true heading, or none until that line has ended" (
   order_number: u16,
   amendment: AmendmentNumber?,
+  is_whole_order: Bool,
 ) {
   reference = "A{order_number}"
-  words = if amendment is some(number) { "AMD {reference} {number}" } else { "ORDER {reference}" }
+  mark = if is_whole_order { " FULL" } else { "" }
+  words = if amendment is some(number) {
+    "AMD {reference} {number}{mark}"
+  } else {
+    "ORDER {reference}"
+  }
+
   top = "{"{blanks()}\n".repeat(Sim.below(3))}{words}{blanks()}\n"
   message = "{top}QX417/08JAN27 LHR-JFK\nDIN Y 5\nEND"
   for size in 0..=message.size {
@@ -178,6 +185,9 @@ const sample = """
 
   QX418/19JAN27 JFK-LHR NEW
   BRK CREW =13
+  QX419/20JAN27 LHR-BOS FULL
+  DIN J 40
+  QX420/21JAN27 BOS-LHR CANCEL
   END
   """
 
