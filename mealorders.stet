@@ -1,5 +1,6 @@
 // Reads an airline's meal order with its amendments, and confirms the trays for each cabin.
-import ./src/confirmations { Confirmation }
+import ./src/cancellations { CancelStatus, expected_status }
+import ./src/confirmations { Confirmation, a_cancelled_cabin_has_no_trays }
 import ./src/inbox { Amendment }
 import ./src/legs { is_ordered }
 import ./src/profile { Profile }
@@ -29,7 +30,20 @@ export fn confirm(
   claim if succeeds and reader.read_order(profile, order) returns original {
     if read_amendments(profile, original.reference, amendments) returns received {
       every line in result.cabins {
-        line.outcome is :held(_) or is_ordered(original.instructions, received, line.slot.leg)
+        line.outcome is :held(_)
+          or line.outcome.is_confirmed_at_zero()
+          or is_ordered(original.instructions, received, line.slot.leg)
+      }
+    }
+  }
+
+  // A leg that's shown as cancelled has no trays.
+  claim if succeeds {
+    every cancellation in result.cancellations {
+      every line in result.cabins {
+        if cancellation.status is :cancelled and line.slot.leg == cancellation.leg {
+          line.outcome.is_confirmed_at_zero()
+        }
       }
     }
   }
@@ -51,7 +65,19 @@ export fn confirm(
 
   original = reader.read_order(profile, order)
   received = read_amendments(profile, original.reference, amendments)
-  Confirmation.of(profile, original, received, sent_through)
+  confirmation = Confirmation.of(profile, original, received, sent_through)
+  prove every line in confirmation.cabins {
+    if expected_status(original.instructions, received, confirmation.through, line.slot.leg)
+        == CancelStatus.cancelled {
+      line.outcome.is_confirmed_at_zero()
+    }
+  } by {
+    a_cancelled_cabin_has_no_trays(
+      line, profile.special_rule, original.instructions, received, confirmation.through,
+    )
+  }
+
+  confirmation
 }
 
 fn read_amendments(profile: Profile, reference: Str, messages: [Text]) -> List<Amendment> {

@@ -1,8 +1,8 @@
 // Laws about repeated and missing amendments. They're stated of `expected`, or of any confirmation
 // that `is_right`, as `confirm`'s is proved to be.
 import ./src/book { entry_for, expected, is_mentioned }
-import ./src/confirmations { CabinLine, Confirmation }
-import ./src/inbox { Amendment, copies_differ, first_copy, is_in_a_gap, is_lost }
+import ./src/confirmations { CabinLine, Confirmation, a_cancelled_cabin_has_no_trays }
+import ./src/inbox { Amendment, copies_differ, first_copy, is_in_a_gap, is_lost, nothing_is_lost }
 import ./src/legs { is_ordered }
 import ./src/reader { Order }
 import ./src/slots { Instructions, Leg, Slot }
@@ -10,7 +10,7 @@ import ./src/tally { Instruction, Meal }
 import ./src/trays { SpecialRule }
 
 spec fn restates(amendment: Amendment, slot: Slot, meal: Meal) -> Bool {
-  entry_for(amendment.instructions, slot, meal) is some(:replace(_))
+  amendment.restates(slot.leg) or entry_for(amendment.instructions, slot, meal) is some(:replace(_))
 }
 
 // All that matters is which amendments arrived, and not how often or in what order.
@@ -172,7 +172,7 @@ pub proof fn a_known_count_is_what_was_sent(
 }
 
 // Whatever a lost amendment turns out to say, a cabin that was confirmed without it is on a leg
-// that the airline ordered, and has the meals that it asked for.
+// that the airline ordered, unless it has no trays, and has the meals that it asked for.
 pub proof fn a_confirmed_cabin_is_what_was_sent(
   line: CabinLine,
   rule: SpecialRule,
@@ -183,17 +183,19 @@ pub proof fn a_confirmed_cabin_is_what_was_sent(
   meal: Meal,
 ) {
   require line.is_right(rule, order, received, through)
+  require every amendment in received { amendment.number <= through }
   require sent.all_distinct(amendment => amendment.number)
   require every amendment in received {
     sent.has(amendment) or copies_differ(received, amendment.number)
   }
 
   claim if line.outcome is :confirmed(trays) {
-    is_ordered(order, sent, line.slot.leg)
+    (is_ordered(order, sent, line.slot.leg) or line.outcome.is_confirmed_at_zero())
       and expected(order, sent, through, line.slot, meal) == :known(trays.meals(meal, rule))
   }
 
   a_known_count_is_what_was_sent(order, sent, received, through, line.slot, meal)
+  a_cancelled_cabin_has_no_trays(line, rule, order, received, through)
 }
 
 // Crew trays never count toward a passenger cabin, and no cabin's count toward another's. Two sets
@@ -210,6 +212,7 @@ pub proof fn other_cabins_change_nothing(
   require identical(order_a.get(slot), order_b.get(slot))
   require a.size == b.size and every at in 0..a.size {
     a[at].number == b[at].number
+      and a[at].restates(slot.leg) == b[at].restates(slot.leg)
       and identical(a[at].instructions.get(slot), b[at].instructions.get(slot))
   }
 
@@ -222,7 +225,8 @@ pub proof fn other_cabins_change_nothing(
   }
 }
 
-// An order is complete just when no amendment is lost and no cabin is held.
+// An order is complete just when no amendment is lost, unless it's superseded, and no cabin or
+// cancellation is held.
 pub proof fn complete_means_nothing_is_lost_or_held(
   confirmation: Confirmation,
   rule: SpecialRule,
@@ -232,21 +236,19 @@ pub proof fn complete_means_nothing_is_lost_or_held(
 ) {
   require confirmation.is_right(rule, order, received, sent_through)
   claim confirmation.is_complete()
-    == (nothing_is_lost(received, confirmation.through)
-      and every line in confirmation.cabins { line.outcome is :confirmed(_) })
+    == (nothing_is_lost(received, confirmation.superseded_below, confirmation.through)
+      and (every line in confirmation.cabins { line.outcome is :confirmed(_) })
+      and every cancellation in confirmation.cancellations { cancellation.status is :cancelled })
 
-  if confirmation.missing.first() is some(gap) {
-    prove is_in_a_gap(confirmation.missing, gap.first)
-    prove is_lost(received, gap.first) and 1 <= gap.first <= confirmation.through
+  prove every gap in confirmation.missing {
+    is_lost(received, gap.last) and 1 <= gap.last <= confirmation.through
+  } by {
+    prove is_in_a_gap(confirmation.missing, gap.last)
   }
 
-  if confirmation.disputed.first() is some(number) {
-    prove is_lost(received, number) and 1 <= number <= confirmation.through
+  prove every number in confirmation.disputed {
+    is_lost(received, number) and 1 <= number <= confirmation.through
   }
-}
-
-spec fn nothing_is_lost(amendments: [Amendment], through: Int) -> Bool {
-  every number in 1..through + 1 { not is_lost(amendments, number) }
 }
 
 // A kitchen that releases a complete order makes just what the airline asked for. That covers any
@@ -280,7 +282,9 @@ pub proof fn a_complete_order_is_all_that_was_sent(
   a_known_count_is_what_was_sent(
     order.instructions, sent, received, confirmation.through, slot, meal,
   )
-  with_no_loss(order.instructions, received, confirmation.through, slot, meal)
+  with_no_loss(
+    order.instructions, received, confirmation.superseded_below, confirmation.through, slot, meal,
+  )
 }
 
 // The kitchen is never sent to chase an amendment when it has them all.
@@ -291,31 +295,40 @@ pub proof fn only_a_loss_holds_for_a_missing_amendment(
   amendments: [Amendment],
   through: Int,
 ) {
-  require line.is_right(rule, order, amendments, through) and nothing_is_lost(amendments, through)
+  require line.is_right(rule, order, amendments, through)
+    and nothing_is_lost(amendments, 0, through)
   claim if line.outcome is :held(hold) { hold.reason is not :missing_amendment }
 
-  with_no_loss(order, amendments, through, line.slot, :figure)
-  with_no_loss(order, amendments, through, line.slot, :other_special)
+  with_no_loss(order, amendments, 0, through, line.slot, :figure)
+  with_no_loss(order, amendments, 0, through, line.slot, :other_special)
   if line.outcome is :held(hold) {
     prove every special in hold.specials { special.count is not :blocked } by {
-      with_no_loss(order, amendments, through, line.slot, :special(special.code))
+      with_no_loss(order, amendments, 0, through, line.slot, :special(special.code))
     }
   }
 }
 
+// `from` is the number of an amendment that gives the whole order, or 0 for the order itself.
 proof fn with_no_loss(
   order: Instructions,
   amendments: [Amendment],
+  from: Int,
   through: Int,
   slot: Slot,
   meal: Meal,
 ) {
+  require from <= through or from == 0
+  require from == 0
+    or any amendment in amendments { amendment.number == from and amendment.is_whole_order }
+
   spec count = expected(order, amendments, through, slot, meal)
-  claim if nothing_is_lost(amendments, through) {
+  claim if nothing_is_lost(amendments, from, through) {
     count is not :blocked and (count == :known(0) or is_mentioned(order, amendments, through, slot))
   }
 
-  if through > 0 { with_no_loss(order, amendments, through - 1, slot, meal) }
+  if through > from {
+    with_no_loss(order, amendments, from, through - 1, slot, meal)
+  }
 }
 
 // A cabin is never confirmed while a lost amendment may have altered one of its counts.

@@ -58,6 +58,8 @@ pub fn Book.tally(self, slot: Slot) -> Tally {
 
 pub fn replay(order: Instructions, amendments: [Amendment], inbox: Inbox, through: Size) -> Book {
   proved require inbox.describes(amendments)
+  proved require every amendment in amendments { amendment.number <= through }
+  claim result.restatements.describes(amendments)
   claim every slot: Slot, meal: Meal {
     result.tally(slot).count(meal).exact() == expected(order, amendments, through, slot, meal)
   }
@@ -68,28 +70,36 @@ pub fn replay(order: Instructions, amendments: [Amendment], inbox: Inbox, throug
 
   last_lost = inbox.last_lost(through)
   var book = Book { tallies: Map(), last_lost, restatements: Restatements.of(amendments, inbox) }
+  spec restatements = book.restatements
   if last_lost == 0 {
     book.apply(0, order)
   } else {
     // No number from before the loss can be trusted, but the kitchen has to see what's blocked.
-    book.list_as_blocked(order)
+    book.list(order)
     for at, amendment in amendments {
-      invariant book.is_all_blocked()
+      invariant book.last_lost == last_lost and identical(book.restatements, restatements)
+      invariant book.is_unstarted()
       invariant every slot: Slot {
         book.tallies.has(slot) == is_mentioned(order, amendments[..at], last_lost, slot)
       }
 
-      if amendment.number <= last_lost { book.list_as_blocked(amendment.instructions) }
+      if amendment.number <= last_lost { book.list(amendment.instructions) }
     }
   }
 
   for number in last_lost + 1..through + 1 {
+    invariant identical(book.restatements, restatements)
     invariant every slot: Slot {
       book.tallies.has(slot) == is_mentioned(order, amendments, number - 1, slot)
     }
 
     invariant every slot: Slot, meal: Meal {
-      book.tally(slot).count(meal).exact() == expected(order, amendments, number - 1, slot, meal)
+      book.tally(slot).count(meal).exact()
+        == if number <= restatements.last(slot.leg) {
+          :known(0)
+        } else {
+          expected(order, amendments, number - 1, slot, meal)
+        }
     }
 
     book.apply(number, amendments[inbox.first_copies[number]].instructions)
@@ -106,10 +116,15 @@ fn Book.apply(edit self, number: Int, instructions: Instructions) {
   }
 
   claim every slot: Slot, meal: Meal {
-    @tally(slot).count(meal).exact() == expected_after(
-      (old self).tally(slot).count(meal).exact(),
-      entry_for(instructions, slot, meal),
-    )
+    @tally(slot).count(meal).exact()
+      == if number < @restatements.last(slot.leg) {
+        (old self).tally(slot).count(meal).exact()
+      } else {
+        expected_after(
+          (old self).tally(slot).count(meal).exact(),
+          entry_for(instructions, slot, meal),
+        )
+      }
   }
 
   for slot, instruction in instructions {
@@ -121,7 +136,7 @@ fn Book.apply(edit self, number: Int, instructions: Instructions) {
 
     invariant every other: Slot, meal: Meal {
       @tally(other).count(meal).exact()
-        == if _rest.has(other) {
+        == if _rest.has(other) or number < @restatements.last(other.leg) {
           (old self).tally(other).count(meal).exact()
         } else {
           expected_after(
@@ -136,17 +151,24 @@ fn Book.apply(edit self, number: Int, instructions: Instructions) {
   }
 }
 
-spec fn Book.is_all_blocked(self) -> Bool {
-  @last_lost > 0 and every _, tally in @tallies {
-    tally.figure is :blocked
-      and tally.may_have_other_specials
-      and every _, count in tally.specials { count is :blocked }
+// Each count is still as it starts, which is blocked or 0.
+spec fn Book.is_unstarted(self) -> Bool {
+  every slot, tally in @tallies {
+    if @starts_blocked(slot) {
+      tally.figure is :blocked
+        and tally.may_have_other_specials
+        and every _, count in tally.specials { count is :blocked }
+    } else {
+      tally == Tally.empty()
+    }
   }
 }
 
-fn Book.list_as_blocked(edit self, instructions: Instructions) {
-  proved require @is_all_blocked()
-  claim @is_all_blocked()
+// Lists the cabins of a message from before a loss, without applying it.
+fn Book.list(edit self, instructions: Instructions) {
+  proved require @is_unstarted()
+  claim @is_unstarted()
+  claim @last_lost == old @last_lost and identical(@restatements, old @restatements)
   claim every slot: Slot {
     @tallies.has(slot) == ((old @tallies).has(slot) or instructions.has(slot))
   }

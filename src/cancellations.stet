@@ -1,7 +1,10 @@
 // Finds the legs whose latest word is a cancellation, and says whether each can be acted on.
-import ./inbox { Amendment, Mark, is_lost }
+import ./book { expected }
+import ./inbox { Amendment, Inbox, is_highest, is_lost, nothing_is_lost }
+import ./leg_numbers { LegNumbers }
 import ./legs { is_ordered }
-import ./slots { Instructions, Leg, legs_of }
+import ./slots { Instructions, Leg, Slot, legs_of, lists }
+import ./tally { Meal }
 
 // If both reasons for a hold apply, the first is given.
 pub type CancelStatus =
@@ -27,69 +30,248 @@ pub spec fn expected_status(
   through: Int,
   leg: Leg,
 ) -> CancelStatus? {
-  last = try amendments.first_where(amendment => is_last_to_cancel(amendment, amendments, leg))
-  if any number in Int(last.number)..through + 1 { is_lost(amendments, number) } {
+  if not any last in amendments { is_last_to_cancel(last, amendments, leg) } { return none }
+  if any last in amendments {
+    is_last_to_cancel(last, amendments, leg)
+      and not nothing_is_lost(amendments, last.number, through)
+  } {
     return :held_missing_amendment
   }
 
-  if last.marks.get(leg) == Mark.cancel and not is_ordered(order, amendments, leg) {
+  if not is_ordered(order, amendments, leg) and any last in amendments {
+    is_last_to_cancel(last, amendments, leg) and last.says_cancel(leg)
+  } {
     return :held_leg_not_ordered
   }
 
   :cancelled
 }
 
+pub spec fn is_named(order: Instructions, amendments: [Amendment], leg: Leg) -> Bool {
+  lists(order, leg) or any amendment in amendments { amendment.names(leg) }
+}
+
+// Each leg that a message names is listed once if it should have an ending, and no other leg is.
+pub spec fn lists_cancellations(
+  cancellations: [Cancellation],
+  order: Instructions,
+  amendments: [Amendment],
+  through: Int,
+) -> Bool {
+  cancellations.all_distinct(cancellation => cancellation.leg)
+    and (every cancellation in cancellations {
+      is_named(order, amendments, cancellation.leg)
+        and expected_status(order, amendments, through, cancellation.leg) == cancellation.status
+    })
+    and every leg: Leg {
+      if is_named(order, amendments, leg)
+          and expected_status(order, amendments, through, leg) is not none {
+        any cancellation in cancellations { cancellation.leg == leg }
+      }
+    }
+}
+
 // Returns them in order of their legs.
 pub fn find_cancellations(
   order: Instructions,
   amendments: [Amendment],
-  last_lost: Size,
+  inbox: Inbox,
+  through: Size,
   ordered: Set<Leg>,
 ) -> List<Cancellation> {
+  proved require inbox.describes(amendments)
+  proved require every amendment in amendments { amendment.number <= through }
+  proved require every leg: Leg { ordered.has(leg) == is_ordered(order, amendments, leg) }
+  claim lists_cancellations(result, order, amendments, through)
+  claim every j in 0..result.size {
+    every i in 0..j { result[i].leg <= result[j].leg }
+  }
+
   // Most orders have none, and needn't pay for the search.
   if amendments.all(amendment => amendment.marks.is_empty() and not amendment.is_whole_order) {
     return []
   }
 
+  last_lost = inbox.last_lost(through)
   said_cancel = last_to_say_cancel(amendments)
   whole = last_whole_order(amendments)
-  cancellations = last_to_name(order, amendments).filter_map((leg, named) => {
-    said = said_cancel.get(leg) else 0
-    last = max(said, whole.leaves_out(leg))
-    if last == 0 or last < named { return none }
-    if last <= last_lost { return Cancellation { leg, status: :held_missing_amendment } }
-    is_stray = said == last and not ordered.has(leg)
-    Cancellation { leg, status: if is_stray { :held_leg_not_ordered } else { :cancelled } }
-  })
+  named = last_to_name(order, amendments)
+  var cancellations = List<Cancellation>()
+  for leg, last_named in named.highest {
+    invariant cancellations.all_distinct(cancellation => cancellation.leg)
+    invariant every cancellation in cancellations {
+      named.highest.has(cancellation.leg)
+        and not _rest.has(cancellation.leg)
+        and expected_status(order, amendments, through, cancellation.leg) == cancellation.status
+    }
+
+    invariant every done: Leg {
+      if named.highest.has(done)
+          and not _rest.has(done)
+          and expected_status(order, amendments, through, done) is not none {
+        any cancellation in cancellations { cancellation.leg == done }
+      }
+    }
+
+    proof status_is_expected(
+      order,
+      amendments,
+      through,
+      leg,
+      last_named,
+      said_cancel.of(leg),
+      whole,
+      last_lost,
+    )
+    status = status_of(
+      last_named,
+      said_cancel.of(leg),
+      whole.leaves_out(leg),
+      last_lost,
+      ordered.has(leg),
+    ) else continue
+    cancellations.push(Cancellation { leg, status })
+  }
 
   cancellations.sorted_by(cancellation => cancellation.leg)
 }
 
-// For each leg that a message names, the number of the last to do so. The order's is 0.
-fn last_to_name(order: Instructions, amendments: [Amendment]) -> Map<Leg, Size> {
-  var numbers = Map<Leg, Size>()
-  for slot, _ in order { numbers[slot.leg] = 0 }
-  for amendment in amendments {
-    for slot, _ in amendment.instructions { raise(edit numbers, slot.leg, amendment.number) }
-    for leg, _ in amendment.marks { raise(edit numbers, leg, amendment.number) }
-  }
-
-  numbers
+// The numbers are of the last amendments that named the leg, marked it CANCEL, left it out of a
+// whole order and were lost. Each is 0 if none did.
+fn status_of(
+  named: Size,
+  marked: Size,
+  left_out: Size,
+  lost: Size,
+  is_leg_ordered: Bool,
+) -> CancelStatus? {
+  last = max(marked, left_out)
+  if last == 0 or last < named { return none }
+  if last <= lost { return :held_missing_amendment }
+  if last == marked and not is_leg_ordered { :held_leg_not_ordered } else { :cancelled }
 }
 
-fn last_to_say_cancel(amendments: [Amendment]) -> Map<Leg, Size> {
-  var numbers = Map<Leg, Size>()
-  for amendment in amendments {
-    for leg, mark in amendment.marks {
-      if mark is :cancel { raise(edit numbers, leg, amendment.number) }
+proof fn status_is_expected(
+  order: Instructions,
+  amendments: [Amendment],
+  through: Int,
+  leg: Leg,
+  named: Size,
+  said: Size,
+  whole: WholeOrder,
+  last_lost: Size,
+) {
+  require every amendment in amendments { amendment.number <= through }
+  require is_highest(named, amendments, amendment => amendment.names(leg))
+  require is_highest(said, amendments, amendment => amendment.says_cancel(leg))
+  require whole.describes(amendments)
+  require last_lost <= through and (last_lost == 0 or is_lost(amendments, last_lost))
+  require every number in last_lost + 1..through + 1 { not is_lost(amendments, number) }
+  claim status_of(named, said, whole.leaves_out(leg), last_lost, is_ordered(order, amendments, leg))
+    == expected_status(order, amendments, through, leg)
+
+  spec last = max(said, whole.leaves_out(leg))
+  prove every amendment in amendments {
+    is_last_to_cancel(amendment, amendments, leg)
+      == (amendment.cancels(leg) and amendment.number == last and last >= named)
+  }
+
+  prove last == 0
+    or any amendment in amendments { amendment.cancels(leg) and amendment.number == last }
+  prove last == 0 or (last > last_lost) == nothing_is_lost(amendments, last, through)
+  prove last == 0
+    or (last == said)
+      == any amendment in amendments { amendment.says_cancel(leg) and amendment.number == last }
+}
+
+// A cancellation that's in force leaves each of the leg's counts at 0.
+pub proof fn a_cancelled_count_is_zero(
+  order: Instructions,
+  amendments: [Amendment],
+  through: Int,
+  slot: Slot,
+  meal: Meal,
+) {
+  require every amendment in amendments { amendment.number <= through }
+  require expected_status(order, amendments, through, slot.leg) == CancelStatus.cancelled
+  claim expected(order, amendments, through, slot, meal) == :known(0)
+
+  if amendments.first_where(amendment => is_last_to_cancel(amendment, amendments, slot.leg))
+      is some(last) {
+    stays_zero(order, amendments, last, through, slot, meal)
+  }
+}
+
+proof fn stays_zero(
+  order: Instructions,
+  amendments: [Amendment],
+  last: Amendment,
+  through: Int,
+  slot: Slot,
+  meal: Meal,
+) {
+  require (any amendment in amendments { identical(amendment, last) })
+    and is_last_to_cancel(last, amendments, slot.leg)
+  require last.number <= through
+  require nothing_is_lost(amendments, last.number, through)
+  claim expected(order, amendments, through, slot, meal) == :known(0)
+
+  prove not is_lost(amendments, through)
+
+  if through > last.number { stays_zero(order, amendments, last, through - 1, slot, meal) }
+}
+
+// It has every leg that a message names, and the order's number is 0.
+fn last_to_name(order: Instructions, amendments: [Amendment]) -> LegNumbers {
+  claim every leg: Leg { result.highest.has(leg) == is_named(order, amendments, leg) }
+  claim every leg: Leg {
+    is_highest(result.of(leg), amendments, amendment => amendment.names(leg))
+  }
+
+  var numbers = LegNumbers {}
+  numbers.raise(legs_of(order).keys(), 0)
+  for at, amendment in amendments {
+    invariant every leg: Leg {
+      numbers.highest.has(leg) == is_named(order, amendments[..at], leg)
     }
+
+    invariant every leg: Leg {
+      is_highest(numbers.of(leg), amendments[..at], done => done.names(leg))
+    }
+
+    numbers.raise(named_legs(amendment), amendment.number)
   }
 
   numbers
 }
 
-fn raise(edit numbers: Map<Leg, Size>, leg: Leg, number: Size) {
-  numbers[leg] = max(numbers.get(leg) else 0, number)
+fn named_legs(amendment: Amendment) -> List<Leg> {
+  claim every leg: Leg { result.has(leg) == amendment.names(leg) }
+
+  legs_of(amendment.instructions).keys() + amendment.marks.keys()
+}
+
+fn last_to_say_cancel(amendments: [Amendment]) -> LegNumbers {
+  claim every leg: Leg {
+    is_highest(result.of(leg), amendments, amendment => amendment.says_cancel(leg))
+  }
+
+  var numbers = LegNumbers {}
+  for at, amendment in amendments {
+    invariant every leg: Leg {
+      is_highest(numbers.of(leg), amendments[..at], done => done.says_cancel(leg))
+    }
+
+    numbers.raise(legs_marked_cancel(amendment), amendment.number)
+  }
+
+  numbers
+}
+
+fn legs_marked_cancel(amendment: Amendment) -> List<Leg> {
+  claim every leg: Leg { result.has(leg) == amendment.says_cancel(leg) }
+
+  amendment.marks.keys().filter(leg => amendment.marks[leg] is :cancel)
 }
 
 // The last amendment that has a copy with FULL on its heading, even if it's disputed. Earlier ones
@@ -106,9 +288,24 @@ fn WholeOrder.leaves_out(self, leg: Leg) -> Size {
   if @kept.has(leg) { 0 } else { @number }
 }
 
+spec fn WholeOrder.describes(self, amendments: [Amendment]) -> Bool {
+  is_highest(@number, amendments, amendment => amendment.is_whole_order) and every leg: Leg {
+    @number == 0
+      or @kept.has(leg) == every amendment in amendments {
+        not amendment.is_whole_order
+          or amendment.number != @number
+          or lists(amendment.instructions, leg)
+      }
+  }
+}
+
 fn last_whole_order(amendments: [Amendment]) -> WholeOrder {
+  claim result.describes(amendments)
+
   var number: Size = 0, kept = Set<Leg>()
-  for amendment in amendments {
+  for at, amendment in amendments {
+    invariant WholeOrder { number, kept }.describes(amendments[..at])
+
     if not amendment.is_whole_order or amendment.number < number { continue }
     legs = legs_of(amendment.instructions)
     kept = if amendment.number == number { legs.intersection(kept) } else { legs }

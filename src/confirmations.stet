@@ -1,13 +1,17 @@
 // Confirms or holds each cabin of an order whose messages have been read.
 import ./book { Book, expected, is_mentioned, replay }
-import ./cancellations { Cancellation, find_cancellations }
+import ./cancellations {
+  CancelStatus, Cancellation, a_cancelled_count_is_zero, expected_status, find_cancellations,
+  lists_cancellations,
+}
 import ./inbox { Amendment, Gap, Inbox, lists_disputed, lists_missing }
 import ./legs { is_ordered, ordered_legs }
 import ./profile { Profile, find_code }
 import ./reader { Order }
+import ./restatements { is_last_whole_order }
 import ./slots { Instructions, Leg, Slot }
 import ./tally { Meal }
-import ./trays { Outcome, SpecialRule, settle }
+import ./trays { Outcome, SpecialRule, settle, zero_counts_are_confirmed }
 
 pub data CabinLine { slot: Slot, outcome: Outcome }
 
@@ -38,8 +42,32 @@ pub spec fn CabinLine.is_right(
   amendments: [Amendment],
   through: Int,
 ) -> Bool {
-  @outcome.is_consistent(rule, is_ordered(order, amendments, @slot.leg)) and every meal: Meal {
+  is_accepted = is_ordered(order, amendments, @slot.leg)
+    or expected_status(order, amendments, through, @slot.leg) == CancelStatus.cancelled
+  @outcome.is_consistent(rule, is_accepted) and every meal: Meal {
     @outcome.count(meal, rule) == expected(order, amendments, through, @slot, meal)
+  }
+}
+
+pub proof fn a_cancelled_cabin_has_no_trays(
+  line: CabinLine,
+  rule: SpecialRule,
+  order: Instructions,
+  amendments: [Amendment],
+  through: Int,
+) {
+  require line.is_right(rule, order, amendments, through)
+  require every amendment in amendments { amendment.number <= through }
+  claim if expected_status(order, amendments, through, line.slot.leg) == CancelStatus.cancelled {
+    line.outcome.is_confirmed_at_zero()
+  }
+
+  if expected_status(order, amendments, through, line.slot.leg) == CancelStatus.cancelled {
+    prove every meal: Meal { line.outcome.count(meal, rule) == :known(0) } by {
+      a_cancelled_count_is_zero(order, amendments, through, line.slot, meal)
+    }
+
+    zero_counts_are_confirmed(line.outcome, rule)
   }
 }
 
@@ -92,6 +120,11 @@ pub spec fn Confirmation.is_right(
     and is_last(@through, amendments, sent_through)
     and lists_missing(@missing, amendments, @through)
     and lists_disputed(@disputed, amendments)
+    and is_last_whole_order(@superseded_below, amendments)
+    and lists_cancellations(@cancellations, order.instructions, amendments, @through)
+    and (every j in 0..@cancellations.size {
+      every i in 0..j { is_earlier(@cancellations[i].leg, @cancellations[j].leg) }
+    })
     and lists_cabins(@cabins, order.instructions, amendments, @through)
     and is_in_order_of_legs(@cabins)
     and every line in @cabins {
@@ -112,7 +145,7 @@ pub fn Confirmation.of(
   inbox = Inbox.of(amendments)
   book = replay(order.instructions, amendments, inbox, through)
   ordered = ordered_legs(order.instructions, amendments, inbox)
-  cancellations = find_cancellations(order.instructions, amendments, book.last_lost, ordered)
+  cancellations = find_cancellations(order.instructions, amendments, inbox, through, ordered)
   Confirmation {
     reference: order.reference,
     special_rule: profile.special_rule,
@@ -127,6 +160,11 @@ pub fn Confirmation.of(
 
 // A cancelled leg has no trays, so its cabins can be confirmed even if it was never ordered.
 fn accepted_legs(take ordered: Set<Leg>, cancellations: [Cancellation]) -> Set<Leg> {
+  claim every leg: Leg {
+    result.has(leg)
+      == ((old ordered).has(leg) or cancellations.has(Cancellation { leg, status: :cancelled }))
+  }
+
   for cancellation in cancellations {
     if cancellation.status is :cancelled { ordered.add(cancellation.leg) }
   }

@@ -1,5 +1,5 @@
 // Sorts out the amendments that arrived, which may be repeated, out of order or missing.
-import ./slots { Instructions, Leg, lists }
+import ./slots { Instructions, Leg, legs_of, lists }
 
 pub type AmendmentNumber = u32 where it >= 1
 
@@ -18,12 +18,23 @@ pub data Amendment {
   marks: Map<Leg, Mark> = Map(),
   // Its heading is marked FULL.
   is_whole_order: Bool = false,
-} where marks.is_empty() or instructions.all((slot, _) => marks.get(slot.leg) != Mark.cancel)
+} where marks_fit_meals(marks, instructions)
+
+// A FULL leg has meals, and a CANCEL leg has none.
+fn marks_fit_meals(marks: Map<Leg, Mark>, instructions: Instructions) -> Bool {
+  claim result == every leg, mark in marks { lists(instructions, leg) == (mark is :full) }
+
+  if marks.is_empty() { return true }
+  with_meals = legs_of(instructions)
+  marks.all((leg, mark) => with_meals.has(leg) == (mark is :full))
+}
 
 pub spec fn Amendment.names(self, leg: Leg) -> Bool { lists(@instructions, leg) or @marks.has(leg) }
 
+pub spec fn Amendment.says_cancel(self, leg: Leg) -> Bool { @marks.get(leg) == Mark.cancel }
+
 pub spec fn Amendment.cancels(self, leg: Leg) -> Bool {
-  @marks.get(leg) == Mark.cancel or (@is_whole_order and not lists(@instructions, leg))
+  @says_cancel(leg) or (@is_whole_order and not lists(@instructions, leg))
 }
 
 // Whether it replaces every count on the leg, by 0 if it doesn't give one.
@@ -44,6 +55,17 @@ pub spec fn copies_differ(amendments: [Amendment], number: Int) -> Bool {
 pub spec fn is_lost(amendments: [Amendment], number: Int) -> Bool {
   (every amendment in amendments { amendment.number != number })
     or copies_differ(amendments, number)
+}
+
+pub spec fn nothing_is_lost(amendments: [Amendment], from: Int, through: Int) -> Bool {
+  every number in max(from, 1)..through + 1 { not is_lost(amendments, number) }
+}
+
+// The number is the highest of any amendment that passes the test, or 0 if none does.
+pub spec fn is_highest(number: Int, amendments: [Amendment], test: fn(Amendment) -> Bool) -> Bool {
+  (every amendment in amendments { not test(amendment) or amendment.number <= number })
+    and (number == 0
+      or any amendment in amendments { test(amendment) and amendment.number == number })
 }
 
 // The gaps are the numbers up to `through` that never arrived. They're in order, and as few as can

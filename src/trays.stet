@@ -33,6 +33,10 @@ pub spec fn Trays.adds_up(self) -> Bool {
   @ordinary >= 0 and @ordinary + @specials.sum(special => special.trays) == @total
 }
 
+pub spec fn Outcome.is_confirmed_at_zero(self) -> Bool {
+  self is :confirmed(trays) and trays.total == 0 and trays.adds_up()
+}
+
 // The count that the airline would have written for these trays.
 pub spec fn Trays.meals(self, meal: Meal, rule: SpecialRule) -> Int {
   match (meal, rule) {
@@ -86,6 +90,28 @@ pub spec fn Outcome.is_consistent(self, rule: SpecialRule, is_leg_accepted: Bool
       is_leg_accepted and trays.specials.all_distinct(special => special.code) and trays.adds_up()
     :held(hold) => hold.specials.all_distinct(special => special.code)
       and hold.first_reason(rule, is_leg_accepted) == hold.reason
+  }
+}
+
+pub proof fn zero_counts_are_confirmed(outcome: Outcome, rule: SpecialRule) {
+  require outcome.is_consistent(rule, is_leg_accepted: true)
+  require every meal: Meal { outcome.count(meal, rule) == :known(0) }
+  claim outcome.is_confirmed_at_zero()
+
+  prove outcome.count(:figure, rule) == :known(0)
+    and outcome.count(:other_special, rule) == :known(0)
+
+  match outcome {
+    :confirmed(trays) => {
+      prove every special in trays.specials { special.trays == 0 } by {
+        prove outcome.count(:special(special.code), rule) == :known(0)
+      }
+    }
+    :held(held) => {
+      prove every special in held.specials { special.count == :known(0) } by {
+        prove outcome.count(:special(special.code), rule) == :known(0)
+      }
+    }
   }
 }
 
