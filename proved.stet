@@ -1,11 +1,12 @@
 // Laws about repeated and missing amendments. They're stated of `expected`, or of any confirmation
 // that `is_right`, as `confirm`'s is proved to be.
 import ./src/book { entry_for, expected, is_mentioned }
+import ./src/cancellations { CancelStatus, expected_status, is_last_to_cancel, is_named }
 import ./src/confirmations { CabinLine, Confirmation, a_cancelled_cabin_has_no_trays }
 import ./src/inbox { Amendment, copies_differ, first_copy, is_in_a_gap, is_lost, nothing_is_lost }
 import ./src/legs { is_ordered }
 import ./src/reader { Order }
-import ./src/slots { Instructions, Leg, Slot }
+import ./src/slots { Instructions, Leg, Slot, lists }
 import ./src/tally { Instruction, Meal }
 import ./src/trays { SpecialRule }
 
@@ -57,9 +58,78 @@ pub proof fn repeats_and_order_change_no_leg(
   }
 }
 
-proof fn agreed_copies_carry_over(a: [Amendment], b: [Amendment], number: Int) {
+// And for which legs are cancelled.
+pub proof fn repeats_and_order_change_no_cancellation(
+  order: Instructions,
+  a: [Amendment],
+  b: [Amendment],
+  through: Int,
+  leg: Leg,
+) {
   require every amendment in a { b.has(amendment) }
   require every amendment in b { a.has(amendment) }
+  claim expected_status(order, a, through, leg) == expected_status(order, b, through, leg)
+
+  repeats_and_order_change_no_leg(order, a, b, leg)
+  losses_carry_over(a, b, 0)
+  last_cancels_carry_over(a, b, 0, leg)
+  last_cancels_carry_over(b, a, 0, leg)
+}
+
+// The same amendments arrived, apart from any whose numbers are below `from`.
+spec fn agree_from(a: [Amendment], b: [Amendment], from: Int) -> Bool {
+  (every amendment in a { amendment.number < from or b.has(amendment) })
+    and every amendment in b { amendment.number < from or a.has(amendment) }
+}
+
+proof fn losses_carry_over(a: [Amendment], b: [Amendment], from: Int) {
+  require agree_from(a, b, from)
+  claim every number: Int { number < from or is_lost(a, number) == is_lost(b, number) } by {
+    if number >= from {
+      agreed_copies_carry_over(a, b, number)
+      agreed_copies_carry_over(b, a, number)
+    }
+  }
+}
+
+proof fn last_cancels_carry_over(a: [Amendment], b: [Amendment], from: Int, leg: Leg) {
+  require agree_from(a, b, from)
+  claim every last in a {
+    if last.number >= from and is_last_to_cancel(last, a, leg) {
+      any same in b {
+        is_last_to_cancel(same, b, leg)
+          and same.number == last.number
+          and same.says_cancel(leg) == last.says_cancel(leg)
+      }
+    }
+  }
+
+  words_carry_over(a, b, from, leg)
+  words_carry_over(b, a, from, leg)
+}
+
+proof fn words_carry_over(a: [Amendment], b: [Amendment], from: Int, leg: Leg) {
+  require agree_from(a, b, from)
+  claim every amendment in a {
+    amendment.number < from or any same in b { say_the_same_of(amendment, same, leg) }
+  } by {
+    if b.find(amendment) is some(at) { equal_amendments_say_the_same(amendment, b[at], leg) }
+  }
+}
+
+spec fn say_the_same_of(a: Amendment, b: Amendment, leg: Leg) -> Bool {
+  a.number == b.number
+    and a.names(leg) == b.names(leg)
+    and a.says_cancel(leg) == b.says_cancel(leg)
+    and a.cancels(leg) == b.cancels(leg)
+}
+
+proof fn equal_amendments_say_the_same(a: Amendment, b: Amendment, leg: Leg) {
+  claim if a == b { say_the_same_of(a, b, leg) }
+}
+
+proof fn agreed_copies_carry_over(a: [Amendment], b: [Amendment], number: Int) {
+  require agree_from(a, b, number)
   claim if first_copy(a, number) is some(in_a) and not copies_differ(a, number) {
     first_copy(b, number) is some(in_b) and a[in_a] == b[in_b] and not copies_differ(b, number)
   }
@@ -144,6 +214,44 @@ pub proof fn a_replacement_unblocks(
 
   if through > replacement.number {
     a_replacement_unblocks(order, amendments, replacement, through - 1, slot, meal)
+  }
+}
+
+// Once an undisputed amendment has restated a leg in full or cancelled it, its counts are the same
+// whatever the order and the earlier amendments said, and whichever of those arrived.
+pub proof fn nothing_earlier_changes_a_restated_leg(
+  order_a: Instructions,
+  order_b: Instructions,
+  a: [Amendment],
+  b: [Amendment],
+  restatement: Amendment,
+  through: Int,
+  slot: Slot,
+  meal: Meal,
+) {
+  require a.has(restatement) and restatement.restates(slot.leg) and restatement.number <= through
+  require agree_from(a, b, restatement.number)
+  claim expected(order_a, a, through, slot, meal) == expected(order_b, b, through, slot, meal)
+
+  if through > restatement.number {
+    nothing_earlier_changes_a_restated_leg(
+      order_a,
+      order_b,
+      a,
+      b,
+      restatement,
+      through - 1,
+      slot,
+      meal,
+    )
+  }
+
+  agreed_copies_carry_over(a, b, through)
+  agreed_copies_carry_over(b, a, through)
+  if first_copy(a, through) is some(in_a)
+      and first_copy(b, through) is some(in_b)
+      and not copies_differ(a, through) {
+    equal_messages_have_equal_entries(a[in_a].instructions, b[in_b].instructions, slot, meal)
   }
 }
 
@@ -349,4 +457,70 @@ pub proof fn a_loss_holds_the_cabin(
     and hold.count(meal) is :blocked
 
   a_loss_blocks(order, amendments, lost, through, line.slot, meal)
+}
+
+// Each leg that a message names is in the confirmation, even if it has no cabins.
+pub proof fn every_named_leg_is_listed(
+  confirmation: Confirmation,
+  rule: SpecialRule,
+  order: Order,
+  received: [Amendment],
+  sent_through: u32,
+  leg: Leg,
+) {
+  require confirmation.is_right(rule, order, received, sent_through)
+  claim is_named(order.instructions, received, leg)
+    == ((any line in confirmation.cabins { line.slot.leg == leg })
+      or any cancellation in confirmation.cancellations { cancellation.leg == leg })
+
+  a_leg_is_cancelled_or_given_meals(received, leg)
+  a_leg_with_meals_has_a_line(confirmation, rule, order, received, sent_through, leg)
+}
+
+proof fn a_leg_with_meals_has_a_line(
+  confirmation: Confirmation,
+  rule: SpecialRule,
+  order: Order,
+  received: [Amendment],
+  sent_through: u32,
+  leg: Leg,
+) {
+  require confirmation.is_right(rule, order, received, sent_through)
+  claim (lists(order.instructions, leg)
+      or any amendment in received { lists(amendment.instructions, leg) })
+    == any line in confirmation.cabins { line.slot.leg == leg }
+
+  prove every slot, _ in order.instructions {
+    is_mentioned(order.instructions, received, confirmation.through, slot)
+  }
+
+  prove every amendment in received {
+    every slot, _ in amendment.instructions {
+      is_mentioned(order.instructions, received, confirmation.through, slot)
+    }
+  }
+
+  prove every line in confirmation.cabins {
+    is_mentioned(order.instructions, received, confirmation.through, line.slot)
+  }
+}
+
+// The last amendment to name a leg or cancel it does one or the other.
+proof fn a_leg_is_cancelled_or_given_meals(amendments: [Amendment], leg: Leg) {
+  claim every amendment in amendments {
+    if amendment.names(leg) or amendment.cancels(leg) {
+      any last in amendments {
+        last.number >= amendment.number
+          and (is_last_to_cancel(last, amendments, leg) or lists(last.instructions, leg))
+      }
+    }
+  }
+
+  spec last = amendments.max_by(amendment => if amendment.names(leg) or amendment.cancels(leg) {
+    Int(amendment.number)
+  } else {
+    0
+  })
+
+  prove if last is some(found) and found.cancels(leg) { is_last_to_cancel(found, amendments, leg) }
 }
