@@ -1,14 +1,19 @@
 // Laws about repeated and missing amendments. They're stated of `expected`, or of any confirmation
 // that `is_right`, as `confirm`'s is proved to be.
 import ./src/book { entry_for, expected, is_mentioned }
-import ./src/cancellations { CancelStatus, expected_status, is_last_to_cancel, is_named }
+import ./src/cancellations {
+  CancelStatus, Cancellation, expected_status, is_last_to_cancel, is_named,
+}
 import ./src/confirmations { CabinLine, Confirmation, a_cancelled_cabin_has_no_trays }
+import ./src/counts { ExactCount }
 import ./src/inbox { Amendment, copies_differ, first_copy, is_in_a_gap, is_lost, nothing_is_lost }
 import ./src/legs { is_ordered }
 import ./src/reader { Order }
 import ./src/slots { Instructions, Leg, Slot, lists }
 import ./src/tally { Instruction, Meal }
-import ./src/trays { SpecialRule }
+import ./src/trays {
+  Outcome, Special, SpecialCount, SpecialRule, known_meals, zero_counts_are_confirmed,
+}
 
 spec fn restates(amendment: Amendment, slot: Slot, meal: Meal) -> Bool {
   amendment.restates(slot.leg) or entry_for(amendment.instructions, slot, meal) is some(:replace(_))
@@ -129,7 +134,8 @@ proof fn equal_amendments_say_the_same(a: Amendment, b: Amendment, leg: Leg) {
 }
 
 proof fn agreed_copies_carry_over(a: [Amendment], b: [Amendment], number: Int) {
-  require agree_from(a, b, number)
+  require every amendment in a { amendment.number != number or b.has(amendment) }
+  require every amendment in b { amendment.number != number or a.has(amendment) }
   claim if first_copy(a, number) is some(in_a) and not copies_differ(a, number) {
     first_copy(b, number) is some(in_b) and a[in_a] == b[in_b] and not copies_differ(b, number)
   }
@@ -523,4 +529,313 @@ proof fn a_leg_is_cancelled_or_given_meals(amendments: [Amendment], leg: Leg) {
   })
 
   prove if last is some(found) and found.cancels(leg) { is_last_to_cancel(found, amendments, leg) }
+}
+
+// `later` has all that was received, and any number of copies of the amendments that were lost.
+// They may say anything.
+spec fn fills_in_losses(received: [Amendment], later: [Amendment], through: Int) -> Bool {
+  (every amendment in received { later.has(amendment) }) and every amendment in later {
+    amendment.number <= through and (received.has(amendment) or is_lost(received, amendment.number))
+  }
+}
+
+// Whatever a missing amendment turns out to say, a leg that was cancelled without it stays so.
+pub proof fn a_cancelled_leg_stays_so(
+  before: Confirmation,
+  after: Confirmation,
+  rule: SpecialRule,
+  order: Order,
+  received: [Amendment],
+  later: [Amendment],
+  sent_through: u32,
+  leg: Leg,
+) {
+  require before.is_right(rule, order, received, sent_through)
+  require after.is_right(rule, order, later, sent_through)
+  require fills_in_losses(received, later, before.through)
+
+  spec cancelled = Cancellation { leg, status: :cancelled }
+  claim if before.cancellations.has(cancelled) { after.cancellations.has(cancelled) }
+
+  if before.cancellations.has(cancelled) {
+    prove after.through == before.through
+    prove is_named(order.instructions, later, leg) by {
+      a_named_leg_stays_so(order.instructions, received, later, leg)
+    }
+
+    a_cancellation_stands(order.instructions, received, later, before.through, leg)
+  }
+}
+
+proof fn a_named_leg_stays_so(order: Instructions, a: [Amendment], b: [Amendment], leg: Leg) {
+  require every amendment in a { b.has(amendment) }
+  claim if is_named(order, a, leg) { is_named(order, b, leg) }
+
+  if a.first_where(amendment => amendment.names(leg)) is some(naming)
+      and b.find(naming) is some(at) {
+    equal_amendments_say_the_same(naming, b[at], leg)
+  }
+}
+
+proof fn an_ordered_leg_stays_so(
+  order: Instructions,
+  received: [Amendment],
+  later: [Amendment],
+  through: Int,
+  leg: Leg,
+) {
+  require fills_in_losses(received, later, through)
+  claim if is_ordered(order, received, leg) { is_ordered(order, later, leg) }
+
+  prove every amendment in received {
+    copies_differ(received, amendment.number) or not copies_differ(later, amendment.number)
+  } by {
+    if not copies_differ(received, amendment.number) {
+      agreed_copies_carry_over(received, later, amendment.number)
+    }
+  }
+}
+
+proof fn a_cancellation_stands(
+  order: Instructions,
+  received: [Amendment],
+  later: [Amendment],
+  through: Int,
+  leg: Leg,
+) {
+  require fills_in_losses(received, later, through)
+  claim if expected_status(order, received, through, leg) == CancelStatus.cancelled {
+    expected_status(order, later, through, leg) == CancelStatus.cancelled
+  }
+
+  if expected_status(order, received, through, leg) == CancelStatus.cancelled
+      and received.first_where(amendment => is_last_to_cancel(amendment, received, leg))
+        is some(last) {
+    prove nothing_is_lost(received, last.number, through)
+    losses_carry_over(received, later, last.number)
+    last_cancels_carry_over(received, later, last.number, leg)
+    last_cancels_carry_over(later, received, last.number, leg)
+    an_ordered_leg_stays_so(order, received, later, through, leg)
+    prove every other in later {
+      not is_last_to_cancel(other, later, leg) or other.number == last.number
+    }
+
+    prove nothing_is_lost(later, last.number, through)
+  }
+}
+
+// What the kitchen makes of a meal. A cabin that has no line gets none.
+spec fn count_in(confirmation: Confirmation, slot: Slot, meal: Meal) -> ExactCount {
+  line = confirmation.cabins.first_where(line => line.slot == slot) else return :known(0)
+  line.outcome.count(meal, confirmation.special_rule)
+}
+
+// Whatever a missing amendment turns out to say, an order that was complete stays so, with the same
+// trays.
+pub proof fn a_complete_order_stays_so(
+  before: Confirmation,
+  after: Confirmation,
+  rule: SpecialRule,
+  order: Order,
+  received: [Amendment],
+  later: [Amendment],
+  sent_through: u32,
+  slot: Slot,
+  meal: Meal,
+) {
+  require before.is_right(rule, order, received, sent_through)
+  require after.is_right(rule, order, later, sent_through)
+  require fills_in_losses(received, later, before.through)
+  require before.is_complete()
+  claim after.is_complete() and count_in(after, slot, meal) == count_in(before, slot, meal)
+
+  prove after.through == before.through
+
+  complete_means_nothing_is_lost_or_held(before, rule, order, received, sent_through)
+  prove agree_from(received, later, before.superseded_below)
+  losses_carry_over(received, later, before.superseded_below)
+  prove after.superseded_below >= before.superseded_below
+  prove nothing_is_lost(later, after.superseded_below, after.through)
+  prove every line in after.cabins { line.outcome is :confirmed(_) } by {
+    a_cabin_stays_confirmed(before, line, rule, order, received, later, sent_through)
+  }
+
+  prove every cancellation in after.cancellations { cancellation.status is :cancelled } by {
+    a_leg_stays_settled(before, rule, order, received, later, sent_through, cancellation.leg)
+  }
+
+  complete_means_nothing_is_lost_or_held(after, rule, order, later, sent_through)
+  a_count_stays(before, rule, order, received, later, sent_through, slot, meal)
+  a_complete_order_has_each_count(after, rule, order, later, sent_through, slot, meal)
+}
+
+proof fn a_complete_order_has_each_count(
+  confirmation: Confirmation,
+  rule: SpecialRule,
+  order: Order,
+  received: [Amendment],
+  sent_through: u32,
+  slot: Slot,
+  meal: Meal,
+) {
+  require confirmation.is_right(rule, order, received, sent_through) and confirmation.is_complete()
+  claim count_in(confirmation, slot, meal)
+    == expected(order.instructions, received, confirmation.through, slot, meal)
+
+  complete_means_nothing_is_lost_or_held(confirmation, rule, order, received, sent_through)
+  with_no_loss(
+    order.instructions, received, confirmation.superseded_below, confirmation.through, slot, meal,
+  )
+}
+
+proof fn a_count_stays(
+  before: Confirmation,
+  rule: SpecialRule,
+  order: Order,
+  received: [Amendment],
+  later: [Amendment],
+  sent_through: u32,
+  slot: Slot,
+  meal: Meal,
+) {
+  require before.is_right(rule, order, received, sent_through) and before.is_complete()
+  require agree_from(received, later, before.superseded_below)
+  claim count_in(before, slot, meal)
+    == expected(order.instructions, later, before.through, slot, meal)
+
+  a_complete_order_has_each_count(before, rule, order, received, sent_through, slot, meal)
+  if received.first_where(
+    amendment => amendment.is_whole_order and amendment.number == before.superseded_below
+  ) is some(whole) {
+    nothing_earlier_changes_a_restated_leg(
+      order.instructions, order.instructions, received, later, whole, before.through, slot, meal,
+    )
+  } else {
+    repeats_and_order_change_nothing(
+      order.instructions, received, later, before.through, slot, meal,
+    )
+  }
+}
+
+// Even a leg that only a late amendment names is ordered or cancelled, with no hold.
+proof fn a_leg_stays_settled(
+  before: Confirmation,
+  rule: SpecialRule,
+  order: Order,
+  received: [Amendment],
+  later: [Amendment],
+  sent_through: u32,
+  leg: Leg,
+) {
+  require before.is_right(rule, order, received, sent_through) and before.is_complete()
+  require fills_in_losses(received, later, before.through)
+    and agree_from(received, later, before.superseded_below)
+  require is_named(order.instructions, later, leg)
+
+  spec status = expected_status(order.instructions, later, before.through, leg)
+  claim status == CancelStatus.cancelled
+    or (status is none and is_ordered(order.instructions, later, leg))
+
+  spec from = before.superseded_below
+  complete_means_nothing_is_lost_or_held(before, rule, order, received, sent_through)
+  words_carry_over(received, later, from, leg)
+  words_carry_over(later, received, from, leg)
+  if any last in received { is_last_to_cancel(last, received, leg) } {
+    prove every last in received {
+      not is_last_to_cancel(last, received, leg) or last.number >= from
+    }
+
+    prove expected_status(order.instructions, received, before.through, leg)
+        == CancelStatus.cancelled by {
+      cases is_named(order.instructions, received, leg)
+    }
+
+    a_cancellation_stands(order.instructions, received, later, before.through, leg)
+  } else {
+    prove every last in later {
+      not is_last_to_cancel(last, later, leg) or last.number >= from
+    }
+
+    last_cancels_carry_over(later, received, from, leg)
+    prove status is none
+    a_leg_is_cancelled_or_given_meals(received, leg)
+    a_leg_with_meals_has_a_line(before, rule, order, received, sent_through, leg)
+    prove any line in before.cabins { line.slot.leg == leg }
+    prove is_ordered(order.instructions, received, leg)
+    an_ordered_leg_stays_so(order.instructions, received, later, before.through, leg)
+  }
+}
+
+proof fn a_cabin_stays_confirmed(
+  before: Confirmation,
+  line: CabinLine,
+  rule: SpecialRule,
+  order: Order,
+  received: [Amendment],
+  later: [Amendment],
+  sent_through: u32,
+) {
+  require before.is_right(rule, order, received, sent_through) and before.is_complete()
+  require fills_in_losses(received, later, before.through)
+    and agree_from(received, later, before.superseded_below)
+  require line.is_right(rule, order.instructions, later, before.through)
+  require is_mentioned(order.instructions, later, before.through, line.slot)
+  claim line.outcome is :confirmed(_)
+
+  a_leg_stays_settled(before, rule, order, received, later, sent_through, line.slot.leg)
+  prove line.outcome.is_consistent(rule, is_leg_accepted: true)
+  prove every meal: Meal {
+    line.outcome.count(meal, rule) == count_in(before, line.slot, meal)
+  } by {
+    a_count_stays(before, rule, order, received, later, sent_through, line.slot, meal)
+  }
+
+  if before.cabins.first_where(earlier => earlier.slot == line.slot) is some(earlier) {
+    the_same_counts_are_confirmed(earlier.outcome, line.outcome, rule)
+  } else {
+    zero_counts_are_confirmed(line.outcome, rule)
+  }
+}
+
+proof fn the_same_counts_are_confirmed(a: Outcome, b: Outcome, rule: SpecialRule) {
+  require a is :confirmed(_) and a.is_consistent(rule, is_leg_accepted: true)
+  require b.is_consistent(rule, is_leg_accepted: true)
+  require every meal: Meal { b.count(meal, rule) == a.count(meal, rule) }
+  claim b is :confirmed(_)
+
+  if a is :confirmed(trays) and b is :held(hold) {
+    prove b.count(:figure, rule) == a.count(:figure, rule)
+      and b.count(:other_special, rule) == :known(0)
+    prove every special in hold.specials {
+      special.count.exact() == :known(trays.meals(:special(special.code), rule))
+    } by {
+      prove b.count(:special(special.code), rule) == special.count.exact()
+    }
+
+    counts_fit_in_trays(hold.specials, trays.specials)
+  }
+}
+
+proof fn counts_fit_in_trays(counts: [SpecialCount], specials: [Special]) {
+  require counts.all_distinct(each => each.code)
+  require every each in counts {
+    known_meals(each.count) == 0 or any special in specials {
+      special.code == each.code and special.trays == known_meals(each.count)
+    }
+  }
+
+  claim counts.sum(each => known_meals(each.count)) <= specials.sum(special => special.trays)
+
+  if counts.size > 0 {
+    distinct_without(counts, 0, each => each.code)
+    sum_without(counts, 0, each => known_meals(each.count))
+    if specials.find_where(
+      special => special.code == counts[0].code and special.trays == known_meals(counts[0].count)
+    ) is some(at) {
+      sum_without(specials, at, special => special.trays)
+      counts_fit_in_trays(counts.without(0), specials.without(at))
+    } else {
+      counts_fit_in_trays(counts.without(0), specials)
+    }
+  }
 }

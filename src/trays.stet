@@ -78,7 +78,7 @@ pub spec fn Hold.first_reason(self, rule: SpecialRule, is_leg_accepted: Bool) ->
   if rule is :included and known_meals(@figure) < special_meals { :too_many_specials } else { none }
 }
 
-spec fn known_meals(count: Count) -> Int {
+pub spec fn known_meals(count: Count) -> Int {
   if count is :known(meals) { meals } else { 0 }
 }
 
