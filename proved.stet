@@ -359,10 +359,6 @@ pub proof fn complete_means_nothing_is_lost_or_held(
   } by {
     prove is_in_a_gap(confirmation.missing, gap.last)
   }
-
-  prove every number in confirmation.disputed {
-    is_lost(received, number) and 1 <= number <= confirmation.through
-  }
 }
 
 // A kitchen that releases a complete order makes just what the airline asked for. That covers any
@@ -495,20 +491,6 @@ proof fn a_leg_with_meals_has_a_line(
   claim (lists(order.instructions, leg)
       or any amendment in received { lists(amendment.instructions, leg) })
     == any line in confirmation.cabins { line.slot.leg == leg }
-
-  prove every slot, _ in order.instructions {
-    is_mentioned(order.instructions, received, confirmation.through, slot)
-  }
-
-  prove every amendment in received {
-    every slot, _ in amendment.instructions {
-      is_mentioned(order.instructions, received, confirmation.through, slot)
-    }
-  }
-
-  prove every line in confirmation.cabins {
-    is_mentioned(order.instructions, received, confirmation.through, line.slot)
-  }
 }
 
 // The last amendment to name a leg or cancel it does one or the other.
@@ -558,7 +540,6 @@ pub proof fn a_cancelled_leg_stays_so(
   claim if before.cancellations.has(cancelled) { after.cancellations.has(cancelled) }
 
   if before.cancellations.has(cancelled) {
-    prove after.through == before.through
     prove is_named(order.instructions, later, leg) by {
       a_named_leg_stays_so(order.instructions, received, later, leg)
     }
@@ -570,11 +551,6 @@ pub proof fn a_cancelled_leg_stays_so(
 proof fn a_named_leg_stays_so(order: Instructions, a: [Amendment], b: [Amendment], leg: Leg) {
   require every amendment in a { b.has(amendment) }
   claim if is_named(order, a, leg) { is_named(order, b, leg) }
-
-  if a.first_where(amendment => amendment.names(leg)) is some(naming)
-      and b.find(naming) is some(at) {
-    equal_amendments_say_the_same(naming, b[at], leg)
-  }
 }
 
 proof fn an_ordered_leg_stays_so(
@@ -616,11 +592,6 @@ proof fn a_cancellation_stands(
     last_cancels_carry_over(received, later, last.number, leg)
     last_cancels_carry_over(later, received, last.number, leg)
     an_ordered_leg_stays_so(order, received, later, through, leg)
-    prove every other in later {
-      not is_last_to_cancel(other, later, leg) or other.number == last.number
-    }
-
-    prove nothing_is_lost(later, last.number, through)
   }
 }
 
@@ -652,10 +623,11 @@ pub proof fn a_complete_order_stays_so(
   prove after.through == before.through
 
   complete_means_nothing_is_lost_or_held(before, rule, order, received, sent_through)
+
+  // Every loss is below the last whole order, so nothing has changed from there on.
   prove agree_from(received, later, before.superseded_below)
   losses_carry_over(received, later, before.superseded_below)
   prove after.superseded_below >= before.superseded_below
-  prove nothing_is_lost(later, after.superseded_below, after.through)
   prove every line in after.cabins { line.outcome is :confirmed(_) } by {
     a_cabin_stays_confirmed(before, line, rule, order, received, later, sent_through)
   }
@@ -664,7 +636,6 @@ pub proof fn a_complete_order_stays_so(
     a_leg_stays_settled(before, rule, order, received, later, sent_through, cancellation.leg)
   }
 
-  complete_means_nothing_is_lost_or_held(after, rule, order, later, sent_through)
   a_count_stays(before, rule, order, received, later, sent_through, slot, meal)
   a_complete_order_has_each_count(after, rule, order, later, sent_through, slot, meal)
 }
@@ -738,17 +709,9 @@ proof fn a_leg_stays_settled(
 
   spec from = before.superseded_below
   complete_means_nothing_is_lost_or_held(before, rule, order, received, sent_through)
-  words_carry_over(received, later, from, leg)
-  words_carry_over(later, received, from, leg)
   if any last in received { is_last_to_cancel(last, received, leg) } {
-    prove every last in received {
-      not is_last_to_cancel(last, received, leg) or last.number >= from
-    }
-
     prove expected_status(order.instructions, received, before.through, leg)
-        == CancelStatus.cancelled by {
-      cases is_named(order.instructions, received, leg)
-    }
+      == CancelStatus.cancelled
 
     a_cancellation_stands(order.instructions, received, later, before.through, leg)
   } else {
@@ -757,7 +720,6 @@ proof fn a_leg_stays_settled(
     }
 
     last_cancels_carry_over(later, received, from, leg)
-    prove status is none
     a_leg_is_cancelled_or_given_meals(received, leg)
     a_leg_with_meals_has_a_line(before, rule, order, received, sent_through, leg)
     prove any line in before.cabins { line.slot.leg == leg }
@@ -783,7 +745,6 @@ proof fn a_cabin_stays_confirmed(
   claim line.outcome is :confirmed(_)
 
   a_leg_stays_settled(before, rule, order, received, later, sent_through, line.slot.leg)
-  prove line.outcome.is_consistent(rule, is_leg_accepted: true)
   prove every meal: Meal {
     line.outcome.count(meal, rule) == count_in(before, line.slot, meal)
   } by {
@@ -827,12 +788,9 @@ proof fn counts_fit_in_trays(counts: [SpecialCount], specials: [Special]) {
   claim counts.sum(each => known_meals(each.count)) <= specials.sum(special => special.trays)
 
   if counts.size > 0 {
-    distinct_without(counts, 0, each => each.code)
-    sum_without(counts, 0, each => known_meals(each.count))
     if specials.find_where(
       special => special.code == counts[0].code and special.trays == known_meals(counts[0].count)
     ) is some(at) {
-      sum_without(specials, at, special => special.trays)
       counts_fit_in_trays(counts.without(0), specials.without(at))
     } else {
       counts_fit_in_trays(counts.without(0), specials)

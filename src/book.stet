@@ -128,7 +128,6 @@ fn Book.apply(edit self, number: Int, instructions: Instructions) {
   }
 
   for slot, instruction in instructions {
-    invariant @last_lost == old @last_lost and identical(@restatements, old @restatements)
     invariant every other: Slot {
       @tallies.has(other)
         == ((old @tallies).has(other) or (instructions.has(other) and not _rest.has(other)))

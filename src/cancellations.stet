@@ -169,19 +169,6 @@ proof fn status_is_expected(
   require every number in last_lost + 1..through + 1 { not is_lost(amendments, number) }
   claim status_of(named, said, whole.leaves_out(leg), last_lost, is_ordered(order, amendments, leg))
     == expected_status(order, amendments, through, leg)
-
-  spec last = max(said, whole.leaves_out(leg))
-  prove every amendment in amendments {
-    is_last_to_cancel(amendment, amendments, leg)
-      == (amendment.cancels(leg) and amendment.number == last and last >= named)
-  }
-
-  prove last == 0
-    or any amendment in amendments { amendment.cancels(leg) and amendment.number == last }
-  prove last == 0 or (last > last_lost) == nothing_is_lost(amendments, last, through)
-  prove last == 0
-    or (last == said)
-      == any amendment in amendments { amendment.says_cancel(leg) and amendment.number == last }
 }
 
 // A cancellation that's in force leaves each of the leg's counts at 0.
@@ -235,10 +222,6 @@ fn last_to_name(order: Instructions, amendments: [Amendment]) -> LegNumbers {
       numbers.highest.has(leg) == is_named(order, amendments[..at], leg)
     }
 
-    invariant every leg: Leg {
-      is_highest(numbers.of(leg), amendments[..at], done => done.names(leg))
-    }
-
     numbers.raise(named_legs(amendment), amendment.number)
   }
 
@@ -257,11 +240,7 @@ fn last_to_say_cancel(amendments: [Amendment]) -> LegNumbers {
   }
 
   var numbers = LegNumbers {}
-  for at, amendment in amendments {
-    invariant every leg: Leg {
-      is_highest(numbers.of(leg), amendments[..at], done => done.says_cancel(leg))
-    }
-
+  for amendment in amendments {
     numbers.raise(legs_marked_cancel(amendment), amendment.number)
   }
 
@@ -303,9 +282,7 @@ fn last_whole_order(amendments: [Amendment]) -> WholeOrder {
   claim result.describes(amendments)
 
   var number: Size = 0, kept = Set<Leg>()
-  for at, amendment in amendments {
-    invariant WholeOrder { number, kept }.describes(amendments[..at])
-
+  for amendment in amendments {
     if not amendment.is_whole_order or amendment.number < number { continue }
     legs = legs_of(amendment.instructions)
     kept = if amendment.number == number { legs.intersection(kept) } else { legs }
