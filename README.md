@@ -53,6 +53,8 @@ for _, line := range confirmation.Cabins {
 }
 ```
 
+`Cancellations` has each leg whose line ends in `CANCELLED` or `CANCEL HELD`, which includes every leg that has no cabins. `Missing` and `Disputed` have every lost number, and those below `SupersededBelow` are superseded. So go by `Complete`: an order can be complete with numbers in those lists, and partial with none there and no cabin held.
+
 `ReadHeading` gives a message's order reference and amendment number, for filing it, whatever is wrong below the heading. It refuses a heading that has no line end after it, since `AMD A7 1` may be all that's left of `AMD A7 12`. Ask the airline which message that was. Other damage to a number or a reference can't be seen if it leaves one that can be read, as when 12 arrives as 13, or as 2.
 
 If a message can't be read, `Confirm` returns a `*MessageError` that says where. To go on without a bad amendment, leave out every copy of it, and pass its number as the last argument, or the highest if there are several. It then counts as missing even if it was the latest. A readable copy that you leave in is trusted, though the bad one may have said something else, so only keep it if the airline says that it's the right one.
@@ -67,45 +69,80 @@ If a message can't be read, `Confirm` returns a `*MessageError` that says where.
 
 - The first line gives the order's reference, and an amendment's number, from 1. The last is `END`. Case, blank lines and extra spaces don't matter.
 - A message needs at least one leg. An airline with nothing to change can send a leg with `DIN Y +0`.
-- A leg's line applies to the lines below it, up to the next leg, and there has to be at least one. Each of those has a service, a cabin or `CREW`, the cabin's figure if it's given, and then any special meals with their counts. The codes have to be in the profile.
+- A leg's line applies to the lines below it, up to the next leg, and there has to be at least one unless the leg is marked `CANCEL`. Each of those has a service, a cabin or `CREW`, the cabin's figure if it's given, and then any special meals with their counts. The codes have to be in the profile.
 - An amendment that adds a leg ends the leg's line with `NEW`, as in `QX417/09JAN27 LHR-JFK NEW`. That changes no count and restates none, and it's harmless in the order or on a leg that's already ordered. If a message gives a leg's line twice, one `NEW` is enough. A new service, cabin or special meal needs no mark.
 - The profile says whether the figure is the cabin's total, with the special meals included, or its ordinary meals, with the special meals added.
 - In an amendment, `+3` and `-3` are changes, `=40` is a replacement, and the profile says which a bare `40` is. Counts that aren't named stay as they were.
 - `ONLY` says that the cabin has no special meals besides those that this message names. So `DIN Y =0 ONLY` cancels a cabin. If a bare number is a change, that needs its `=`.
 
+## Restating and cancelling
+An amendment can have three more marks, which an order can't.
+
+| Mark | Meaning |
+|-|-|
+| `QX417/08JAN27 LHR-JFK FULL` | The message gives all of the leg's meals. Every count that it doesn't give becomes 0, in every service and cabin, crew too. A bare number is a replacement, and a change is refused, even `+0`. |
+| `QX417/08JAN27 LHR-JFK CANCEL` | Every count on the leg becomes 0. The message can't also give the leg meals or mark it `FULL`. A later amendment can give it meals again, counting from 0. |
+| `AMD A7 5 FULL` | The message gives the whole order. Each leg with meals is `FULL`, and every other leg is cancelled. It still has to name a leg, and may use `CANCEL`. |
+
+No earlier loss blocks a leg that's been restated or cancelled, but only a whole order stops a loss from making the order PARTIAL. Here amendment 2 is a whole order that moves the flight to the next day:
+
+    CONFIRM A7 THROUGH AMD 2 COMPLETE
+    MISSING AMD 1 SUPERSEDED
+    QX417/08JAN27 LHR-JFK CANCELLED
+    DIN Y TOTAL 0 ORDINARY 0
+    QX417/09JAN27 LHR-JFK
+    DIN Y TOTAL 200 ORDINARY 191 VGML 9
+    END
+
+**Check a whole order's number.** One that's mistyped too high supersedes later amendments too. If 5 arrives as 50, then 6 and 7 change no count when they come, and the order can still be COMPLETE. The only sign is a run such as `MISSING AMD 8-49 SUPERSEDED`.
+
+- No mark orders a leg, or stops its being ordered. That takes `NEW`, before or after the leg's mark. If the amendment that added a leg was lost, even a whole order has to repeat the `NEW`.
+- If a message gives a leg's line twice, a mark on either covers both.
+- Copies that differ in their marks are disputed, and a disputed amendment restates and supersedes nothing.
+
+A confirmation lists every leg that a message names, even with no cabins. Take the highest amendment in hand that names a leg or cancels it. If any copy of it cancels the leg, the leg's line ends in the first of these that applies, and either hold makes the order PARTIAL:
+1. `CANCEL HELD (MISSING AMENDMENT)`, if that amendment or a later one is missing or disputed.
+2. `CANCEL HELD (LEG NOT ORDERED)`, if it says `CANCEL` of a leg that isn't ordered. The date may be a slip, and the real flight still catered.
+3. `CANCELLED`. The leg's cabins are confirmed at 0, even if it was never ordered.
+
 ## A leg that wasn't ordered
-A leg is ordered if the order lists it, or if an undisputed amendment marks it `NEW`, before or after the amendments that give its counts. Its date, flight and route all have to match. Any other leg may be a typing slip, so the order is PARTIAL, and every cabin on that leg is held, even the crew or one at 0:
+A leg is ordered if the order lists it, or if an undisputed amendment marks it `NEW`, before or after the amendments that give its counts. Its date, flight and route all have to match. Any other leg may be a typing slip, so unless it's `CANCELLED`, the order is PARTIAL, and every cabin on that leg is held, even the crew or one at 0:
 
     QX417/09JAN27 LHR-JFK
     DIN Y HELD (LEG NOT ORDERED) TOTAL 190
 
-Nobody can tell which leg was meant, so the other legs are still confirmed, and the one that was meant keeps its old meals. A slip can't be seen at all if it names another leg that's ordered, or is marked `NEW`.
+Nobody can tell which leg was meant, so the other legs are still confirmed, and the one that was meant keeps its old meals, or is cancelled if the slip was in a whole order. A slip can't be seen at all if it names another leg that's ordered, or is marked `NEW`.
 
-Ask the airline. There are two ways to clear the hold:
+Ask the airline. There are three ways to clear the hold:
 - If the leg was a slip, pass a corrected copy of the amendment in place of the wrong one. If you pass both, they're disputed.
 - If the leg is real, a later amendment can mark it `NEW`, with `DIN Y +0` if there's nothing else to change. All the counts that were given for the leg then stand.
+- A later whole order withdraws the leg by leaving it out. Marking it `CANCEL` doesn't.
 
 ## What's proved
 These hold for what `confirm` returns, for any messages, once they've been read. The claims are in mealorders.stet, src/reader.stet, src/confirmations.stet and proved.stet.
 - Every amendment that's passed in is used. The confirmation runs through the highest of their numbers and `sent_through`, and an order is refused just when one of its messages can't be read.
-- The reader finds at least one leg in each message that it accepts, and no confirmation is empty.
+- The reader finds at least one leg in each message that it accepts, and every confirmation lists a cabin.
 - Ordinary and special trays add up exactly to each confirmed total. None is negative, and no special meal is listed twice.
-- Each count that's reported is what the order and its amendments, applied in order of number, give for that cabin. The airline's figure is the total if specials are included, and the ordinary trays if they're added. No meal that's ordered for the crew or another cabin enters it, though a dispute about any cabin blocks them all.
+- Each count that's reported is what the order and its amendments, applied in order of number, give for that cabin, starting again from 0 wherever its leg is restated or cancelled. The airline's figure is the total if specials are included, and the ordinary trays if they're added. No meal that's ordered for the crew or another cabin enters it, though a dispute about any cabin blocks them all.
 - Each cabin that any message gives a count or an `ONLY` for has exactly one line, and no other has any. Legs are in order of date, flight and route, each with its lines together.
+- Each leg that a message names has a cabin or a cancellation listed, and no other leg has. Cancellations follow the three rules above, and are in order of their legs.
+- Every cabin on a `CANCELLED` leg is confirmed with no trays.
 - No tray is confirmed on a leg unless the order lists it or an undisputed amendment marks it `NEW`.
-- A cabin is held only if a count isn't known, its leg wasn't ordered or its special meals don't fit, and the first reason that applies is given. A held cabin reports every count that's known: a special meal that it doesn't list is unknown if it has `OTHERS ?`, and 0 if it doesn't.
-- Repeating amendments, or changing the order in which they arrive, changes no count, nor which legs are ordered.
-- The missing amendments are just those that never arrived, and the disputed ones just those whose copies differ. Both lists are in order.
-- A missing or disputed amendment blocks each count that no later replacement has restated, and a cabin with such a count is held. A replacement that has no loss at or after its number lifts the block. With no loss, no cabin is held for a missing amendment.
-- An order is complete just when no amendment is missing or disputed and no cabin is held.
-- A count that's reported in spite of a loss is the one that all of the airline's amendments, up to the last one covered, would have given, and a cabin that's confirmed is on a leg that they ordered. A complete order has every meal that they ask for. These assume that each message in hand is as it was sent, unless its number is disputed.
+- A cabin is held only if a count isn't known, its leg is neither ordered nor `CANCELLED`, or its special meals don't fit, and the first reason that applies is given. A held cabin reports every count that's known: a special meal that it doesn't list is unknown if it has `OTHERS ?`, and 0 if it doesn't.
+- Repeating amendments, or changing the order in which they arrive, changes no count, nor which legs are ordered, nor any cancellation.
+- The missing amendments are just those that never arrived, and the disputed ones just those whose copies differ. Both lists are in order. Those below the last undisputed whole order are superseded.
+- A missing or disputed amendment blocks each count that no later replacement has restated, and a cabin with such a count is held. Restating or cancelling a leg replaces all of its counts. A replacement that has no loss at or after its number lifts the block. With no loss, no cabin is held for a missing amendment.
+- Once an undisputed amendment has restated or cancelled a leg, the leg's counts are the same whatever the order and the earlier amendments said, and whichever of those arrived.
+- An order is complete just when every missing or disputed amendment is superseded, and no cabin or cancellation is held.
+- Whatever copies of its missing or disputed amendments arrive later, a leg that was `CANCELLED` stays so, and an order that was complete stays so, with the same trays. A cabin that only those copies mention is added at 0.
+- A count that's reported in spite of a loss is the one that all of the airline's amendments, up to the last one covered, would have given, and a cabin that's confirmed with any trays is on a leg that they ordered. A complete order has every meal that they ask for. These assume that each message in hand is as it was sent, unless its number is disputed.
 
 Apart from its finding a leg, the proofs begin with what the reader makes of each message, and end at the `Confirmation` value and its `is_complete`. They'd hold even if the reader misread every leg and count, or refused every message. They say nothing of a call that panics, or of a last amendment whose loss nobody reported.
 
 ## What's only tested
-- **Reading the messages,** including which are refused, which legs are marked `NEW`, and which leg, cabin and sign a count has. tests/reading.tests reads generated amendments in many layouts, checks that no line is passed over, and damages one at every position. It also cuts generated headings at every position.
-- **Writing the text,** the order of services, cabins and special meals, and which unknown special meals a held cabin names before `OTHERS ?`. tests/model.tests compares the whole text of generated confirmations, over several legs and services, with a plain model's. tests/profiles.tests does so for one cabin, with generated codes and counts of any size.
-- **The Go wrapper and the command.** Their tests, which test/hosts.sh runs, compare the fields of generated confirmations with their text, and include concurrent callers and orders of 100,000 legs.
+- **Reading the messages,** including which are refused, which marks a leg or a heading has, and which leg, cabin and sign a count has. tests/reading.tests reads generated amendments in many layouts, checks that no line is passed over, and damages one at every position. It also cuts generated headings at every position. tests/marks.tests has the cases for `FULL` and `CANCEL`, and tests/model.tests sends those marks in many layouts.
+- **Writing the text,** including which lines end in `SUPERSEDED` or a cancellation, the order of services, cabins and special meals, and which unknown special meals a held cabin names before `OTHERS ?`. tests/model.tests compares the whole text of generated confirmations, over several legs and services, with a plain model's. tests/profiles.tests does so for one cabin, with generated codes and counts of any size.
+- **The Go wrapper and the command.** Their tests, which test/hosts.sh runs, compare the fields of generated confirmations with their text, and include concurrent callers and orders of 100,000 legs with as many cancellations or whole orders.
 
 ## What's checked at run time
-Overflow is checked on every call, and would take millions of the largest changes to one count. So are a few things that only a bug could break, such as that each service and cabin that was read is in the profile. If a check fails, Go gets an error and no confirmation.
+Overflow is checked on every call, and would take millions of the largest changes to one count. So are a few things that only a bug could break, such as that each service and cabin that was read is in the profile, and that in an amendment that was read, a `FULL` leg has meals and a `CANCEL` leg has none. The proofs rely on that last check. If a check fails, Go gets an error and no confirmation.
