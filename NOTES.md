@@ -1,8 +1,8 @@
 # Notes
 
 ## Open questions
-1. Under a `FULL` heading, marking a leg `FULL` adds nothing. If only one copy of the amendment has that mark, should the copies agree? For now they're disputed, since their marks differ, as with a needless `NEW`.
-2. A whole order supersedes a lost amendment, but not the `NEW` that it may have had. So a leg that only the lost one added is held as `LEG NOT ORDERED`, though the line for that amendment says `SUPERSEDED`. Should airlines be told to repeat `NEW` in a whole order?
+1. The ticket for the cooks' sheet doesn't say what a PARTIAL order's should show. A sum that left out a held cabin would look like the whole day's, so for now that line is `HELD`, with no figures. Should it also give the trays that are confirmed so far, as a minimum?
+2. A lost amendment may have added a leg on any date. So for now it holds every line of the sheet until a whole order supersedes it, even if each cabin in hand has been restated and confirmed. Is that too strict for the cooks?
 
 ## Rules that must always hold
 1. Ordinary and special trays add up exactly to each cabin's confirmed total, and no number of trays is negative.
@@ -16,6 +16,8 @@
 9. Once an undisputed amendment has restated a leg in full or cancelled it, nothing earlier changes or blocks that leg's counts, whether it's late, lost or disputed.
 10. A leg that's shown as `CANCELLED` has no trays.
 11. Whatever a missing amendment turns out to say, a leg that was `CANCELLED` without it stays so, and an order that was COMPLETE stays so, with the same trays.
+12. Each tray on the sheet is counted once, under its own date, service and cabin.
+13. A figure on the sheet is the whole day's. It never leaves out a held cabin, or meals that a lost amendment may have ordered.
 
 ## Other rules
 - The library reads one format of its own, and the airline's profile supplies the codes and the conventions.
@@ -27,8 +29,9 @@
 - A change on a `FULL` leg, or a meal on a `CANCEL` leg, is refused at its own line, even if the mark comes further down. A leg with both marks is refused at the second. A mark that's given twice on one line is refused, as `NEW NEW` is.
 - `ReadHeading` refuses `ORDER A7 FULL`, and doesn't say whether an amendment's heading has `FULL`.
 - A confirmation is PARTIAL while any amendment is missing or disputed, even if every listed cabin has been restated, since the lost one may have added a cabin or a leg. Only a later, undisputed amendment with `FULL` on its heading supersedes it.
-- Two copies of an amendment are the same if they give the same changes, replacements and `ONLY`s, and have the same `NEW`, `FULL` and `CANCEL` marks, however they're spelled or laid out. So -0 is the same as +0, but a mark or an `ONLY` that only one copy has makes a dispute, even where it adds nothing. A further copy doesn't settle a dispute. The caller has to drop the wrong one.
+- Two copies of an amendment are the same if they give the same changes, replacements and `ONLY`s, and have the same `NEW`, `FULL` and `CANCEL` marks, however they're spelled or laid out. So -0 is the same as +0, but a mark or an `ONLY` that only one copy has makes a dispute, even where it adds nothing, as a leg's `FULL` under a `FULL` heading does. A further copy doesn't settle a dispute. The caller has to drop the wrong one.
 - A disputed amendment orders no leg, even one that all of its copies mark `NEW`. A loss, a cancellation or a whole order doesn't undo a `NEW` in another amendment.
+- A whole order has to repeat a `NEW` that was lost. Otherwise that leg is held as `LEG NOT ORDERED`, though the loss is `SUPERSEDED`.
 - A count that a change takes below zero stays unknown until it's replaced, even if a later change would bring it back. Too many special meals only matter after the last amendment.
 - A count that's never been given is 0.
 - A held cabin lists each special meal that a message has named for it, even at 0, until an `ONLY`, a `FULL` or a cancellation leaves it out. A loss after that lists it again, as `?`.
@@ -38,3 +41,5 @@
 - A cabin may take several lines of a message, but a message that gives the same count twice is refused. So is an order that has a change in it, and a flight of another airline.
 - A count or an amendment number in a message is at most 4,294,967,295. A two-digit year is from 2000 to 2099. A reference is made of letters, digits and `-/._`. QX0417 is the same flight as QX417.
 - Legs are listed by date, and then alphabetically by flight and route, which needn't be the order in which they're flown. A cabin that's been cancelled is listed with a total of 0.
+- A held cabin holds its line of the sheet even if its counts are 0, and the line gives the first reason that applies to any of its cabins. A line whose cabins are all confirmed at 0 is left out, even after a loss.
+- The sheet doesn't list lost amendments or cancellations. A leg that wasn't ordered holds only the lines that its own cabins fall under, so `CANCEL HELD (LEG NOT ORDERED)` on a leg with no cabins shows only as PARTIAL.
