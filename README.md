@@ -94,9 +94,11 @@ No earlier loss blocks a leg that's been restated or cancelled, but only a whole
     DIN Y TOTAL 200 ORDINARY 191 VGML 9
     END
 
+**Tell airlines to repeat `NEW` in a whole order,** on every leg that the original order didn't list. If the amendment that added a leg was lost, a whole order has to repeat its `NEW`, or the leg is held as `LEG NOT ORDERED`. Repeating one that did arrive is harmless.
+
 **Check a whole order's number.** One that's mistyped too high supersedes later amendments too. If 5 arrives as 50, then 6 and 7 change no count when they come, and the order can still be COMPLETE. The only sign is a run such as `MISSING AMD 8-49 SUPERSEDED`.
 
-- No mark orders a leg, or stops its being ordered. That takes `NEW`, before or after the leg's mark. If the amendment that added a leg was lost, even a whole order has to repeat the `NEW`.
+- No mark orders a leg, or stops its being ordered. That takes `NEW`, before or after the leg's mark.
 - If a message gives a leg's line twice, a mark on either covers both.
 - Copies that differ in their marks are disputed, and a disputed amendment restates and supersedes nothing.
 

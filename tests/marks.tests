@@ -207,6 +207,17 @@ test "a whole order cancels the legs that it leaves out, and orders none without
     """
 }
 
+test "a whole order has to repeat a NEW that was lost" {
+  (mark, status, trays) = each(
+    (" NEW", "COMPLETE", "TOTAL 200 ORDINARY 200"),
+    ("", "PARTIAL", "HELD (LEG NOT ORDERED) TOTAL 200"),
+  )
+
+  lines = confirmed([whole_order(2, "{leg_b}{mark}\nDIN Y 200")]).lines()
+  expect lines[..2] == ["CONFIRM A7 THROUGH AMD 2 {status}", "MISSING AMD 1 SUPERSEDED"]
+  expect lines.last_items(3) == [leg_b, "DIN Y {trays}", "END"]
+}
+
 fn after_a_slip_and_a_dispute() -> List<Text> {
   [
     amendment(1, "{leg_b}\nDIN Y =190"),
