@@ -6,6 +6,7 @@ import ./src/legs { is_ordered }
 import ./src/profile { Profile }
 import ./src/reader { Heading }
 import ./src/refusals { Problem, Refusal }
+import ./src/sheets { Sheet }
 import ./src/writer
 
 // Confirms an order. The amendments may be in any order, and may be repeated.
@@ -108,12 +109,26 @@ fn read_amendments(profile: Profile, reference: Str, messages: [Text]) -> List<A
   received
 }
 
+// Adds up each day's trays for the cooks. It takes what `confirm` does, and refuses the same
+// messages.
+export fn make_sheet(
+  profile: Profile,
+  order: Str,
+  amendments: [Text],
+  sent_through: u32 = 0,
+) -> Sheet fails Refusal {
+  Sheet.of(profile, confirm(profile, order, amendments, sent_through))
+}
+
 // Reads just a message's first line, so that a mailbox can file it with its order. A line that has
 // no line end after it is refused, since it may have been cut short.
 export fn read_heading(message: Str) -> Heading fails Refusal { reader.read_heading(message) }
 
 // Writes a confirmation as a message, with a newline after each line.
 export fn write_confirmation(confirmation: Confirmation) -> Text { writer.write(confirmation) }
+
+// Writes a sheet in the same way.
+export fn write_sheet(sheet: Sheet) -> Text { writer.write_sheet(sheet) }
 
 // Says what's wrong with a refused message, in words for the kitchen's staff.
 export fn explain(problem: Problem) -> Str { problem.explanation }

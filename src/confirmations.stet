@@ -9,7 +9,7 @@ import ./legs { is_ordered, ordered_legs }
 import ./profile { Profile, find_code }
 import ./reader { Order }
 import ./restatements { is_last_whole_order }
-import ./slots { Instructions, Leg, Slot }
+import ./slots { Cabin, Instructions, Leg, Slot }
 import ./tally { Meal }
 import ./trays { Outcome, SpecialRule, settle, zero_counts_are_confirmed }
 
@@ -197,29 +197,33 @@ fn settle_cabins(profile: Profile, book: Book, accepted: Set<Leg>) -> List<Cabin
     leg = line.slot.leg
     (
       (leg.date, leg.flight[..], leg.origin[..], leg.destination[..]),
-      place_in_leg(profile, line.slot),
+      place_in_leg(profile, line.slot.service, line.slot.cabin),
     )
   })
 }
 
-fn place_in_leg(profile: Profile, slot: Slot) -> (Int, Int) {
-  service =
-    find_code(profile.services, slot.service) else panic("the reader refuses other services")
-  match slot.cabin {
+pub fn place_in_leg(profile: Profile, service: Str, cabin: Cabin) -> (Int, Int) {
+  at = find_code(profile.services, service) else panic("the reader refuses other services")
+  match cabin {
     :passengers(code) =>
-      (service, find_code(profile.cabins, code) else panic("the reader refuses other cabins"))
-    :crew => (service, profile.cabins.size)
+      (at, find_code(profile.cabins, code) else panic("the reader refuses other cabins"))
+    :crew => (at, profile.cabins.size)
   }
 }
 
 pub fn Confirmation.is_superseded(self, number: Int) -> Bool { number < @superseded_below }
 
+// Whether an amendment is missing or disputed, and isn't superseded.
+pub fn Confirmation.awaits_amendment(self) -> Bool {
+  @missing.any(gap => not @is_superseded(gap.last))
+    or @disputed.any(number => not @is_superseded(number))
+}
+
 // Whether the kitchen has the whole order. Until a lost amendment is superseded it doesn't, even if
 // each cabin has been restated, since that amendment may have added a cabin or a leg. The laws
 // about this are in proved.stet.
 export fn Confirmation.is_complete(self) -> Bool {
-  @missing.all(gap => @is_superseded(gap.last))
-    and @disputed.all(number => @is_superseded(number))
+  not @awaits_amendment()
     and @cabins.all(line => line.outcome is :confirmed(_))
     and @cancellations.all(cancellation => cancellation.status is :cancelled)
 }

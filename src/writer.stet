@@ -1,13 +1,17 @@
-// Writes a confirmation as the text that README.md describes.
+// Writes a confirmation or a sheet as the text that README.md describes.
 import ./cancellations { CancelStatus, Cancellation }
 import ./confirmations { CabinLine, Confirmation }
 import ./counts { Count }
-import ./slots { Leg }
+import ./sheets { Sheet, SheetLine }
+import ./slots { Cabin, Leg }
 import ./trays { Hold, Reason, SpecialRule, Trays }
 import ./words { write_date }
 
 pub fn write(confirmation: Confirmation) -> Text {
-  var lines: List<Text> = [heading(confirmation)]
+  var lines: List<Text> = [
+    heading("CONFIRM", confirmation.reference, confirmation.through, confirmation.is_complete()),
+  ]
+
   for gap in confirmation.missing {
     numbers = if gap.first == gap.last { "{gap.first}" } else { "{gap.first}-{gap.last}" }
     lines.push("MISSING AMD {numbers}{loss_ending(confirmation, gap.last)}")
@@ -33,10 +37,21 @@ pub fn write(confirmation: Confirmation) -> Text {
   lines.join("\n")
 }
 
-fn heading(confirmation: Confirmation) -> Text {
-  through = if confirmation.through == 0 { "" } else { " THROUGH AMD {confirmation.through}" }
-  status = if confirmation.is_complete() { "COMPLETE" } else { "PARTIAL" }
-  "CONFIRM {confirmation.reference}{through} {status}"
+pub fn write_sheet(sheet: Sheet) -> Text {
+  var lines: List<Text> = [heading("SHEET", sheet.reference, sheet.through, sheet.is_complete)]
+  for day in sheet.lines.chunks_by(line => line.batch.date) {
+    lines.push(write_date(day[0].batch.date))
+    for line in day { lines.push(batch_text(line)) }
+  }
+
+  lines.push("END\n")
+  lines.join("\n")
+}
+
+fn heading(title: Str, reference: Str, through: Size, is_complete: Bool) -> Text {
+  covered = if through == 0 { "" } else { " THROUGH AMD {through}" }
+  status = if is_complete { "COMPLETE" } else { "PARTIAL" }
+  "{title} {reference}{covered} {status}"
 }
 
 fn loss_ending(confirmation: Confirmation, number: Int) -> Str {
@@ -58,17 +73,28 @@ table status_text(status: CancelStatus) -> Str {
 }
 
 fn cabin_text(line: CabinLine, rule: SpecialRule) -> Text {
-  cabin = match line.slot.cabin {
-    :passengers(code) => code
-    :crew => "CREW"
-  }
-
   counts = match line.outcome {
     :confirmed(trays) => trays_text(trays)
     :held(hold) => hold_text(hold, rule)
   }
 
-  "{line.slot.service} {cabin} {counts}"
+  "{line.slot.service} {cabin_code(line.slot.cabin)} {counts}"
+}
+
+fn batch_text(line: SheetLine) -> Text {
+  counts = match line.outcome {
+    :confirmed(trays) => trays_text(trays)
+    :held(reason) => "HELD ({reason_text(reason)})"
+  }
+
+  "{line.batch.service} {cabin_code(line.batch.cabin)} {counts}"
+}
+
+fn cabin_code(cabin: Cabin) -> Str {
+  match cabin {
+    :passengers(code) => code
+    :crew => "CREW"
+  }
 }
 
 fn trays_text(trays: Trays) -> Text {
