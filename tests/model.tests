@@ -1,8 +1,8 @@
-// Writes generated orders as text, and compares the whole of each confirmation with a plain
-// model's. An order has few cabins, meals and numbers, so that its messages often overlap, repeat
-// and leave gaps.
+// Writes generated orders as text, and compares the whole of each confirmation and sheet with a
+// plain model's. An order has few cabins, meals and numbers, so that its messages often overlap,
+// repeat and leave gaps.
 import sim
-import ../mealorders { confirm, write_confirmation }
+import ../mealorders { confirm, make_sheet, write_confirmation, write_sheet }
 import ../src/profile { AmendmentStyle, Profile }
 import ../src/samples { airline }
 import ../src/trays { SpecialRule }
@@ -324,6 +324,59 @@ fn Model.text(self, rule: SpecialRule) -> Text {
   "CONFIRM A7{through} {if is_partial { "PARTIAL" } else { "COMPLETE" }}\n{body}END\n"
 }
 
+// Does what the cooks did by hand, from the text of a confirmation. It shares the confirmation's
+// first line, and shows no figure that a held cabin or a lost amendment could change.
+fn sheet_from(confirmation: Str) -> Text {
+  lines = confirmation.lines()
+  has_loss = lines.any(line => {
+    (line.starts_with("MISSING") or line.starts_with("DISPUTED"))
+      and not line.ends_with("SUPERSEDED")
+  })
+
+  var text = lines[0].replace("CONFIRM", "SHEET") + "\n"
+  for date in ["31DEC26", "08JAN27"] {
+    var day = ""
+    for service in services {
+      for cabin in cabins {
+        var found = List<Text>(), is_that_day = false
+        for line in lines {
+          if line.has('/') { is_that_day = line.contains(date) }
+          if is_that_day and line.starts_with("{service} {cabin} ") { found.push(line) }
+        }
+
+        if day_text(found, has_loss) is some(counts) { day.add("{service} {cabin} {counts}\n") }
+      }
+    }
+
+    if day != "" { text.add("{date}\n{day}") }
+  }
+
+  text + "END\n"
+}
+
+fn day_text(lines: [Text], has_loss: Bool) -> Text? {
+  if lines.all(line => line.ends_with(" TOTAL 0 ORDINARY 0")) { return none }
+  if has_loss { return "HELD (MISSING AMENDMENT)" }
+  for reason in ["LEG NOT ORDERED", "BELOW ZERO", "TOO MANY SPECIALS"] {
+    if lines.any(line => line.contains(reason)) { return "HELD ({reason})" }
+  }
+
+  var text = "TOTAL {sum_of("TOTAL", lines)} ORDINARY {sum_of("ORDINARY", lines)}"
+  for code in ["KSML", "VGML"] {
+    if sum_of(code, lines) > 0 { text.add(" {code} {sum_of(code, lines)}") }
+  }
+
+  text
+}
+
+fn sum_of(name: Str, lines: [Text]) -> Int {
+  lines.sum(line => {
+    words = line.words().list()
+    at = words.find(name) else return 0
+    words[at + 1].to_int() else panic("a confirmed cabin has only numbers")
+  })
+}
+
 // Makes a message that can be read. A cancelled leg has no meals, a FULL one has meals and no
 // changes, and an airline with nothing to say sends +0, or orders 0.
 fn sendable(message: Message, marks: Marks, places: [Place]) -> Telex {
@@ -405,12 +458,15 @@ fn compare_with_model(
   // A loss hides what came before it, so the kitchen asks after each amendment.
   var model = Model.new(places, order.message)
   expect write_confirmation(confirm(profile, order_text, [])) == model.text(rule)
+  expect write_sheet(make_sheet(profile, order_text, [])) == sheet_from(model.text(rule))
   for at, amendment in sent {
     model.amend(amendment.copies(places), style)
     mailbox = deliver(places, sent[..at + 1])
     sent_through = if amendment.fate is :lost { at + 1 } else { Sim.below(at + 2) }
     confirmation = confirm(profile, order_text, mailbox, u32(sent_through))
     expect write_confirmation(confirmation) == model.text(rule)
+    sheet = make_sheet(profile, order_text, mailbox, u32(sent_through))
+    expect write_sheet(sheet) == sheet_from(model.text(rule))
   }
 }
 
@@ -438,4 +494,17 @@ test "a confirmation agrees with the model when legs are restated and cancelled"
   style: AmendmentStyle,
 ) {
   compare_with_model(places, order, sent, rule, style)
+}
+
+// Few of the orders above have two legs of one day with the same cabin, or are free of losses.
+test "a sheet agrees with the model when its legs share their cabins" (
+  drawn: [Place; 4],
+  order: Message,
+  sent: List<Sent>,
+  rule: SpecialRule,
+  style: AmendmentStyle,
+) {
+  places = drawn.map(place => Place { ..drawn[0], leg: place.leg })
+  arrived = sent.map(amendment => Sent { ..amendment, fate: :arrives })
+  compare_with_model(places, order, arrived, rule, style)
 }
