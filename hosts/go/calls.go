@@ -33,10 +33,8 @@ func Confirm(profile Profile, order string, amendments []string, sentThrough uin
 	if err != nil {
 		return nil, err
 	}
-	list := s.texts(amendments)
-	slice := C.mealorders_TextSlice{data: list.data, size: list.size}
 	result := alloc[C.mealorders_ConfirmationOrRefusal](s)
-	if C.mealorders_try_confirm(s.heap, cProfile, s.str(order), slice, C.uint32_t(sentThrough), result) != returned {
+	if C.mealorders_try_confirm(s.heap, cProfile, s.str(order), s.slice(amendments), C.uint32_t(sentThrough), result) != returned {
 		return nil, stopped()
 	}
 	if result.kind == C.mealorders_ConfirmationOrRefusal_failed {
@@ -50,6 +48,32 @@ func Confirm(profile Profile, order string, amendments []string, sentThrough uin
 		return nil, stopped()
 	}
 	return goConfirmation(confirmation, text, bool(*complete)), nil
+}
+
+// MakeSheet adds up each day's trays for the cooks. It takes what Confirm does, and gives the same
+// errors.
+func MakeSheet(profile Profile, order string, amendments []string, sentThrough uint32) (*Sheet, error) {
+	s := openSession()
+	defer s.close()
+
+	cProfile, err := s.profile(profile)
+	if err != nil {
+		return nil, err
+	}
+	result := alloc[C.mealorders_SheetOrRefusal](s)
+	if C.mealorders_try_make_sheet(s.heap, cProfile, s.str(order), s.slice(amendments), C.uint32_t(sentThrough), result) != returned {
+		return nil, stopped()
+	}
+	if result.kind == C.mealorders_SheetOrRefusal_failed {
+		return nil, s.refusal(payload[C.mealorders_Refusal](&result.anon0[0]))
+	}
+
+	sheet := payload[C.mealorders_Sheet](&result.anon0[0])
+	text := alloc[C.mealorders_Text](s)
+	if C.mealorders_try_write_sheet(s.heap, sheet, text) != returned {
+		return nil, stopped()
+	}
+	return goSheet(sheet, text), nil
 }
 
 // ReadHeading reads just a message's first line, so that a mailbox can file it with its order. A
@@ -140,6 +164,11 @@ func (s *session) texts(texts []string) C.mealorders_TextList {
 	}
 	s.pins.Pin(&items[0])
 	return C.mealorders_TextList{data: &items[0], size: C.size_t(len(items))}
+}
+
+func (s *session) slice(texts []string) C.mealorders_TextSlice {
+	list := s.texts(texts)
+	return C.mealorders_TextSlice{data: list.data, size: list.size}
 }
 
 func (s *session) profile(profile Profile) (*C.mealorders_Profile, error) {

@@ -115,3 +115,43 @@ func TestVeryManyRestatements(t *testing.T) {
 	got = confirmInTime(copies)
 	expectEqual(t, strings.Count(got.Text, " CANCEL HELD (MISSING AMENDMENT)\n"), legs)
 }
+
+// The day's totals don't fit in 32 bits.
+func TestASheetOfVeryManyLegs(t *testing.T) {
+	var text strings.Builder
+	text.WriteString("ORDER B2\n")
+	for number := 1; number <= 100_000; number++ {
+		fmt.Fprintf(&text, "QX%d/08JAN27 LHR-JFK\nDIN Y 50000 VGML 1\n", number)
+	}
+	text.WriteString("END")
+
+	start := time.Now()
+	got := mustMakeSheet(t, profile, text.String())
+	if took := time.Since(start); took > 10*time.Second {
+		t.Errorf("it took %v", took)
+	}
+	expectEqual(t, got.Text, "SHEET B2 COMPLETE\n08JAN27\nDIN Y TOTAL 5000000000 ORDINARY 4999900000 VGML 100000\nEND\n")
+	expectEqual(t, got.Lines[0].Trays, &Trays{5_000_000_000, 4_999_900_000, map[string]int64{"VGML": 100_000}})
+}
+
+// A search of the cabins for each line, or of the lines for each cabin, wouldn't finish here.
+func TestASheetOfVeryManyLines(t *testing.T) {
+	const days = 36_525 // Every date that a message can give.
+	var text strings.Builder
+	text.WriteString("ORDER B2\n")
+	for day := days; day >= 1; day-- {
+		date := time.Date(2000, time.January, day, 0, 0, 0, 0, time.UTC).Format("02Jan06")
+		for flight := 1; flight <= 2; flight++ {
+			fmt.Fprintf(&text, "QX%d/%s LHR-JFK\nDIN J 1\nDIN Y 1\nDIN CREW 1\n", flight, date)
+		}
+	}
+	text.WriteString("END")
+
+	got := mustMakeSheet(t, profile, text.String())
+	expectEqual(t, strings.Count(got.Text, " TOTAL 2 ORDINARY 2\n"), 3*days)
+	for i, line := range got.Lines {
+		if want := time.Date(2000, time.January, 1+i/3, 0, 0, 0, 0, time.UTC); line.Date != want {
+			t.Fatalf("line %d is for %v", i, line.Date)
+		}
+	}
+}

@@ -128,9 +128,31 @@ type Count struct {
 	Meals int64
 }
 
+// Sheet is an order's trays, added up by the day for the cooks.
+type Sheet struct {
+	Reference string
+	Through   uint32 // The last amendment that's covered, or 0.
+	Complete  bool   // The confirmation is complete. It may be partial with no line held.
+	Text      string // The whole sheet, as a message.
+
+	// By date, and then in the profile's order, with the crew last. There's no line where every cabin
+	// is confirmed at 0.
+	Lines []SheetLine
+}
+
+// SheetLine is one cabin at one service, over all of a date's legs. Exactly one of Trays and Held is
+// set. A line is held if any of its cabins is, or if a missing or disputed amendment isn't superseded.
+type SheetLine struct {
+	Date    time.Time // At midnight UTC.
+	Service string
+	Cabin   string
+	Trays   *Trays
+	Held    Reason // 0 unless it's held.
+}
+
 // MessageError says why a message was refused.
 type MessageError struct {
-	AmendmentIndex int    // The position in Confirm's amendments, or -1 for any other message.
+	AmendmentIndex int    // The position in the amendments, or -1 for any other message.
 	Line           int    // Counts from 1.
 	Word           string // The word at fault, or "" if one is missing.
 	Explanation    string

@@ -32,6 +32,15 @@ func mustConfirm(t *testing.T, profile Profile, order string, amendments ...stri
 	return confirmation
 }
 
+func mustMakeSheet(t *testing.T, profile Profile, order string, amendments ...string) *Sheet {
+	t.Helper()
+	sheet, err := MakeSheet(profile, order, amendments, 0)
+	if err != nil {
+		t.Fatal(err)
+	}
+	return sheet
+}
+
 func expectEqual[T any](t *testing.T, got, want T) {
 	t.Helper()
 	if !reflect.DeepEqual(got, want) {
@@ -116,6 +125,41 @@ func TestCancellationsAndSupersededAmendmentsComeBack(t *testing.T) {
 	expectEqual(t, got.SupersededBelow, 2)
 	expectEqual(t, got.Cancellations, []Cancellation{{on(8), Cancelled}, {on(9), CancelHeldLegNotOrdered}})
 	expectEqual(t, got.Cabins, []CabinLine{{on(8), "DIN", "Y", &Trays{0, 0, map[string]int64{}}, nil}})
+}
+
+func TestEveryPartOfASheetComesBack(t *testing.T) {
+	got := mustMakeSheet(t, profile, order,
+		amendment(1, "DIN J -1\nQX90/08JAN27 LHR-SIN NEW\nDIN Y 50 VGML 1 KSML 2\nQX90/09JAN27 LHR-SIN NEW\nDIN CREW 9"))
+	on := func(day int) time.Time { return time.Date(2027, time.January, day, 0, 0, 0, 0, time.UTC) }
+	expectEqual(t, got, &Sheet{
+		Reference: "A7",
+		Through:   1,
+		Lines: []SheetLine{
+			{on(8), "DIN", "J", nil, BelowZero},
+			{on(8), "DIN", "Y", &Trays{150, 143, map[string]int64{"KSML": 2, "VGML": 5}}, 0},
+			{on(9), "DIN", Crew, &Trays{9, 9, map[string]int64{}}, 0},
+		},
+		Text: `SHEET A7 THROUGH AMD 1 PARTIAL
+08JAN27
+DIN J HELD (BELOW ZERO)
+DIN Y TOTAL 150 ORDINARY 143 KSML 2 VGML 5
+09JAN27
+DIN CREW TOTAL 9 ORDINARY 9
+END
+`,
+	})
+}
+
+func TestASheetTakesWhatAConfirmationDoes(t *testing.T) {
+	got, err := MakeSheet(profile, order, nil, 2)
+	if err != nil {
+		t.Fatal(err)
+	}
+	expectEqual(t, got.Text, "SHEET A7 THROUGH AMD 2 PARTIAL\n08JAN27\nDIN Y HELD (MISSING AMENDMENT)\nEND\n")
+	_, err = MakeSheet(profile, order, []string{amendment(1, "DIN Y 5"), "AMD A7 2\nEND"}, 0)
+	expectEqual[error](t, err, &MessageError{1, 2, "", "a message needs at least one leg"})
+	_, err = MakeSheet(Profile{}, order, nil, 0)
+	expectEqual(t, err, errors.New("mealorders: the profile needs a SpecialRule"))
 }
 
 // Callers may have stored these.

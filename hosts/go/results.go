@@ -65,10 +65,7 @@ func goCancellation(c *C.mealorders_Cancellation) Cancellation {
 }
 
 func goCabinLine(c *C.mealorders_CabinLine) CabinLine {
-	line := CabinLine{Leg: goLeg(&c.slot.leg), Service: goString(&c.slot.service), Cabin: Crew}
-	if c.slot.cabin.kind == C.mealorders_Cabin_passengers {
-		line.Cabin = goString(payload[C.mealorders_Text](&c.slot.cabin.anon0[0]))
-	}
+	line := CabinLine{Leg: goLeg(&c.slot.leg), Service: goString(&c.slot.service), Cabin: goCabin(&c.slot.cabin)}
 	if c.outcome.kind == C.mealorders_Outcome_confirmed {
 		line.Trays = goTrays(payload[C.mealorders_Trays](&c.outcome.anon0[0]))
 	} else {
@@ -77,10 +74,45 @@ func goCabinLine(c *C.mealorders_CabinLine) CabinLine {
 	return line
 }
 
+func goSheet(c *C.mealorders_Sheet, text *C.mealorders_Text) *Sheet {
+	sheet := &Sheet{
+		Reference: goString(&c.reference),
+		Through:   uint32(c.through),
+		Complete:  bool(c.is_complete),
+		Text:      goString(text),
+	}
+	lines := items(&c.lines.data, c.lines.size)
+	for i := range lines {
+		sheet.Lines = append(sheet.Lines, goSheetLine(&lines[i]))
+	}
+	return sheet
+}
+
+func goSheetLine(c *C.mealorders_SheetLine) SheetLine {
+	line := SheetLine{Date: goDate(&c.batch.date), Service: goString(&c.batch.service), Cabin: goCabin(&c.batch.cabin)}
+	if c.outcome.kind == C.mealorders_BatchOutcome_confirmed {
+		line.Trays = goTrays(payload[C.mealorders_Trays](&c.outcome.anon0[0]))
+	} else {
+		line.Held = reasons[*payload[C.mealorders_Reason](&c.outcome.anon0[0])]
+	}
+	return line
+}
+
+func goCabin(c *C.mealorders_Cabin) string {
+	if c.kind == C.mealorders_Cabin_passengers {
+		return goString(payload[C.mealorders_Text](&c.anon0[0]))
+	}
+	return Crew
+}
+
+func goDate(c *C.mealorders_Date) time.Time {
+	return time.Date(int(c.year), time.Month(c.month), int(c.day), 0, 0, 0, 0, time.UTC)
+}
+
 func goLeg(c *C.mealorders_Leg) Leg {
 	return Leg{
 		Flight:      goString(&c.flight),
-		Date:        time.Date(int(c.date.year), time.Month(c.date.month), int(c.date.day), 0, 0, 0, 0, time.UTC),
+		Date:        goDate(&c.date),
 		Origin:      goString(&c.origin),
 		Destination: goString(&c.destination),
 	}

@@ -19,9 +19,14 @@ func TestTheFieldsSayWhatTheTextDoes(t *testing.T) {
 		for range random.Intn(8) {
 			amendments = append(amendments, randomAmendment(random))
 		}
-		got := mustConfirm(t, airline, randomMessage(random, "ORDER B2", []string{""}, ""), amendments...)
+		original := randomMessage(random, "ORDER B2", []string{""}, "")
+		got := mustConfirm(t, airline, original, amendments...)
 		if written := writeFields(got); written != got.Text {
 			t.Fatalf("the fields say\n%sand the text says\n%s", written, got.Text)
+		}
+		sheet := mustMakeSheet(t, airline, original, amendments...)
+		if written := writeSheetFields(sheet); written != sheet.Text {
+			t.Fatalf("the fields say\n%sand the text says\n%s", written, sheet.Text)
 		}
 	}
 }
@@ -73,12 +78,31 @@ func randomMessage(random *rand.Rand, heading string, marks []string, signs ...s
 	return text + "END"
 }
 
-func writeFields(c *Confirmation) string {
-	text := "CONFIRM " + c.Reference
-	if c.Through > 0 {
-		text += fmt.Sprint(" THROUGH AMD ", c.Through)
+func writeHeading(title, reference string, through uint32, complete bool) string {
+	text := title + " " + reference
+	if through > 0 {
+		text += fmt.Sprint(" THROUGH AMD ", through)
 	}
-	text += map[bool]string{true: " COMPLETE\n", false: " PARTIAL\n"}[c.Complete]
+	return text + map[bool]string{true: " COMPLETE\n", false: " PARTIAL\n"}[complete]
+}
+
+func writeSheetFields(s *Sheet) string {
+	text := writeHeading("SHEET", s.Reference, s.Through, s.Complete)
+	for i, line := range s.Lines {
+		if i == 0 || line.Date != s.Lines[i-1].Date {
+			text += strings.ToUpper(line.Date.Format("02Jan06")) + "\n"
+		}
+		text += line.Service + " " + line.Cabin + writeTrays(line.Trays)
+		if line.Held != 0 {
+			text += " HELD (" + reasonTexts[line.Held] + ")"
+		}
+		text += "\n"
+	}
+	return text + "END\n"
+}
+
+func writeFields(c *Confirmation) string {
+	text := writeHeading("CONFIRM", c.Reference, c.Through, c.Complete)
 	superseded := map[bool]string{true: " SUPERSEDED"}
 	for _, gap := range c.Missing {
 		text += fmt.Sprint("MISSING AMD ", gap.First)
@@ -126,12 +150,13 @@ func writeTrays(trays *Trays) string {
 	return fmt.Sprintf(" TOTAL %d ORDINARY %d%s", trays.Total, trays.Ordinary, specials)
 }
 
+var reasonTexts = map[Reason]string{MissingAmendment: "MISSING AMENDMENT", LegNotOrdered: "LEG NOT ORDERED", BelowZero: "BELOW ZERO", TooManySpecials: "TOO MANY SPECIALS"}
+
 func writeHold(hold *Hold) string {
 	if hold == nil {
 		return ""
 	}
-	reason := map[Reason]string{MissingAmendment: "MISSING AMENDMENT", LegNotOrdered: "LEG NOT ORDERED", BelowZero: "BELOW ZERO", TooManySpecials: "TOO MANY SPECIALS"}[hold.Reason]
-	text := fmt.Sprintf(" HELD (%s) TOTAL %s%s", reason, writeCount(hold.Figure), writeSpecials(hold.Specials, writeCount))
+	text := fmt.Sprintf(" HELD (%s) TOTAL %s%s", reasonTexts[hold.Reason], writeCount(hold.Figure), writeSpecials(hold.Specials, writeCount))
 	if hold.MayHaveOtherSpecials {
 		text += " OTHERS ?"
 	}
