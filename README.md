@@ -1,5 +1,5 @@
 # Flight meal orders
-A library, written in Stet and called from Go, that reads an airline's meal order with its amendments and confirms the ordinary, special and crew trays for each leg, service and cabin. It keeps no state. The caller keeps the mailbox, and passes all of an order's messages each time.
+A library, written in Stet and called from Go, that reads an airline's meal order with its amendments and confirms the ordinary, special and crew trays for each leg, service and cabin. It also adds them up by the day, on a sheet for the cooks. It keeps no state. The caller keeps the mailbox, and passes all of an order's messages each time.
 
 ## Try it
 You need Stet, Go and a C compiler.
@@ -29,6 +29,29 @@ Leave out sample/amd1.txt, and only the cabin that amendment 2 restates in full 
 
 `?` is a count that isn't known, and `OTHERS ?` means that there may be special meals that no message in hand mentions. Copies of an amendment that say different things are listed as `DISPUTED AMD`, and hold cabins as a missing one does. A cabin is also held if it's on a `LEG NOT ORDERED`, if a change took a count `BELOW ZERO`, or if it has `TOO MANY SPECIALS` for the total that includes them. The reason that's given is the first that applies, in that order, after `MISSING AMENDMENT`.
 
+## The cooks' sheet
+With `-sheet`, the command prints each day's trays in place of the confirmation, and exits with the same code:
+
+    go run . -sheet sample/profile.json sample/two-days.txt
+
+That order has two legs on 08JAN27 and one on 09JAN27:
+
+    SHEET A7 COMPLETE
+    08JAN27
+    DIN J TOTAL 42 ORDINARY 41 KSML 1
+    DIN Y TOTAL 350 ORDINARY 334 CHML 4 VGML 12
+    DIN CREW TOTAL 10 ORDINARY 10
+    BRK CREW TOTAL 22 ORDINARY 22
+    09JAN27
+    DIN Y TOTAL 180 ORDINARY 180
+    END
+
+A leg belongs to the date in its line. A special meal or a line with no trays is left out, and so is a date with no lines.
+
+A figure is always the whole day's. If that isn't known, the line has no figures, as in `DIN Y HELD (BELOW ZERO)`, and the confirmation says what to ask the airline.
+- A held cabin holds the line for its date, service and cabin. The other lines keep their figures.
+- A missing or disputed amendment holds every line until it's superseded, since it may have added a leg on any date. It may also have ordered for a line or a date that isn't on the sheet.
+
 ## Calling it from Go
 hosts/go is the Go module `mealorders`. Build the library as above, and point a `replace` line in your go.mod at that folder.
 
@@ -54,6 +77,8 @@ for _, line := range confirmation.Cabins {
 ```
 
 `Cancellations` has each leg whose line ends in `CANCELLED` or `CANCEL HELD`, which includes every leg that has no cabins. `Missing` and `Disputed` have every lost number, and those below `SupersededBelow` are superseded. So go by `Complete`: an order can be complete with numbers in those lists, and partial with none there and no cabin held.
+
+`MakeSheet` takes the same arguments as `Confirm`, and gives the same errors. Its `Sheet` has the `Text`, and `Lines` that each have a `Date`, a `Service` and a `Cabin`. A line's `Trays` is nil if it's held, and then `Held` says why. Here too, go by `Complete`.
 
 `ReadHeading` gives a message's order reference and amendment number, for filing it, whatever is wrong below the heading. It refuses a heading that has no line end after it, since `AMD A7 1` may be all that's left of `AMD A7 12`. Ask the airline which message that was. Other damage to a number or a reference can't be seen if it leaves one that can be read, as when 12 arrives as 13, or as 2.
 

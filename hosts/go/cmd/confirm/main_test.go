@@ -42,7 +42,26 @@ END
 			"confirm: sample/order.txt: line 1, at \"ORDER\": expected an amendment, and not an order\n"},
 		{"sample/profile.json sample/amd1.txt", 2, "",
 			"confirm: sample/amd1.txt: line 1, at \"AMD\": expected an order, and not an amendment\n"},
-		{"", 2, "", "confirm: expected [-sent-through N] PROFILE ORDER [AMENDMENT...]\n"},
+		{"-sheet sample/profile.json sample/two-days.txt", 0, `SHEET A7 COMPLETE
+08JAN27
+DIN J TOTAL 42 ORDINARY 41 KSML 1
+DIN Y TOTAL 350 ORDINARY 334 CHML 4 VGML 12
+DIN CREW TOTAL 10 ORDINARY 10
+BRK CREW TOTAL 22 ORDINARY 22
+09JAN27
+DIN Y TOTAL 180 ORDINARY 180
+END
+`, ""},
+		{"-sheet -sent-through 2 " + start + "sample/amd1.txt", 1, `SHEET A7 THROUGH AMD 2 PARTIAL
+08JAN27
+DIN J HELD (MISSING AMENDMENT)
+DIN Y HELD (MISSING AMENDMENT)
+DIN CREW HELD (MISSING AMENDMENT)
+END
+`, ""},
+		{"-sheet " + start + "sample/amd1.txt sample/order.txt", 2, "",
+			"confirm: sample/order.txt: line 1, at \"ORDER\": expected an amendment, and not an order\n"},
+		{"", 2, "", "confirm: expected [-sheet] [-sent-through N] PROFILE ORDER [AMENDMENT...]\n"},
 	} {
 		var stdout, stderr strings.Builder
 		code := run(strings.Fields(test.args), &stdout, &stderr)
