@@ -117,6 +117,12 @@ export fn make_sheet(
   amendments: [Text],
   sent_through: u32 = 0,
 ) -> Sheet fails Refusal {
+  claim if confirm(profile, order, amendments, sent_through) returns confirmation {
+    succeeds and result.is_right(confirmation)
+  }
+
+  claim if succeeds { confirm(profile, order, amendments, sent_through) succeeds }
+
   Sheet.of(profile, confirm(profile, order, amendments, sent_through))
 }
 
