@@ -9,6 +9,7 @@ import ./src/counts { ExactCount }
 import ./src/inbox { Amendment, copies_differ, first_copy, is_in_a_gap, is_lost, nothing_is_lost }
 import ./src/legs { is_ordered }
 import ./src/reader { Order }
+import ./src/sheets { Sheet, SheetLine }
 import ./src/slots { Instructions, Leg, Slot, lists }
 import ./src/tally { Instruction, Meal }
 import ./src/trays {
@@ -339,6 +340,25 @@ pub proof fn other_cabins_change_nothing(
   }
 }
 
+// An amendment is awaited just when one is lost and isn't superseded.
+pub proof fn only_a_loss_is_awaited(
+  confirmation: Confirmation,
+  rule: SpecialRule,
+  order: Order,
+  received: [Amendment],
+  sent_through: u32,
+) {
+  require confirmation.is_right(rule, order, received, sent_through)
+  claim confirmation.awaits_amendment()
+    == not nothing_is_lost(received, confirmation.superseded_below, confirmation.through)
+
+  prove every gap in confirmation.missing {
+    is_lost(received, gap.last) and 1 <= gap.last <= confirmation.through
+  } by {
+    prove is_in_a_gap(confirmation.missing, gap.last)
+  }
+}
+
 // An order is complete just when no amendment is lost, unless it's superseded, and no cabin or
 // cancellation is held.
 pub proof fn complete_means_nothing_is_lost_or_held(
@@ -354,11 +374,7 @@ pub proof fn complete_means_nothing_is_lost_or_held(
       and (every line in confirmation.cabins { line.outcome is :confirmed(_) })
       and every cancellation in confirmation.cancellations { cancellation.status is :cancelled })
 
-  prove every gap in confirmation.missing {
-    is_lost(received, gap.last) and 1 <= gap.last <= confirmation.through
-  } by {
-    prove is_in_a_gap(confirmation.missing, gap.last)
-  }
+  only_a_loss_is_awaited(confirmation, rule, order, received, sent_through)
 }
 
 // A kitchen that releases a complete order makes just what the airline asked for. That covers any
@@ -796,4 +812,84 @@ proof fn counts_fit_in_trays(counts: [SpecialCount], specials: [Special]) {
       counts_fit_in_trays(counts.without(0), specials)
     }
   }
+}
+
+spec fn meals_in(count: ExactCount) -> Int {
+  if count is :known(meals) { meals } else { 0 }
+}
+
+// The cooks can cook straight from a figure, even on a partial sheet. It's the sum of what the
+// airline really sent for the day's cabins, and no other leg of that day was sent any such meals,
+// even one that only a lost amendment names.
+pub proof fn a_figure_is_all_that_was_sent(
+  line: SheetLine,
+  confirmation: Confirmation,
+  rule: SpecialRule,
+  order: Order,
+  sent: [Amendment],
+  received: [Amendment],
+  sent_through: u32,
+  other: Slot,
+  meal: Meal,
+) {
+  require confirmation.is_right(rule, order, received, sent_through)
+  require line.is_right(confirmation) and line.outcome is :confirmed(_)
+  require sent.all_distinct(amendment => amendment.number)
+  require every amendment in received {
+    sent.has(amendment) or copies_differ(received, amendment.number)
+  }
+
+  spec through = confirmation.through
+  spec cabins = confirmation.cabins.filter(cabin => line.batch.covers(cabin.slot))
+  claim line.outcome is :confirmed(trays)
+    and trays.meals(meal, rule) == cabins.sum(
+      cabin => meals_in(expected(order.instructions, sent, through, cabin.slot, meal))
+    )
+
+  claim if line.batch.covers(other) and not any cabin in cabins { cabin.slot == other } {
+    expected(order.instructions, sent, through, other, meal) == :known(0)
+  }
+
+  prove every cabin in cabins {
+    cabin.outcome is :confirmed(trays)
+      and expected(order.instructions, sent, through, cabin.slot, meal)
+        == :known(trays.meals(meal, rule))
+  } by {
+    a_confirmed_cabin_is_what_was_sent(
+      cabin, rule, order.instructions, sent, received, through, meal,
+    )
+  }
+
+  only_a_loss_is_awaited(confirmation, rule, order, received, sent_through)
+  a_known_count_is_what_was_sent(order.instructions, sent, received, through, other, meal)
+  with_no_loss(order.instructions, received, confirmation.superseded_below, through, other, meal)
+}
+
+// Cooks who have a complete sheet need nothing else. No line is held, and a cabin that no line
+// covers was sent no meals.
+pub proof fn a_complete_sheet_leaves_nothing_out(
+  sheet: Sheet,
+  confirmation: Confirmation,
+  rule: SpecialRule,
+  order: Order,
+  sent: [Amendment],
+  received: [Amendment],
+  sent_through: u32,
+  slot: Slot,
+  meal: Meal,
+) {
+  require confirmation.is_right(rule, order, received, sent_through)
+  require sheet.is_right(confirmation) and sheet.is_complete
+  require sent.all_distinct(amendment => amendment.number)
+  require every amendment in received {
+    sent.has(amendment) or copies_differ(received, amendment.number)
+  }
+
+  claim every line in sheet.lines { line.outcome is :confirmed(_) }
+  claim (any line in sheet.lines { line.batch.covers(slot) })
+    or expected(order.instructions, sent, confirmation.through, slot, meal) == :known(0)
+
+  a_complete_order_is_all_that_was_sent(
+    confirmation, rule, order, sent, received, sent_through, slot, meal,
+  )
 }
