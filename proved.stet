@@ -739,7 +739,6 @@ proof fn a_leg_stays_settled(
     a_leg_is_cancelled_or_given_meals(received, leg)
     a_leg_with_meals_has_a_line(before, rule, order, received, sent_through, leg)
     prove any line in before.cabins { line.slot.leg == leg }
-    prove is_ordered(order.instructions, received, leg)
     an_ordered_leg_stays_so(order.instructions, received, later, before.through, leg)
   }
 }
