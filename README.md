@@ -164,12 +164,20 @@ These hold for what `confirm` returns, for any messages, once they've been read.
 - Whatever copies of its missing or disputed amendments arrive later, a leg that was `CANCELLED` stays so, and an order that was complete stays so, with the same trays. A cabin that only those copies mention is added at 0.
 - A count that's reported in spite of a loss is the one that all of the airline's amendments, up to the last one covered, would have given, and a cabin that's confirmed with any trays is on a leg that they ordered. A complete order has every meal that they ask for. These assume that each message in hand is as it was sent, unless its number is disputed.
 
-Apart from its finding a leg, the proofs begin with what the reader makes of each message, and end at the `Confirmation` value and its `is_complete`. They'd hold even if the reader misread every leg and count, or refused every message. They say nothing of a call that panics, or of a last amendment whose loss nobody reported.
+These hold for what `make_sheet` returns. The claims are in mealorders.stet, src/sheets.stet and proved.stet.
+- There's a sheet just when there's a confirmation, and it has the same reference, last amendment and COMPLETE or PARTIAL.
+- A date, service and cabin has exactly one line if any of its cabins is held or has trays, and otherwise has none. Dates are in order.
+- A line's total, its ordinary trays and each of its special meals are the sums of the confirmation's for that date, service and cabin. They add up, and no special meal is listed twice.
+- A line is held just when one of its cabins is, or a missing or disputed amendment isn't superseded, and the first reason that applies is given.
+- Even on a partial sheet, a figure is the sum of what the airline sent for all of that date's legs, including any that only a lost amendment names. A complete sheet has no held line, and leaves out no meal that was sent. These make the same assumption about the messages in hand.
+
+Apart from its finding a leg, the proofs begin with what the reader makes of each message, and end at the `Confirmation` value and its `is_complete`, or at the `Sheet` value. They'd hold even if the reader misread every leg and count, or refused every message. They say nothing of a call that panics, or of a last amendment whose loss nobody reported.
 
 ## What's only tested
 - **Reading the messages,** including which are refused, which marks a leg or a heading has, and which leg, cabin and sign a count has. tests/reading.tests reads generated amendments in many layouts, checks that no line is passed over, and damages one at every position. It also cuts generated headings at every position. tests/marks.tests has the cases for `FULL` and `CANCEL`, and tests/model.tests sends those marks in many layouts.
 - **Writing the text,** including which lines end in `SUPERSEDED` or a cancellation, the order of services, cabins and special meals, and which unknown special meals a held cabin names before `OTHERS ?`. tests/model.tests compares the whole text of generated confirmations, over several legs and services, with a plain model's. tests/profiles.tests does so for one cabin, with generated codes and counts of any size.
-- **The Go wrapper and the command.** Their tests, which test/hosts.sh runs, compare the fields of generated confirmations with their text, and include concurrent callers and orders of 100,000 legs with as many cancellations or whole orders.
+- **The sheet's text,** the order of its services, cabins and special meals, that a special meal with no trays is left out, and that its refusal is the same as the confirmation's. tests/sheets.tests has the cases, and tests/model.tests compares generated sheets with the model's confirmation, added up from its text.
+- **The Go wrapper and the command.** Their tests, which test/hosts.sh runs, compare the fields of generated confirmations and sheets with their text, and include concurrent callers and orders of 100,000 legs with as many cancellations or whole orders, or added up on one line.
 
 ## What's checked at run time
-Overflow is checked on every call, and would take millions of the largest changes to one count. So are a few things that only a bug could break, such as that each service and cabin that was read is in the profile, and that in an amendment that was read, a `FULL` leg has meals and a `CANCEL` leg has none. The proofs rely on that last check. If a check fails, Go gets an error and no confirmation.
+Overflow is checked on every call, and would take millions of the largest changes to one count, or of the largest counts on one line of a sheet. So are a few things that only a bug could break, such as that each service and cabin that was read is in the profile, and that in an amendment that was read, a `FULL` leg has meals and a `CANCEL` leg has none. The proofs rely on that last check. If a check fails, Go gets an error and no confirmation or sheet.
