@@ -48,9 +48,11 @@ That order has two legs on 08JAN27 and one on 09JAN27:
 
 A leg belongs to the date in its line. A special meal or a line with no trays is left out, and so is a date with no lines.
 
-A figure is always the whole day's. If that isn't known, the line has no figures, as in `DIN Y HELD (BELOW ZERO)`, and the confirmation says what to ask the airline.
+A figure covers all of this order's legs on that date. If it isn't known, the line has no figures, as in `DIN Y HELD (BELOW ZERO)`, and the confirmation says what to ask the airline.
 - A held cabin holds the line for its date, service and cabin. The other lines keep their figures.
 - A missing or disputed amendment holds every line until it's superseded, since it may have added a leg on any date. It may also have ordered for a line or a date that isn't on the sheet.
+
+**If a sheet is PARTIAL, read the confirmation before cooking from it.** A leg with a mistyped date holds lines only on the date that was typed. The real date still has figures, which keep that flight's old meals, or leave the flight out if the slip was in a whole order. A held cancellation on a leg with no cabins holds no line at all.
 
 ## Calling it from Go
 hosts/go is the Go module `mealorders`. Build the library as above, and point a `replace` line in your go.mod at that folder.
@@ -121,7 +123,7 @@ No earlier loss blocks a leg that's been restated or cancelled, but only a whole
 
 **Tell airlines to repeat `NEW` in a whole order,** on every leg that the original order didn't list. If the amendment that added a leg was lost, a whole order has to repeat its `NEW`, or the leg is held as `LEG NOT ORDERED`. Repeating one that did arrive is harmless.
 
-**Check a whole order's number.** One that's mistyped too high supersedes later amendments too. If 5 arrives as 50, then 6 and 7 change no count when they come, and the order can still be COMPLETE. The only sign is a run such as `MISSING AMD 8-49 SUPERSEDED`.
+**Check a whole order's number.** One that's mistyped too high supersedes later amendments too. If 5 arrives as 50, then 6 and 7 change no count when they come, and the order can still be COMPLETE. The only sign is a run such as `MISSING AMD 8-49 SUPERSEDED`, which is on the confirmation and not on the sheet.
 
 - No mark orders a leg, or stops its being ordered. That takes `NEW`, before or after the leg's mark.
 - If a message gives a leg's line twice, a mark on either covers both.
@@ -146,32 +148,48 @@ Ask the airline. There are three ways to clear the hold:
 - A later whole order withdraws the leg by leaving it out. Marking it `CANCEL` doesn't.
 
 ## What's proved
-These hold for what `confirm` returns, for any messages, once they've been read. The claims are in mealorders.stet, src/reader.stet, src/confirmations.stet and proved.stet.
-- Every amendment that's passed in is used. The confirmation runs through the highest of their numbers and `sent_through`, and an order is refused just when one of its messages can't be read.
-- The reader finds at least one leg in each message that it accepts, and every confirmation lists a cabin.
+The rules below hold for any messages, within these limits:
+- **Reading and writing are only tested.** The proofs start from the messages as they were read, and end at the data that `confirm`, `is_complete` and `make_sheet` return. They'd hold even if every leg and count were misread, or every message refused. They say nothing of a call that panics.
+- **"What the airline sent" is what it typed, and not what it meant.** A mistyped date, flight, count or amendment number can give wrong trays, even on a COMPLETE order. The rules that use those words also assume that no message was altered on its way, unless its number is disputed.
+- **They stop at the last amendment that's known of.** If a later one was lost and the caller doesn't say so, the order can be COMPLETE without it.
+
+Here an amendment is *lost* if it's missing or disputed, and a cabin means one cabin at one service on one leg. The claims are in mealorders.stet, proved.stet, src/reader.stet, src/confirmations.stet and src/sheets.stet.
+
+### Messages
+- An order is refused just when one of its messages can't be read. The reader finds at least one leg in each message that it accepts.
+- No amendment is skipped. The confirmation runs through the highest number that arrived, or that the caller says was sent.
+- Repeating amendments, or changing the order in which they arrive, changes no count, nor which legs are ordered or cancelled.
+
+### Trays
 - Ordinary and special trays add up exactly to each confirmed total. None is negative, and no special meal is listed twice.
-- Each count that's reported is what the order and its amendments, applied in order of number, give for that cabin, starting again from 0 wherever its leg is restated or cancelled. The airline's figure is the total if specials are included, and the ordinary trays if they're added. No meal that's ordered for the crew or another cabin enters it, though a dispute about any cabin blocks them all.
-- Each cabin that any message gives a count or an `ONLY` for has exactly one line, and no other has any. Legs are in order of date, flight and route, each with its lines together.
-- Each leg that a message names has a cabin or a cancellation listed, and no other leg has. Cancellations follow the three rules above, and are in order of their legs.
-- Every cabin on a `CANCELLED` leg is confirmed with no trays.
+- Each count comes from applying the amendments to the order by number, starting again from 0 where its leg is restated or cancelled. The airline's figure is the total if specials are included, and the ordinary trays if they're added.
+- No meal for the crew or for another cabin enters a cabin's counts.
 - No tray is confirmed on a leg unless the order lists it or an undisputed amendment marks it `NEW`.
-- A cabin is held only if a count isn't known, its leg is neither ordered nor `CANCELLED`, or its special meals don't fit, and the first reason that applies is given. A held cabin reports every count that's known: a special meal that it doesn't list is unknown if it has `OTHERS ?`, and 0 if it doesn't.
-- Repeating amendments, or changing the order in which they arrive, changes no count, nor which legs are ordered, nor any cancellation.
+- Every cabin on a `CANCELLED` leg is confirmed with no trays.
+
+### What a confirmation lists
+- Each leg that a message names is listed, and no other. Legs are in order of date, flight and route, each with its lines together.
+- Each cabin that a message mentions has exactly one line, and no other has any. There's always at least one.
+- Cancellations follow the three numbered rules under "Restating and cancelling".
 - The missing amendments are just those that never arrived, and the disputed ones just those whose copies differ. Both lists are in order. Those below the last undisputed whole order are superseded.
-- A missing or disputed amendment blocks each count that no later replacement has restated, and a cabin with such a count is held. Restating or cancelling a leg replaces all of its counts. A replacement that has no loss at or after its number lifts the block. With no loss, no cabin is held for a missing amendment.
-- Once an undisputed amendment has restated or cancelled a leg, the leg's counts are the same whatever the order and the earlier amendments said, and whichever of those arrived.
-- An order is complete just when every missing or disputed amendment is superseded, and no cabin or cancellation is held.
-- Whatever copies of its missing or disputed amendments arrive later, a leg that was `CANCELLED` stays so, and an order that was complete stays so, with the same trays. A cabin that only those copies mention is added at 0.
-- A count that's reported in spite of a loss is the one that all of the airline's amendments, up to the last one covered, would have given, and a cabin that's confirmed with any trays is on a leg that they ordered. A complete order has every meal that they ask for. These assume that each message in hand is as it was sent, unless its number is disputed.
+- A cabin is held only if a count isn't known, its leg is neither ordered nor `CANCELLED`, or its special meals don't fit. The first reason that applies is given.
+- A held cabin shows every count that's known. A special meal that it doesn't list is 0, or unknown if the line has `OTHERS ?`.
+- An order is COMPLETE just when every lost amendment is superseded, and no cabin or cancellation is held.
 
-These hold for what `make_sheet` returns. The claims are in mealorders.stet, src/sheets.stet and proved.stet.
-- There's a sheet just when there's a confirmation, and it has the same reference, last amendment and COMPLETE or PARTIAL.
-- A date, service and cabin has exactly one line if any of its cabins is held or has trays, and otherwise has none. Dates are in order.
-- A line's total, its ordinary trays and each of its special meals are the sums of the confirmation's for that date, service and cabin. They add up, and no special meal is listed twice.
-- A line is held just when one of its cabins is, or a missing or disputed amendment isn't superseded, and the first reason that applies is given.
-- Even on a partial sheet, a figure is the sum of what the airline sent for all of that date's legs, including any that only a lost amendment names. A complete sheet has no held line, and leaves out no meal that was sent. These make the same assumption about the messages in hand.
+### Lost amendments
+- A lost amendment blocks each count until a later, undisputed amendment replaces that count, or restates or cancels its leg. A cabin with a blocked count is held. If nothing is lost, no cabin is held for a missing amendment.
+- Once an undisputed amendment has restated or cancelled a leg, nothing earlier changes the leg's counts. The leg can still be held as `LEG NOT ORDERED`, as when its `NEW` was lost.
+- A count that's shown in spite of a loss is what the airline sent, counting the lost amendments too. A cabin that's confirmed with trays is on a leg that the airline ordered.
+- A COMPLETE order has just the meals that the airline sent.
+- Whatever a lost amendment says when it arrives, a `CANCELLED` leg stays so, and a COMPLETE order stays so, with the same trays. A cabin that only the late amendment mentions is added at 0.
 
-Apart from its finding a leg, the proofs begin with what the reader makes of each message, and end at the `Confirmation` value and its `is_complete`, or at the `Sheet` value. They'd hold even if the reader misread every leg and count, or refused every message. They say nothing of a call that panics, or of a last amendment whose loss nobody reported.
+### The sheet
+- There's a sheet just when there's a confirmation. It has the same reference and last amendment, and is COMPLETE just when the confirmation is.
+- A date, service and cabin has one line if it's held or has trays on any of that date's legs, and otherwise has none. Dates are in order.
+- A line's total, ordinary trays and special meals are the sums of the confirmation's for that date, service and cabin. They add up, and no special meal is listed twice.
+- A line is held just when one of its cabins is, or a lost amendment isn't superseded. The first reason that applies is given.
+- Even on a PARTIAL sheet, a figure is what the airline sent for all of the order's legs on that date, counting any lost amendments.
+- A COMPLETE sheet has no held line, and has just the meals that the airline sent. A PARTIAL one may lack whole lines or dates.
 
 ## What's only tested
 - **Reading the messages,** including which are refused, which marks a leg or a heading has, and which leg, cabin and sign a count has. tests/reading.tests reads generated amendments in many layouts, checks that no line is passed over, and damages one at every position. It also cuts generated headings at every position. tests/marks.tests has the cases for `FULL` and `CANCEL`, and tests/model.tests sends those marks in many layouts.
