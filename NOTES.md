@@ -18,6 +18,7 @@
 11. Whatever a missing amendment turns out to say, a leg that was `CANCELLED` without it stays so, and an order that was COMPLETE stays so, with the same trays.
 12. Each tray on the sheet is counted once, under its own date, service and cabin.
 13. A figure on the sheet is the whole day's. It never leaves out a held cabin, or meals that a lost amendment may have ordered.
+14. A call gives the same answer in a burst as it does alone, however many are made at once.
 
 ## Other rules
 - The library reads one format of its own, and the airline's profile supplies the codes and the conventions.

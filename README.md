@@ -78,6 +78,8 @@ for _, line := range confirmation.Cabins {
 }
 ```
 
+Any number of goroutines may call at once. One call runs on each core, and the others wait their turn, so even `ReadHeading` can wait behind a burst of large orders.
+
 `Cancellations` has each leg whose line ends in `CANCELLED` or `CANCEL HELD`, which includes every leg that has no cabins. `Missing` and `Disputed` have every lost number, and those below `SupersededBelow` are superseded. So go by `Complete`: an order can be complete with numbers in those lists, and partial with none there and no cabin held.
 
 `MakeSheet` takes the same arguments as `Confirm`, and gives the same errors. Its `Sheet` has the `Text`, and `Lines` that each have a `Date`, a `Service` and a `Cabin`. A line's `Trays` is nil if it's held, and then `Held` says why. Here too, go by `Complete`.
@@ -195,7 +197,7 @@ Here an amendment is *lost* if it's missing or disputed, and a cabin means one c
 - **Reading the messages,** including which are refused, which marks a leg or a heading has, and which leg, cabin and sign a count has. tests/reading.tests reads generated amendments in many layouts, checks that no line is passed over, and damages one at every position. It also cuts generated headings at every position. tests/marks.tests has the cases for `FULL` and `CANCEL`, and tests/model.tests sends those marks in many layouts.
 - **Writing the text,** including which lines end in `SUPERSEDED` or a cancellation, the order of services, cabins and special meals, and which unknown special meals a held cabin names before `OTHERS ?`. tests/model.tests compares the whole text of generated confirmations, over several legs and services, with a plain model's. tests/profiles.tests does so for one cabin, with generated codes and counts of any size.
 - **The sheet's text,** the order of its services, cabins and special meals, that a special meal with no trays is left out, and that its refusal is the same as the confirmation's. tests/sheets.tests has the cases, and tests/model.tests compares generated sheets with the model's confirmation, added up from its text.
-- **The Go wrapper and the command.** Their tests, which test/hosts.sh runs, compare the fields of generated confirmations and sheets with their text, and include concurrent callers and orders of 100,000 legs with as many cancellations or whole orders, or added up on one line.
+- **The Go wrapper and the command.** Their tests, which test/hosts.sh runs, compare the fields of generated confirmations and sheets with their text, and include orders of 100,000 legs with as many cancellations or whole orders, or added up on one line. They also check that bursts of thousands of calls get the answers that they would alone, on few threads and every core.
 
 ## What's checked at run time
 Overflow is checked on every call, and would take millions of the largest changes to one count, or of the largest counts on one line of a sheet. So are a few things that only a bug could break, such as that each service and cabin that was read is in the profile, and that in an amendment that was read, a `FULL` leg has meals and a `CANCEL` leg has none. The proofs rely on that last check. If a check fails, Go gets an error and no confirmation or sheet.

@@ -111,7 +111,13 @@ type session struct {
 	pins   runtime.Pinner
 }
 
+// Each open session takes a thread, and Go ends a process that has 10,000. So callers wait here, where
+// they take none.
+var turns = make(chan struct{}, runtime.NumCPU())
+
+// openSession waits for a turn. A caller that has one mustn't ask for another.
 func openSession() *session {
+	turns <- struct{}{}
 	runtime.LockOSThread() // The reason why a call stopped is kept by its thread.
 	s := &session{}
 	s.heap = alloc[C.mealorders_Heap](s)
@@ -125,6 +131,7 @@ func (s *session) close() {
 	}
 	s.pins.Unpin()
 	runtime.UnlockOSThread()
+	<-turns
 }
 
 // alloc makes a zero T in C's memory, where Go's collector won't look at the library's pointers.

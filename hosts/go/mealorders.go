@@ -1,5 +1,6 @@
 // Package mealorders reads an airline's meal order with its amendments, and confirms the trays for
-// each cabin. It keeps no state, and any number of goroutines may call it at once.
+// each cabin. It keeps no state, and any number of goroutines may call it at once. One call runs on
+// each core, and the others wait their turn.
 package mealorders
 
 import (
