@@ -1,7 +1,9 @@
 // Numbers with no sign, from an airline that sends changes, where they may not be meant as changes.
+import sim
 import ../mealorders { confirm, make_sheet, write_confirmation, write_sheet }
 import ../src/profile { AmendmentStyle }
 import ../src/samples { airline }
+import ../src/trays { SpecialRule }
 
 const leg_a = "QX417/08JAN27 LHR-JFK"
 const leg_b = "QX90/08JAN27 LHR-SIN"
@@ -90,4 +92,57 @@ test "copies that say 180 and +180 are disputed on a NEW leg, and only there" {
   copies = ["", "+"].map(sign => "AMD A7 1\n{leg_c}{mark}\nDIN Y {sign}{meals}\nEND")
   expect confirm(airline(:included, :changes), order, copies).disputed.has(1)
     == (mark == " NEW" and meals > 0)
+}
+
+type Small = Int where 0 <= it <= 4
+
+table Sign | text: Str {
+  bare     | ""
+  plus     | "+"
+  minus    | "-"
+  equals   | "="
+}
+
+// An amendment that gives one count on leg A or C.
+type Step { is_leg_c: Bool, is_new: Bool, is_figure: Bool, sign: Sign, meals: Small }
+
+fn Step.leg(self) -> Str {
+  if @is_leg_c { leg_c } else { leg_a }
+}
+
+fn Step.body(self) -> Text {
+  count = "DIN Y {if @is_figure { "" } else { "VGML" }} {@sign.text}{@meals}"
+  if not @is_new { return "{@leg()}\n{count}" }
+  marked = "{@leg()} NEW\nDIN J +0"
+  sim.one_of([
+    "{@leg()} NEW\n{count}",
+    "{marked}\n{@leg()}\n{count}",
+    "{@leg()}\n{count}\n{marked}",
+  ])
+}
+
+// What the kitchen is told of the step's count, whether its cabin is confirmed or held. It's none
+// if the count is unknown.
+fn Step.count_after(self, bodies: [Text], rule: SpecialRule) -> Int? {
+  lines = write_confirmation(confirm(airline(rule, :changes), order, numbered(bodies))).lines()
+  below = lines[(lines.find(@leg()) else return 0)..]
+  words = (below.first_where(line => line.starts_with("DIN Y")) else return 0).words().list()
+  name = if not @is_figure { "VGML" } else if rule is :included { "TOTAL" } else { "ORDINARY" }
+  words[(words.find(name) else return 0) + 1].to_int()
+}
+
+test "a bare number on a NEW leg is never added to meals that are already there" (
+  steps: List<Step>,
+  rule: SpecialRule,
+) {
+  bodies = steps.map(step => step.body())
+  for at, step in steps {
+    if not (step.is_new and step.sign is :bare and step.meals > 0) { continue }
+    after = step.count_after(bodies[..at + 1], rule)
+    expect if step.count_after(bodies[..at], rule) == 0 {
+      after == step.meals
+    } else {
+      after is none
+    }
+  }
 }

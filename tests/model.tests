@@ -130,27 +130,32 @@ fn Telex.is_full(self, leg: Int) -> Bool {
   @marks.is_whole_order or @marks.legs[leg] is some(:full)
 }
 
-fn Telex.style(self, leg: Int, usual: AmendmentStyle) -> AmendmentStyle {
-  if @is_full(leg) { :replacements } else { usual }
+// What a number with no sign is.
+type Bare = replacement | change | change_on_a_new_leg
+
+fn Telex.bare(self, places: [Place], leg: Int, style: AmendmentStyle) -> Bare {
+  if @is_full(leg) or style is :replacements { return :replacement }
+  if @new_legs(places).has(leg) { :change_on_a_new_leg } else { :change }
 }
 
-fn Telex.agrees_with(self, other: Telex, places: [Place], usual: AmendmentStyle) -> Bool {
+fn Telex.agrees_with(self, other: Telex, places: [Place], style: AmendmentStyle) -> Bool {
   if @marks != other.marks or @new_legs(places) != other.new_legs(places) { return false }
   for at, place in places {
-    style = @style(place.leg, usual)
-    if read(@message[at], false, style) != read(other.message[at], false, style) { return false }
+    bare = @bare(places, place.leg, style)
+    if read(@message[at], false, bare) != read(other.message[at], false, bare) { return false }
   }
 
   true
 }
 
-type Meaning = nothing | becomes(Int) | moves_by(Int)
+type Meaning = nothing | becomes(Int) | moves_by(Int) | starts_at(Int)
 
-fn meaning(given: Count?, is_order: Bool, style: AmendmentStyle) -> Meaning {
+fn meaning(given: Count?, is_order: Bool, bare: Bare) -> Meaning {
   count = given else return :nothing
   match count.sign {
     _ if is_order => :becomes(count.meals)
-    :bare if style is :replacements => :becomes(count.meals)
+    :bare if bare is :replacement => :becomes(count.meals)
+    :bare if bare is :change_on_a_new_leg and count.meals > 0 => :starts_at(count.meals)
     :equals => :becomes(count.meals)
     :bare | :plus => :moves_by(count.meals)
     :minus => :moves_by(-count.meals)
@@ -158,12 +163,12 @@ fn meaning(given: Count?, is_order: Bool, style: AmendmentStyle) -> Meaning {
 }
 
 // What a line says of the figure, the kosher, vegetarian and other special meals, and ONLY.
-fn read(given: Line?, is_order: Bool, style: AmendmentStyle) -> (List<Meaning>, Bool) {
+fn read(given: Line?, is_order: Bool, bare: Bare) -> (List<Meaning>, Bool) {
   counts: List<Count?> = [given?.figure, given?.kosher, given?.vegetarian, none]
-  (counts.map(count => meaning(count, is_order, style)), given?.is_only else false)
+  (counts.map(count => meaning(count, is_order, bare)), given?.is_only else false)
 }
 
-type State = known(Int) | lost | below_zero
+type State = known(Int) | lost | below_zero | in_doubt
 
 // A count is named once a message has given it, and a held cabin lists it until ONLY leaves it out.
 type Meal { state: State = :known(0), is_named: Bool = false, is_listed: Bool = false }
@@ -171,8 +176,8 @@ type Meal { state: State = :known(0), is_named: Bool = false, is_listed: Bool = 
 // Its meals are in the order that `read` gives.
 type Cabin { meals: List<Meal> = List.filled(4, Meal {}), is_mentioned: Bool = false }
 
-fn Cabin.receive(edit self, given: Line?, is_order: Bool, style: AmendmentStyle) {
-  (meanings, is_only) = read(given, is_order, style)
+fn Cabin.receive(edit self, given: Line?, is_order: Bool, bare: Bare) {
+  (meanings, is_only) = read(given, is_order, bare)
   if is_only or meanings.any(each => each is not :nothing) { @is_mentioned = true }
   for at, said in meanings {
     edit meal = @meals[at]
@@ -181,6 +186,9 @@ fn Cabin.receive(edit self, given: Line?, is_order: Bool, style: AmendmentStyle)
       :becomes(meals) => meal.state = :known(meals)
       :moves_by(change) => if meal.state is :known(had) {
         meal.state = if had + change < 0 { :below_zero } else { :known(had + change) }
+      }
+      :starts_at(meals) => if meal.state is :known(had) {
+        meal.state = if had > 0 { :in_doubt } else { :known(meals) }
       }
       :nothing => if is_only and at > 0 {
         meal = Meal { ..meal, state: :known(0), is_listed: false }
@@ -203,8 +211,9 @@ fn Cabin.text(self, rule: SpecialRule, is_leg_accepted: Bool) -> Text {
   states = @meals.map(meal => meal.state)
   if states.has(:lost) { return @held_text("MISSING AMENDMENT", rule) }
   if not is_leg_accepted { return @held_text("LEG NOT ORDERED", rule) }
+  if states.has(:below_zero) { return @held_text("BELOW ZERO", rule) }
   [:known(figure), :known(kosher), :known(vegetarian), _] =
-    states else return @held_text("BELOW ZERO", rule)
+    states else return @held_text("MAY BE A REPEAT", rule)
   total = if rule is :included { figure } else { figure + kosher + vegetarian }
   if total < kosher + vegetarian { return @held_text("TOO MANY SPECIALS", rule) }
 
@@ -241,7 +250,7 @@ type Model {
 fn Model.new(places: [Place], order: Message) -> Model {
   var model = Model { places, cabins: List.filled(places.size, Cabin {}) }
   for at, place in places {
-    model.cabins[at].receive(order[at], true, :replacements)
+    model.cabins[at].receive(order[at], true, :replacement)
     if model.cabins[at].is_mentioned { model.ordered_legs.add(place.leg) }
   }
 
@@ -277,7 +286,7 @@ fn Model.receive(edit self, telex: Telex, style: AmendmentStyle) {
   for at in 0..@places.size {
     leg = @places[at].leg
     if telex.is_full(leg) or telex.cancels(@places, leg) { @cabins[at].replace_by_zero() }
-    @cabins[at].receive(telex.message[at], false, telex.style(leg, style))
+    @cabins[at].receive(telex.message[at], false, telex.bare(@places, leg, style))
   }
 }
 
@@ -357,7 +366,7 @@ fn sheet_from(confirmation: Str) -> Text {
 fn day_text(lines: [Text], has_loss: Bool) -> Text? {
   if lines.all(line => line.ends_with(" TOTAL 0 ORDINARY 0")) { return none }
   if has_loss { return "HELD (MISSING AMENDMENT)" }
-  for reason in ["LEG NOT ORDERED", "BELOW ZERO", "TOO MANY SPECIALS"] {
+  for reason in ["LEG NOT ORDERED", "BELOW ZERO", "MAY BE A REPEAT", "TOO MANY SPECIALS"] {
     if lines.any(line => line.contains(reason)) { return "HELD ({reason})" }
   }
 
