@@ -19,6 +19,7 @@
 12. Each tray on the sheet is counted once, under its own date, service and cabin.
 13. A figure on the sheet is the whole day's. It never leaves out a held cabin, or meals that a lost amendment may have ordered.
 14. A call gives the same answer in a burst as it does alone, however many are made at once.
+15. A bare number on a `NEW` leg is never added to meals that are already there.
 
 ## Other rules
 - The library reads one format of its own, and the airline's profile supplies the codes and the conventions.
@@ -30,10 +31,10 @@
 - A change on a `FULL` leg, or a meal on a `CANCEL` leg, is refused at its own line, even if the mark comes further down. A leg with both marks is refused at the second. A mark that's given twice on one line is refused, as `NEW NEW` is.
 - `ReadHeading` refuses `ORDER A7 FULL`, and doesn't say whether an amendment's heading has `FULL`.
 - A confirmation is PARTIAL while any amendment is missing or disputed, even if every listed cabin has been restated, since the lost one may have added a cabin or a leg. Only a later, undisputed amendment with `FULL` on its heading supersedes it.
-- Two copies of an amendment are the same if they give the same changes, replacements and `ONLY`s, and have the same `NEW`, `FULL` and `CANCEL` marks, however they're spelled or laid out. So -0 is the same as +0, but a mark or an `ONLY` that only one copy has makes a dispute, even where it adds nothing, as a leg's `FULL` under a `FULL` heading does. A further copy doesn't settle a dispute. The caller has to drop the wrong one.
+- Two copies of an amendment are the same if they give the same changes, replacements and `ONLY`s, and have the same `NEW`, `FULL` and `CANCEL` marks, however they're spelled or laid out. So -0 is the same as +0, and where a bare number is a change, 180 is the same as +180 unless its leg is marked `NEW`. But a mark or an `ONLY` that only one copy has makes a dispute, even where it adds nothing, as a leg's `FULL` under a `FULL` heading does. A further copy doesn't settle a dispute. The caller has to drop the wrong one.
 - A disputed amendment orders no leg, even one that all of its copies mark `NEW`. A loss, a cancellation or a whole order doesn't undo a `NEW` in another amendment.
 - A whole order has to repeat a `NEW` that was lost. Otherwise that leg is held as `LEG NOT ORDERED`, though the loss is `SUPERSEDED`.
-- A count that a change takes below zero stays unknown until it's replaced, even if a later change would bring it back. Too many special meals only matter after the last amendment.
+- A count that a change takes below zero, or that may be a repeat, stays unknown for that reason until it's replaced, whatever later changes do. Too many special meals only matter after the last amendment.
 - A count that's never been given is 0.
 - A held cabin lists each special meal that a message has named for it, even at 0, until an `ONLY`, a `FULL` or a cancellation leaves it out. A loss after that lists it again, as `?`.
 - The cabins of a leg whose cancellation is held are held too, for the same reason.

@@ -27,7 +27,7 @@ Leave out sample/amd1.txt, and only the cabin that amendment 2 restates in full 
     DIN CREW HELD (MISSING AMENDMENT) TOTAL 13 OTHERS ?
     END
 
-`?` is a count that isn't known, and `OTHERS ?` means that there may be special meals that no message in hand mentions. Copies of an amendment that say different things are listed as `DISPUTED AMD`, and hold cabins as a missing one does. A cabin is also held if it's on a `LEG NOT ORDERED`, if a change took a count `BELOW ZERO`, or if it has `TOO MANY SPECIALS` for the total that includes them. The reason that's given is the first that applies, in that order, after `MISSING AMENDMENT`.
+`?` is a count that isn't known, and `OTHERS ?` means that there may be special meals that no message in hand mentions. Copies of an amendment that say different things are listed as `DISPUTED AMD`, and hold cabins as a missing one does. A cabin is also held if it's on a `LEG NOT ORDERED`, if a change took a count `BELOW ZERO`, if a bare number on a `NEW` leg `MAY BE A REPEAT`, or if it has `TOO MANY SPECIALS` for the total that includes them. The reason that's given is the first that applies, in that order, after `MISSING AMENDMENT`.
 
 ## The cooks' sheet
 With `-sheet`, the command prints each day's trays in place of the confirmation, and exits with the same code:
@@ -99,9 +99,10 @@ If a message can't be read, `Confirm` returns a `*MessageError` that says where.
 - The first line gives the order's reference, and an amendment's number, from 1. The last is `END`. Case, blank lines and extra spaces don't matter.
 - A message needs at least one leg. An airline with nothing to change can send a leg with `DIN Y +0`.
 - A leg's line applies to the lines below it, up to the next leg, and there has to be at least one unless the leg is marked `CANCEL`. Each of those has a service, a cabin or `CREW`, the cabin's figure if it's given, and then any special meals with their counts. The codes have to be in the profile.
-- An amendment that adds a leg ends the leg's line with `NEW`, as in `QX417/09JAN27 LHR-JFK NEW`. That changes no count and restates none, and it's harmless in the order or on a leg that's already ordered. If a message gives a leg's line twice, one `NEW` is enough. A new service, cabin or special meal needs no mark.
+- An amendment that adds a leg ends the leg's line with `NEW`, as in `QX417/09JAN27 LHR-JFK NEW`. That restates no count, and it's harmless in the order. If a message gives a leg's line twice, one `NEW` is enough. A new service, cabin or special meal needs no mark.
 - The profile says whether the figure is the cabin's total, with the special meals included, or its ordinary meals, with the special meals added.
 - In an amendment, `+3` and `-3` are changes, `=40` is a replacement, and the profile says which a bare `40` is. Counts that aren't named stay as they were.
+- Where a bare number is a change, one above 0 on a leg that its amendment marks `NEW` gives a count its first meals. If the count is already above 0, it could be a repeat or more meals. So the count is unknown until it's replaced, and its cabin is `HELD (MAY BE A REPEAT)`. That goes for a leg that's already ordered too.
 - `ONLY` says that the cabin has no special meals besides those that this message names. So `DIN Y =0 ONLY` cancels a cabin. If a bare number is a change, that needs its `=`.
 
 ## Restating and cancelling
@@ -146,8 +147,10 @@ Nobody can tell which leg was meant, so the other legs are still confirmed, and 
 
 Ask the airline. There are three ways to clear the hold:
 - If the leg was a slip, pass a corrected copy of the amendment in place of the wrong one. If you pass both, they're disputed.
-- If the leg is real, a later amendment can mark it `NEW`, with `DIN Y +0` if there's nothing else to change. All the counts that were given for the leg then stand.
+- If the leg is real, a later amendment can send it again, marked `NEW FULL`. Or it can mark it `NEW` with `DIN Y +0`, and all the counts that were given for the leg then stand.
 - A later whole order withdraws the leg by leaving it out. Marking it `CANCEL` doesn't.
+
+**Tell airlines to resend a held leg with `NEW FULL`.** Where a bare number is a change, the same numbers with `NEW` alone are held as `MAY BE A REPEAT`. A repeat without `NEW` can't be seen, and nor can one with `+`: under a new amendment number, its meals are added again.
 
 ## What's proved
 The rules below hold for any messages, within these limits:

@@ -1,7 +1,13 @@
 // A single count, such as the vegetarian dinners in one cabin, and what a message can do to it.
 
 // What a message says about a count.
-pub type Entry = replace(u32) | add(u32) | subtract(u32)
+pub type Entry =
+  | replace(u32)
+  | add(u32)
+  | subtract(u32)
+  // A bare change on a leg that's marked NEW. The airline takes these to be the count's first
+  // meals.
+  | start(u32)
 
 pub type Count =
   | known(Size)
@@ -9,6 +15,8 @@ pub type Count =
   | blocked
   // A change took away more meals than there were, so the airline's books differ from ours.
   | below_zero
+  // It was started when it already had meals, which may be the same ones.
+  | may_be_a_repeat
 
 // Only a replacement makes a count known again, since a change needs something to start from.
 pub fn Count.after(self, entry: Entry) -> Count {
@@ -18,18 +26,20 @@ pub fn Count.after(self, entry: Entry) -> Count {
     (_, :replace(meals)) => :known(meals)
     (:known(had), :add(meals)) => :known(had + meals)
     (:known(had), :subtract(meals)) => if meals <= had { :known(had - meals) } else { :below_zero }
-    (:blocked | :below_zero, _) => self
+    (:known(had), :start(meals)) => if had == 0 { :known(meals) } else { :may_be_a_repeat }
+    (:blocked | :below_zero | :may_be_a_repeat, _) => self
   }
 }
 
 // A Count as claims see it, with no upper limit.
-pub spec type ExactCount = known(Int) | blocked | below_zero
+pub spec type ExactCount = known(Int) | blocked | below_zero | may_be_a_repeat
 
 pub spec fn Count.exact(self) -> ExactCount {
   match self {
     :known(meals) => :known(meals)
     :blocked => :blocked
     :below_zero => :below_zero
+    :may_be_a_repeat => :may_be_a_repeat
   }
 }
 
@@ -37,8 +47,9 @@ pub spec fn Count.exact(self) -> ExactCount {
 pub spec fn expected_after(before: ExactCount, entry: Entry?) -> ExactCount {
   if entry is some(:replace(meals)) { return :known(meals) }
   :known(had) = before else return before
+  if entry is some(:start(_)) and had > 0 { return :may_be_a_repeat }
   now = match entry {
-    some(:add(meals)) => had + Int(meals)
+    some(:add(meals) | :start(meals)) => had + Int(meals)
     some(:subtract(meals)) => had - Int(meals)
     else => had
   }

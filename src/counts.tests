@@ -5,7 +5,8 @@ test "a change moves a known count" {
 }
 
 test "only a replacement repairs a count" {
-  lost = each(Count.blocked, Count.below_zero)
+  lost = each(Count.blocked, Count.below_zero, Count.may_be_a_repeat)
   expect lost.after(:add(3)) == lost and lost.after(:subtract(0)) == lost
+  expect lost.after(:start(3)) == lost
   expect lost.after(:replace(3)) == :known(3)
 }

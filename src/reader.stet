@@ -16,10 +16,14 @@ pub data Order { reference: Text, instructions: Instructions }
 // What's between a message's heading and its END.
 type Body { instructions: Instructions, new_legs: Set<Leg>, marks: Map<Leg, Mark> }
 
+// What a message's legs are marked with, on any of their lines.
+type LegMarks { new_legs: Set<Leg> = Set(), marks: Map<Leg, Mark> = Map() }
+
 type LegLine { leg: Leg, is_new: Bool, mark: Mark? }
 
-// What a count is a part of. Only a partial amendment can have changes.
-type Scope = order | partial | full
+// What a count is a part of. Only a partial amendment can have changes, and `new_leg` is a leg that
+// one marks NEW.
+type Scope = order | partial | new_leg | full
 
 // A line that isn't blank.
 type Line { number: Int, first: Str, rest: List<Str> }
@@ -114,8 +118,13 @@ fn read_body(profile: Profile, lines: [Line], scope: Scope) -> Body {
   // An empty message may be meant to cancel everything, or may have lost its body.
   if end == 1 { fail lines[end].refusal(:empty_message) }
 
-  marks = if scope is :order { Map<Leg, Mark>() } else { find_marks(profile, lines[1..end]) }
-  var instructions = Instructions(), new_legs = Set<Leg>(), leg: Leg? = none
+  LegMarks { new_legs, marks } = if scope is :order {
+    LegMarks {}
+  } else {
+    find_marks(profile, lines[1..end])
+  }
+
+  var instructions = Instructions(), leg: Leg? = none
 
   // A leg with no meals may be meant as cancelled, or as sharing the next leg's meals, so it's
   // refused unless it's marked CANCEL. This is the refusal for the latest leg, until it has had
@@ -127,12 +136,16 @@ fn read_body(profile: Profile, lines: [Line], scope: Scope) -> Body {
       mark = marks.get(current)
       if mark is some(:cancel) { fail line.refusal(:cancelled_meals, line.first) }
       slot = Slot { leg: current, service: line.first, cabin: read_cabin(profile, line) }
-      leg_scope: Scope = if mark is some(:full) { :full } else { scope }
+      leg_scope: Scope = match scope {
+        _ if mark is some(:full) => :full
+        :partial if new_legs.has(current) => :new_leg
+        else => scope
+      }
+
       read_counts(profile, line, leg_scope, edit instructions.get_or_insert(slot, Instruction {}))
       no_meals = none
     } else if line.first.has('/') {
       named = read_leg(profile, line)
-      if named.is_new { new_legs.add(named.leg) }
       leg = named.leg
       if no_meals is some(refusal) { fail refusal }
       if named.mark is some(mark) {
@@ -151,18 +164,20 @@ fn read_body(profile: Profile, lines: [Line], scope: Scope) -> Body {
 }
 
 // A mark covers all of a leg's lines, even those above it, so the marks are found before any meals
-// are read. A leg that has two gets the first.
-fn find_marks(profile: Profile, lines: [Line]) -> Map<Leg, Mark> {
-  var marks = Map<Leg, Mark>()
+// are read. A leg that has both FULL and CANCEL gets the first.
+fn find_marks(profile: Profile, lines: [Line]) -> LegMarks {
+  var new_legs = Set<Leg>(), marks = Map<Leg, Mark>()
   for line in lines {
-    if not (line.first.has('/') and line.rest.any(word => read_mark(word) is not none)) { continue }
+    // Any marks come after the route.
+    if not line.first.has('/') or line.rest.size < 2 { continue }
 
     // read_body refuses a bad line in its turn, so that the first fault is the one that's reported.
     named = read_leg(profile, line) catch _ { continue }
+    if named.is_new { new_legs.add(named.leg) }
     if named.mark is some(mark) and not marks.has(named.leg) { marks[named.leg] = mark }
   }
 
-  marks
+  LegMarks { new_legs, marks }
 }
 
 fn read_mark(word: Str) -> Mark? { Mark.all.first_where(mark => mark.word == word) }
@@ -225,10 +240,11 @@ fn read_counts(profile: Profile, line: Line, scope: Scope, edit instruction: Ins
 }
 
 fn read_entry(profile: Profile, line: Line, scope: Scope, word: Str) -> Entry {
-  style = if scope is :partial { profile.amendment_style } else { :replacements }
+  style = if scope is :partial | :new_leg { profile.amendment_style } else { :replacements }
   entry = words.read_entry(word, style) else fail line.refusal(:bad_count, word)
   match (scope, entry) {
-    (:partial, _) | (_, :replace(_)) => entry
+    (:new_leg, :add(meals)) if meals > 0 and words.is_bare(word) => :start(meals)
+    (:partial | :new_leg, _) | (_, :replace(_)) => entry
     (:order, _) => fail line.refusal(:change_in_order, word)
     (:full, _) => fail line.refusal(:change_in_full, word)
   }

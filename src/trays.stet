@@ -15,7 +15,12 @@ pub data Special { code: Text, trays: Size }
 pub data Trays { total: Int, ordinary: Int, specials: List<Special> }
 
 // If several reasons apply, the first of them is given.
-pub type Reason = missing_amendment | leg_not_ordered | below_zero | too_many_specials
+pub type Reason =
+  | missing_amendment
+  | leg_not_ordered
+  | below_zero
+  | may_be_a_repeat
+  | too_many_specials
 
 pub data SpecialCount { code: Text, count: Count }
 
@@ -74,6 +79,7 @@ pub spec fn Hold.first_reason(self, rule: SpecialRule, is_leg_accepted: Bool) ->
   if @may_have_other_specials or @shows(:blocked) { return :missing_amendment }
   if not is_leg_accepted { return :leg_not_ordered }
   if @shows(:below_zero) { return :below_zero }
+  if @shows(:may_be_a_repeat) { return :may_be_a_repeat }
   special_meals = @specials.sum(special => known_meals(special.count))
   if rule is :included and known_meals(@figure) < special_meals { :too_many_specials } else { none }
 }
@@ -156,8 +162,9 @@ pub fn settle(tally: Tally, rule: SpecialRule, is_leg_accepted: Bool) -> Outcome
   }
 
   if not is_leg_accepted { return hold(tally, :leg_not_ordered) }
-  :known(figure) = tally.figure else return hold(tally, :below_zero)
-  specials = special_trays(tally) else return hold(tally, :below_zero)
+  if has_count(tally, :below_zero) { return hold(tally, :below_zero) }
+  :known(figure) = tally.figure else return hold(tally, :may_be_a_repeat)
+  specials = special_trays(tally) else return hold(tally, :may_be_a_repeat)
   special_total = specials.sum(special => special.trays)
   match rule {
     :included if special_total > figure => hold(tally, :too_many_specials)

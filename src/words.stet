@@ -27,6 +27,9 @@ pub fn read_entry(word: Str, style: AmendmentStyle) -> Entry? {
   }
 }
 
+// Whether a count has no +, - or =.
+pub fn is_bare(count: Str) -> Bool { count.bytes.first() is some('0'..='9') }
+
 // Reads 08JAN27 or 8JAN27, in the years from 2000 to 2099.
 pub fn read_date(word: Str) -> time.Date? {
   if word.size is not 6 | 7 { return none }

@@ -114,6 +114,7 @@ table reason_text(reason: Reason) -> Str {
   :missing_amendment => "MISSING AMENDMENT"
   :leg_not_ordered   => "LEG NOT ORDERED"
   :below_zero        => "BELOW ZERO"
+  :may_be_a_repeat   => "MAY BE A REPEAT"
   :too_many_specials => "TOO MANY SPECIALS"
 }
 

@@ -20,7 +20,10 @@ table Service | code: Str {
 }
 
 type Eaters = first | economy | crew
-type Said = figure(Entry) | kosher(Entry) | vegetarian(Entry) | only
+
+// This airline's bare numbers are replacements, so it has no way to write the other entry.
+type Given = Entry where it is not :start(_)
+type Said = figure(Given) | kosher(Given) | vegetarian(Given) | only
 type Item { is_return: Bool, is_new: Bool, service: Service, eaters: Eaters, said: Said }
 
 fn Trip.leg(self) -> Leg {
@@ -43,11 +46,12 @@ fn leg_line(leg: Leg) -> Text {
   "QX{zeros()}{leg.flight[2..]}/{date} {leg.origin}-{leg.destination}"
 }
 
-fn entry_text(entry: Entry) -> Text {
+fn entry_text(entry: Given) -> Text {
   match entry {
     :replace(meals) => "{"=".repeat(Sim.below(2))}{zeros()}{meals}"
     :add(meals) => "+{zeros()}{meals}"
     :subtract(meals) => "-{zeros()}{meals}"
+    :start(_) => panic("Given leaves it out")
   }
 }
 

@@ -105,7 +105,7 @@ type Trays struct {
 }
 
 // Reason says why a cabin is held. If several apply, it's the first of MissingAmendment,
-// LegNotOrdered, BelowZero and TooManySpecials.
+// LegNotOrdered, BelowZero, MayBeARepeat and TooManySpecials.
 type Reason int
 
 const (
@@ -113,6 +113,7 @@ const (
 	BelowZero                          // A change took away more meals than there were.
 	TooManySpecials                    // The special meals don't fit in the total that includes them.
 	LegNotOrdered                      // The leg isn't in the order, and no undisputed amendment marks it NEW.
+	MayBeARepeat                       // A bare number on a NEW leg would have added to a count that had meals.
 )
 
 // Hold is a cabin that can't be confirmed, with the airline's counts as far as they're known.

@@ -115,6 +115,15 @@ func TestALegThatWasNotOrderedIsHeld(t *testing.T) {
 	expectEqual(t, got.Cabins[1].Hold, &Hold{LegNotOrdered, Count{true, 190}, map[string]Count{}, false})
 }
 
+func TestALegThatIsSentAgainWithNewIsHeld(t *testing.T) {
+	airline := profile
+	airline.AmendmentStyle = Changes
+	again := "AMD A7 1\nQX417/08JAN27 LHR-JFK NEW\nDIN Y 100 VGML 4 KSML 2\nEND"
+	expectEqual(t, mustConfirm(t, airline, order, again).Cabins[0].Hold,
+		&Hold{MayBeARepeat, Count{}, map[string]Count{"KSML": {true, 2}, "VGML": {}}, false})
+	expectEqual(t, mustMakeSheet(t, airline, order, again).Lines[0].Held, MayBeARepeat)
+}
+
 func TestCancellationsAndSupersededAmendmentsComeBack(t *testing.T) {
 	got := mustConfirm(t, profile, order, "AMD A7 2 FULL\nQX417/09JAN27 LHR-JFK CANCEL\nEND")
 	on := func(day int) Leg {
@@ -164,7 +173,7 @@ func TestASheetTakesWhatAConfirmationDoes(t *testing.T) {
 
 // Callers may have stored these.
 func TestEachReasonKeepsItsValue(t *testing.T) {
-	expectEqual(t, []Reason{MissingAmendment, BelowZero, TooManySpecials, LegNotOrdered}, []Reason{1, 2, 3, 4})
+	expectEqual(t, []Reason{MissingAmendment, BelowZero, TooManySpecials, LegNotOrdered, MayBeARepeat}, []Reason{1, 2, 3, 4, 5})
 }
 
 func TestARefusalSaysWhere(t *testing.T) {

@@ -131,6 +131,7 @@ var reasons = map[C.mealorders_Reason]Reason{
 	C.mealorders_Reason_missing_amendment: MissingAmendment,
 	C.mealorders_Reason_leg_not_ordered:   LegNotOrdered,
 	C.mealorders_Reason_below_zero:        BelowZero,
+	C.mealorders_Reason_may_be_a_repeat:   MayBeARepeat,
 	C.mealorders_Reason_too_many_specials: TooManySpecials,
 }
 

@@ -150,7 +150,7 @@ func writeTrays(trays *Trays) string {
 	return fmt.Sprintf(" TOTAL %d ORDINARY %d%s", trays.Total, trays.Ordinary, specials)
 }
 
-var reasonTexts = map[Reason]string{MissingAmendment: "MISSING AMENDMENT", LegNotOrdered: "LEG NOT ORDERED", BelowZero: "BELOW ZERO", TooManySpecials: "TOO MANY SPECIALS"}
+var reasonTexts = map[Reason]string{MissingAmendment: "MISSING AMENDMENT", LegNotOrdered: "LEG NOT ORDERED", BelowZero: "BELOW ZERO", MayBeARepeat: "MAY BE A REPEAT", TooManySpecials: "TOO MANY SPECIALS"}
 
 func writeHold(hold *Hold) string {
 	if hold == nil {
