@@ -168,6 +168,7 @@ Here an amendment is *lost* if it's missing or disputed, and a cabin means one c
 ### Trays
 - Ordinary and special trays add up exactly to each confirmed total. None is negative, and no special meal is listed twice.
 - Each count comes from applying the amendments to the order by number, starting again from 0 where its leg is restated or cancelled. The airline's figure is the total if specials are included, and the ordinary trays if they're added.
+- Once it's been read as a bare change above 0 on a `NEW` leg, a number is never added to meals that are already there. That count is unknown until it's replaced. Telling which numbers those are is only tested.
 - No meal for the crew or for another cabin enters a cabin's counts.
 - No tray is confirmed on a leg unless the order lists it or an undisputed amendment marks it `NEW`.
 - Every cabin on a `CANCELLED` leg is confirmed with no trays.
@@ -197,7 +198,7 @@ Here an amendment is *lost* if it's missing or disputed, and a cabin means one c
 - A COMPLETE sheet has no held line, and has just the meals that the airline sent. A PARTIAL one may lack whole lines or dates.
 
 ## What's only tested
-- **Reading the messages,** including which are refused, which marks a leg or a heading has, and which leg, cabin and sign a count has. tests/reading.tests reads generated amendments in many layouts, checks that no line is passed over, and damages one at every position. It also cuts generated headings at every position. tests/marks.tests has the cases for `FULL` and `CANCEL`, and tests/model.tests sends those marks in many layouts.
+- **Reading the messages,** including which are refused, which marks a leg or a heading has, and which leg, cabin and sign a count has. tests/reading.tests reads generated amendments in many layouts, checks that no line is passed over, and damages one at every position. It also cuts generated headings at every position. tests/marks.tests has the cases for `FULL` and `CANCEL`, and tests/model.tests sends those marks in many layouts. tests/bare_numbers.tests sends bare numbers on `NEW` legs after generated amendments.
 - **Writing the text,** including which lines end in `SUPERSEDED` or a cancellation, the order of services, cabins and special meals, and which unknown special meals a held cabin names before `OTHERS ?`. tests/model.tests compares the whole text of generated confirmations, over several legs and services, with a plain model's. tests/profiles.tests does so for one cabin, with generated codes and counts of any size.
 - **The sheet's text,** the order of its services, cabins and special meals, that a special meal with no trays is left out, and that its refusal is the same as the confirmation's. tests/sheets.tests has the cases, and tests/model.tests compares generated sheets with the model's confirmation, added up from its text.
 - **The Go wrapper and the command.** Their tests, which test/hosts.sh runs, compare the fields of generated confirmations and sheets with their text, and include orders of 100,000 legs with as many cancellations or whole orders, or added up on one line. They also check that bursts of thousands of calls get the answers that they would alone, on few threads and every core.

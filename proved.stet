@@ -224,6 +224,30 @@ pub proof fn a_replacement_unblocks(
   }
 }
 
+// A bare number on a NEW leg is never added to meals that are already there. If there were any, the
+// count is unknown until a later amendment restates it.
+pub proof fn a_possible_repeat_is_never_added(
+  order: Instructions,
+  amendments: [Amendment],
+  resent: Amendment,
+  through: Int,
+  slot: Slot,
+  meal: Meal,
+) {
+  require amendments.has(resent) and resent.number <= through and not resent.restates(slot.leg)
+  require entry_for(resent.instructions, slot, meal) is some(:start(_))
+  require expected(order, amendments, Int(resent.number) - 1, slot, meal) is :known(had) and had > 0
+  require every later in amendments {
+    later.number <= resent.number or not restates(later, slot, meal)
+  }
+
+  claim expected(order, amendments, through, slot, meal) is not :known(_)
+
+  if through > resent.number {
+    a_possible_repeat_is_never_added(order, amendments, resent, through - 1, slot, meal)
+  }
+}
+
 // Once an undisputed amendment has restated a leg in full or cancelled it, its counts are the same
 // whatever the order and the earlier amendments said, and whichever of those arrived.
 pub proof fn nothing_earlier_changes_a_restated_leg(
