@@ -107,6 +107,41 @@ test "a held cancellation makes a sheet partial, and takes no trays off it" {
     == "SHEET A7 THROUGH AMD 1 PARTIAL\n{as_ordered}"
 }
 
+const one_day = "{leg_a}\nDIN Y 200 VGML 9\n{leg_c}\nDIN Y 150\nEND"
+
+fn one_day_sheet(amendments: [Text], sent_through: u32 = 0) -> Text {
+  profile = airline(:included, :changes)
+  write_sheet(make_sheet(profile, "ORDER A7\n{one_day}", amendments, sent_through))
+}
+
+test "a mistyped date holds the real date too, until a whole order corrects it" {
+  mistyped = "AMD A7 1 FULL\n{one_day.replace("QX417/08JAN27", "QX417/18JAN27")}"
+  expect one_day_sheet([mistyped]) == """
+    SHEET A7 THROUGH AMD 1 PARTIAL
+    08JAN27
+    DIN Y HELD (LEG NOT ORDERED)
+    18JAN27
+    DIN Y HELD (LEG NOT ORDERED)
+    END
+
+    """
+
+  expect one_day_sheet([mistyped, "AMD A7 2 FULL\n{one_day}"])
+    == "SHEET A7 THROUGH AMD 2 COMPLETE\n08JAN27\nDIN Y TOTAL 350 ORDINARY 341 VGML 9\nEND\n"
+}
+
+test "cancelling a leg that wasn't ordered holds the sheet, and a loss comes first" {
+  (through, reason) = each<(u32, Text)>((1, "LEG NOT ORDERED"), (2, "MISSING AMENDMENT"))
+  expect one_day_sheet([amendment(1, "QX471/08JAN27 LHR-JFK CANCEL")], through)
+    == "SHEET A7 THROUGH AMD {through} PARTIAL\n08JAN27\nDIN Y HELD ({reason})\nEND\n"
+}
+
+test "a leg that wasn't ordered comes before a line's own reason, and adds no line of zeros" {
+  body = "{leg_a} CANCEL\n{leg_b}\nDIN Y -181\n{leg_c} CANCEL\nQX5/31DEC26 LHR-CDG CANCEL"
+  expect sheet([amendment(1, body)])
+    == "SHEET A7 THROUGH AMD 1 PARTIAL\n09JAN27\nDIN Y HELD (LEG NOT ORDERED)\nEND\n"
+}
+
 test "a sheet has no figures if the last amendment was lost" {
   expect sheet([], sent_through: 1) == """
     SHEET A7 THROUGH AMD 1 PARTIAL
