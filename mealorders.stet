@@ -7,6 +7,7 @@ import ./src/profile { Profile }
 import ./src/reader { Heading }
 import ./src/refusals { Problem, Refusal }
 import ./src/sheets { Sheet }
+import ./src/trays { Hold }
 import ./src/writer
 
 // Confirms an order. The amendments may be in any order, and may be repeated.
@@ -122,6 +123,18 @@ export fn make_sheet(
   }
 
   claim if succeeds { confirm(profile, order, amendments, sent_through) succeeds }
+
+  // The cooks get no figure while anything is held as LEG NOT ORDERED.
+  claim if succeeds and confirm(profile, order, amendments, sent_through) returns confirmation {
+    if any line in result.lines { line.outcome is :confirmed(_) } {
+      (every cabin in confirmation.cabins {
+        cabin.outcome is not :held(Hold { reason: :leg_not_ordered, .. })
+      })
+        and every cancellation in confirmation.cancellations {
+          cancellation.status is not :held_leg_not_ordered
+        }
+    }
+  }
 
   Sheet.of(profile, confirm(profile, order, amendments, sent_through))
 }

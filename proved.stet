@@ -888,6 +888,28 @@ pub proof fn a_figure_is_all_that_was_sent(
   with_no_loss(order.instructions, received, confirmation.superseded_below, through, other, meal)
 }
 
+// A leg that nobody ordered may stand for any flight on any date. So if the cooks are given a
+// figure, each leg that a message names is ordered, or a whole order has withdrawn it.
+pub proof fn a_figure_leaves_no_leg_in_doubt(
+  line: SheetLine,
+  confirmation: Confirmation,
+  rule: SpecialRule,
+  order: Order,
+  received: [Amendment],
+  sent_through: u32,
+  leg: Leg,
+) {
+  require confirmation.is_right(rule, order, received, sent_through)
+  require line.is_right(confirmation) and line.outcome is :confirmed(_)
+  require is_named(order.instructions, received, leg)
+  claim is_ordered(order.instructions, received, leg)
+    or expected_status(order.instructions, received, confirmation.through, leg)
+      == CancelStatus.cancelled
+
+  only_a_loss_is_awaited(confirmation, rule, order, received, sent_through)
+  every_named_leg_is_listed(confirmation, rule, order, received, sent_through, leg)
+}
+
 // Cooks who have a complete sheet need nothing else. No line is held, and a cabin that no line
 // covers was sent no meals.
 pub proof fn a_complete_sheet_leaves_nothing_out(

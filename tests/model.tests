@@ -334,7 +334,7 @@ fn Model.text(self, rule: SpecialRule) -> Text {
 }
 
 // Does what the cooks did by hand, from the text of a confirmation. It shares the confirmation's
-// first line, and shows no figure that a held cabin or a lost amendment could change.
+// first line, and shows no figure that a held cabin, a stray leg or a lost amendment could change.
 fn sheet_from(confirmation: Str) -> Text {
   lines = confirmation.lines()
   has_loss = lines.any(line => {
@@ -342,6 +342,7 @@ fn sheet_from(confirmation: Str) -> Text {
       and not line.ends_with("SUPERSEDED")
   })
 
+  has_stray_leg = confirmation.contains("LEG NOT ORDERED")
   var text = lines[0].replace("CONFIRM", "SHEET") + "\n"
   for date in ["31DEC26", "08JAN27"] {
     var day = ""
@@ -353,7 +354,9 @@ fn sheet_from(confirmation: Str) -> Text {
           if is_that_day and line.starts_with("{service} {cabin} ") { found.push(line) }
         }
 
-        if day_text(found, has_loss) is some(counts) { day.add("{service} {cabin} {counts}\n") }
+        if day_text(found, has_loss, has_stray_leg) is some(counts) {
+          day.add("{service} {cabin} {counts}\n")
+        }
       }
     }
 
@@ -363,10 +366,11 @@ fn sheet_from(confirmation: Str) -> Text {
   text + "END\n"
 }
 
-fn day_text(lines: [Text], has_loss: Bool) -> Text? {
+fn day_text(lines: [Text], has_loss: Bool, has_stray_leg: Bool) -> Text? {
   if lines.all(line => line.ends_with(" TOTAL 0 ORDINARY 0")) { return none }
   if has_loss { return "HELD (MISSING AMENDMENT)" }
-  for reason in ["LEG NOT ORDERED", "BELOW ZERO", "MAY BE A REPEAT", "TOO MANY SPECIALS"] {
+  if has_stray_leg { return "HELD (LEG NOT ORDERED)" }
+  for reason in ["BELOW ZERO", "MAY BE A REPEAT", "TOO MANY SPECIALS"] {
     if lines.any(line => line.contains(reason)) { return "HELD ({reason})" }
   }
 
