@@ -20,6 +20,7 @@
 13. A figure on the sheet is the whole day's. It never leaves out a held cabin, or meals that a lost amendment may have ordered.
 14. A call gives the same answer in a burst as it does alone, however many are made at once.
 15. A bare number on a `NEW` leg is never added to meals that are already there.
+16. The sheet gives no figure while anything is held as `LEG NOT ORDERED`.
 
 ## Other rules
 - The library reads one format of its own, and the airline's profile supplies the codes and the conventions.
@@ -44,4 +45,4 @@
 - A count or an amendment number in a message is at most 4,294,967,295. A two-digit year is from 2000 to 2099. A reference is made of letters, digits and `-/._`. QX0417 is the same flight as QX417.
 - Legs are listed by date, and then alphabetically by flight and route, which needn't be the order in which they're flown. A cabin that's been cancelled is listed with a total of 0.
 - A held cabin holds its line of the sheet even if its counts are 0, and the line gives the first reason that applies to any of its cabins. A line whose cabins are all confirmed at 0 is left out, even after a loss.
-- The sheet doesn't list lost amendments or cancellations. A leg that wasn't ordered holds only the lines that its own cabins fall under, so `CANCEL HELD (LEG NOT ORDERED)` on a leg with no cabins shows only as PARTIAL.
+- The sheet doesn't list lost amendments or cancellations. So if all of its lines are left out, a loss or a held cancellation shows only as PARTIAL.

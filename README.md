@@ -49,10 +49,11 @@ That order has two legs on 08JAN27 and one on 09JAN27:
 A leg belongs to the date in its line. A special meal or a line with no trays is left out, and so is a date with no lines.
 
 A figure covers all of this order's legs on that date. If it isn't known, the line has no figures, as in `DIN Y HELD (BELOW ZERO)`, and the confirmation says what to ask the airline.
-- A held cabin holds the line for its date, service and cabin. The other lines keep their figures.
+- A held cabin holds the line for its date, service and cabin. The other lines keep their figures, except in the two cases below.
 - A missing or disputed amendment holds every line until it's superseded, since it may have added a leg on any date. It may also have ordered for a line or a date that isn't on the sheet.
+- Otherwise, while any cabin or cancellation is held as `LEG NOT ORDERED`, every line is held for that reason, since nobody can tell which leg was meant.
 
-**If a sheet is PARTIAL, read the confirmation before cooking from it.** A leg with a mistyped date holds lines only on the date that was typed. The real date still has figures, which keep that flight's old meals, or leave the flight out if the slip was in a whole order. A held cancellation on a leg with no cabins holds no line at all.
+**If a sheet is PARTIAL, read the confirmation before cooking from it.** A line whose cabins are all confirmed at 0 is left out even then. So if a whole order mistypes the date of a day's only flight, that day isn't on the sheet.
 
 ## Calling it from Go
 hosts/go is the Go module `mealorders`. Build the library as above, and point a `replace` line in your go.mod at that folder.
@@ -143,7 +144,7 @@ A leg is ordered if the order lists it, or if an undisputed amendment marks it `
     QX417/09JAN27 LHR-JFK
     DIN Y HELD (LEG NOT ORDERED) TOTAL 190
 
-Nobody can tell which leg was meant, so the other legs are still confirmed, and the one that was meant keeps its old meals, or is cancelled if the slip was in a whole order. A slip can't be seen at all if it names another leg that's ordered, or is marked `NEW`.
+Nobody can tell which leg was meant, so the other legs are still confirmed, and the one that was meant keeps its old meals, or is cancelled if the slip was in a whole order. The sheet gives no figures until the hold is cleared. A slip can't be seen at all if it names another leg that's ordered, or is marked `NEW`.
 
 Ask the airline. There are three ways to clear the hold:
 - If the leg was a slip, pass a corrected copy of the amendment in place of the wrong one. If you pass both, they're disputed.
@@ -183,7 +184,7 @@ Here an amendment is *lost* if it's missing or disputed, and a cabin means one c
 - An order is COMPLETE just when every lost amendment is superseded, and no cabin or cancellation is held.
 
 ### Lost amendments
-- A lost amendment blocks each count until a later, undisputed amendment replaces that count, or restates or cancels its leg. A cabin with a blocked count is held. If nothing is lost, no cabin is held for a missing amendment.
+- A lost amendment blocks each count until a later, undisputed amendment replaces that count, or restates or cancels its leg. A cabin with a blocked count is held. If nothing is lost, or every loss is superseded, no cabin is held for a missing amendment.
 - Once an undisputed amendment has restated or cancelled a leg, nothing earlier changes the leg's counts. The leg can still be held as `LEG NOT ORDERED`, as when its `NEW` was lost.
 - A count that's shown in spite of a loss is what the airline sent, counting the lost amendments too. A cabin that's confirmed with trays is on a leg that the airline ordered.
 - A COMPLETE order has just the meals that the airline sent.
@@ -193,7 +194,8 @@ Here an amendment is *lost* if it's missing or disputed, and a cabin means one c
 - There's a sheet just when there's a confirmation. It has the same reference and last amendment, and is COMPLETE just when the confirmation is.
 - A date, service and cabin has one line if it's held or has trays on any of that date's legs, and otherwise has none. Dates are in order.
 - A line's total, ordinary trays and special meals are the sums of the confirmation's for that date, service and cabin. They add up, and no special meal is listed twice.
-- A line is held just when one of its cabins is, or a lost amendment isn't superseded. The first reason that applies is given.
+- A line is held just when one of its cabins is, a lost amendment isn't superseded, or any cabin or cancellation is held as `LEG NOT ORDERED`. The first reason that applies is given.
+- If the sheet has any figure, each leg that a message names is ordered or `CANCELLED`.
 - Even on a PARTIAL sheet, a figure is what the airline sent for all of the order's legs on that date, counting any lost amendments.
 - A COMPLETE sheet has no held line, and has just the meals that the airline sent. A PARTIAL one may lack whole lines or dates.
 

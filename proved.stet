@@ -437,23 +437,28 @@ pub proof fn a_complete_order_is_all_that_was_sent(
   )
 }
 
-// The kitchen is never sent to chase an amendment when it has them all.
+// The kitchen is never sent to chase an amendment when it has them all, or all since a whole order.
+// `from` is that order's number, or 0.
 pub proof fn only_a_loss_holds_for_a_missing_amendment(
   line: CabinLine,
   rule: SpecialRule,
   order: Instructions,
   amendments: [Amendment],
+  from: Int,
   through: Int,
 ) {
+  require from == 0
+    or (from <= through
+      and any amendment in amendments { amendment.number == from and amendment.is_whole_order })
   require line.is_right(rule, order, amendments, through)
-    and nothing_is_lost(amendments, 0, through)
+    and nothing_is_lost(amendments, from, through)
   claim if line.outcome is :held(hold) { hold.reason is not :missing_amendment }
 
-  with_no_loss(order, amendments, 0, through, line.slot, :figure)
-  with_no_loss(order, amendments, 0, through, line.slot, :other_special)
+  with_no_loss(order, amendments, from, through, line.slot, :figure)
+  with_no_loss(order, amendments, from, through, line.slot, :other_special)
   if line.outcome is :held(hold) {
     prove every special in hold.specials { special.count is not :blocked } by {
-      with_no_loss(order, amendments, 0, through, line.slot, :special(special.code))
+      with_no_loss(order, amendments, from, through, line.slot, :special(special.code))
     }
   }
 }
@@ -908,6 +913,14 @@ pub proof fn a_figure_leaves_no_leg_in_doubt(
 
   only_a_loss_is_awaited(confirmation, rule, order, received, sent_through)
   every_named_leg_is_listed(confirmation, rule, order, received, sent_through, leg)
+  prove expected_status(order.instructions, received, confirmation.through, leg)
+    != CancelStatus.held_missing_amendment
+  if confirmation.cabins.first_where(cabin => cabin.slot.leg == leg) is some(cabin) {
+    only_a_loss_holds_for_a_missing_amendment(
+      cabin, rule, order.instructions, received, confirmation.superseded_below,
+      confirmation.through,
+    )
+  }
 }
 
 // Cooks who have a complete sheet need nothing else. No line is held, and a cabin that no line

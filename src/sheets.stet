@@ -4,7 +4,7 @@ import ./confirmations { CabinLine, Confirmation, place_in_leg }
 import ./profile { Profile }
 import ./slots { Cabin, Slot }
 import ./tally { Meal }
-import ./trays { Reason, Special, SpecialRule, Trays }
+import ./trays { Hold, Reason, Special, SpecialRule, Trays }
 
 // One cabin at one service, over all of a date's legs.
 pub data Batch { date: time.Date, service: Text, cabin: Cabin }
@@ -52,11 +52,22 @@ pub spec fn BatchOutcome.sums_up(self, cabins: [CabinLine]) -> Bool {
   }
 }
 
+spec fn holds_a_leg_as_not_ordered(confirmation: Confirmation) -> Bool {
+  (any line in confirmation.cabins {
+    line.outcome is :held(hold) and hold.reason is :leg_not_ordered
+  })
+    or any cancellation in confirmation.cancellations {
+      cancellation.status is :held_leg_not_ordered
+    }
+}
+
 pub spec fn SheetLine.is_right(self, confirmation: Confirmation) -> Bool {
   cabins = confirmation.cabins.filter(line => @batch.covers(line.slot))
   (any line in cabins { not line.outcome.is_confirmed_at_zero() })
     and if confirmation.awaits_amendment() {
       @outcome is :held(:missing_amendment)
+    } else if holds_a_leg_as_not_ordered(confirmation) {
+      @outcome is :held(:leg_not_ordered)
     } else {
       @outcome.sums_up(cabins)
     }
@@ -89,9 +100,7 @@ pub fn Sheet.of(profile: Profile, confirmation: Confirmation) -> Sheet {
   proved require all_add_up(confirmation.cabins)
   claim result.is_right(confirmation)
 
-  // A lost amendment may have added a leg on any date, so it holds a batch even if each of the
-  // cabins in hand has been restated.
-  awaits_amendment = confirmation.awaits_amendment()
+  doubt = reason_to_hold_every_line(confirmation)
   var batches = confirmation.cabins.group_by(line => batch_of(line.slot))
   prove every batch, cabins in batches {
     identical(cabins, confirmation.cabins.filter(line => batch.covers(line.slot)))
@@ -106,7 +115,7 @@ pub fn Sheet.of(profile: Profile, confirmation: Confirmation) -> Sheet {
   batches.retain((_, cabins) => cabins.any(line => needs_a_line(line)))
   lines = batches.map((batch, cabins) => SheetLine {
     batch,
-    outcome: if awaits_amendment { :held(:missing_amendment) } else { add_up(cabins) },
+    outcome: if doubt is some(reason) { :held(reason) } else { add_up(cabins) },
   })
 
   prove every cabin in confirmation.cabins {
@@ -123,6 +132,16 @@ pub fn Sheet.of(profile: Profile, confirmation: Confirmation) -> Sheet {
       (line.batch.date, place_in_leg(profile, line.batch.service, line.batch.cabin))
     }),
   }
+}
+
+// A lost amendment may have added a leg on any date, and a leg that wasn't ordered may be a slip
+// for any other. So either holds a batch even if each of its own cabins is confirmed.
+fn reason_to_hold_every_line(confirmation: Confirmation) -> Reason? {
+  if confirmation.awaits_amendment() { return :missing_amendment }
+  has_stray_leg = confirmation.cabins.any(
+    line => line.outcome is :held(Hold { reason: :leg_not_ordered, .. })
+  ) or confirmation.cancellations.any(cancellation => cancellation.status is :held_leg_not_ordered)
+  if has_stray_leg { :leg_not_ordered } else { none }
 }
 
 fn needs_a_line(line: CabinLine) -> Bool {

@@ -32,6 +32,14 @@ type Count { sign: Sign, meals: Small }
 // A line that says nothing isn't sent. Otherwise `is_new` puts its leg above it, marked NEW.
 type Line { figure: Count?, kosher: Count?, vegetarian: Count?, is_only: Bool, is_new: Bool }
 
+const zero_line = Line {
+  figure: Count { sign: :plus, meals: 0 },
+  kosher: none,
+  vegetarian: none,
+  is_only: false,
+  is_new: false,
+}
+
 // What a message says about each of the order's places.
 type Message = [Line?; 4]
 
@@ -395,14 +403,7 @@ fn sum_of(name: Str, lines: [Text]) -> Int {
 fn sendable(message: Message, marks: Marks, places: [Place]) -> Telex {
   var telex = Telex { message, marks }
   if message[..places.size].all(line => line_text(line, false).is_empty()) {
-    figure = Count { sign: :plus, meals: 0 }
-    telex.message[0] = Line {
-      figure,
-      kosher: none,
-      vegetarian: none,
-      is_only: false,
-      is_new: false,
-    }
+    telex.message[0] = zero_line
   }
 
   for at, place in places {
@@ -509,15 +510,22 @@ test "a confirmation agrees with the model when legs are restated and cancelled"
   compare_with_model(places, order, sent, rule, style)
 }
 
-// Few of the orders above have two legs of one day with the same cabin, or are free of losses.
+// Few of the orders above have two legs of one day with the same cabin, or are free of losses and
+// stray legs.
 test "a sheet agrees with the model when its legs share their cabins" (
   drawn: [Place; 4],
   order: Message,
   sent: List<Sent>,
   rule: SpecialRule,
   style: AmendmentStyle,
+  orders_every_leg: Bool,
 ) {
   places = drawn.map(place => Place { ..drawn[0], leg: place.leg })
   arrived = sent.map(amendment => Sent { ..amendment, fate: :arrives })
-  compare_with_model(places, order, arrived, rule, style)
+  var listed = order
+  for edit line in listed {
+    if orders_every_leg and line_text(line, true).is_empty() { line = zero_line }
+  }
+
+  compare_with_model(places, listed, arrived, rule, style)
 }

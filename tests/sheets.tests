@@ -40,6 +40,19 @@ fn with_economy(counts: Str) -> Text {
   as_ordered.replace("TOTAL 350 ORDINARY 334 CHML 4 VGML 12", counts)
 }
 
+// The same, while a leg isn't ordered.
+const all_held = """
+  08JAN27
+  DIN J HELD (LEG NOT ORDERED)
+  DIN Y HELD (LEG NOT ORDERED)
+  DIN CREW HELD (LEG NOT ORDERED)
+  BRK CREW HELD (LEG NOT ORDERED)
+  09JAN27
+  DIN Y HELD (LEG NOT ORDERED)
+  END
+
+  """
+
 fn amendment(number: Int, body: Str) -> Text { "AMD A7 {number}\n{body}\nEND" }
 
 fn sheet(amendments: [Text], rule: SpecialRule = :included, sent_through: u32 = 0) -> Text {
@@ -86,11 +99,12 @@ test "a held cabin leaves its line with no figures, and the other lines as they 
   (body, reason) = each(
     ("{leg_c}\nDIN Y -151", "BELOW ZERO"),
     ("{leg_a}\nDIN Y =8", "TOO MANY SPECIALS"),
-    ("QX471/08JAN27 LHR-JFK\nDIN Y =190", "LEG NOT ORDERED"),
-    ("QX471/08JAN27 LHR-JFK\nDIN Y =0", "LEG NOT ORDERED"),
+    ("{leg_a} NEW\nDIN Y 200", "MAY BE A REPEAT"),
     // The first reason that applies is given, whichever leg has it.
     ("{leg_a}\nDIN Y =8\n{leg_c}\nDIN Y -151", "BELOW ZERO"),
     ("{leg_a}\nDIN Y -201\n{leg_c}\nDIN Y =6", "BELOW ZERO"),
+    ("{leg_a} NEW\nDIN Y 200\n{leg_c}\nDIN Y -151", "BELOW ZERO"),
+    ("{leg_a}\nDIN Y =8\n{leg_c} NEW\nDIN Y 150", "MAY BE A REPEAT"),
   )
 
   expect sheet([amendment(1, body)])
@@ -99,12 +113,12 @@ test "a held cabin leaves its line with no figures, and the other lines as they 
 
 test "a date that only has a held cabin is still on the sheet" {
   expect sheet([amendment(1, "QX5/31DEC26 LHR-CDG\nBRK J 8")])
-    == "SHEET A7 THROUGH AMD 1 PARTIAL\n31DEC26\nBRK J HELD (LEG NOT ORDERED)\n{as_ordered}"
+    == "SHEET A7 THROUGH AMD 1 PARTIAL\n31DEC26\nBRK J HELD (LEG NOT ORDERED)\n{all_held}"
 }
 
-test "a held cancellation makes a sheet partial, and takes no trays off it" {
-  expect sheet([amendment(1, "QX471/08JAN27 LHR-JFK CANCEL")])
-    == "SHEET A7 THROUGH AMD 1 PARTIAL\n{as_ordered}"
+test "a leg that wasn't ordered holds every line, even if it has no trays or no cabins" {
+  body = "QX471/08JAN27 LHR-JFK{each("\nDIN Y =190", "\nDIN Y =0", " CANCEL")}"
+  expect sheet([amendment(1, body)]) == "SHEET A7 THROUGH AMD 1 PARTIAL\n{all_held}"
 }
 
 const one_day = "{leg_a}\nDIN Y 200 VGML 9\n{leg_c}\nDIN Y 150\nEND"

@@ -143,7 +143,8 @@ type Sheet struct {
 }
 
 // SheetLine is one cabin at one service, over all of a date's legs. Exactly one of Trays and Held is
-// set. A line is held if any of its cabins is, or if a missing or disputed amendment isn't superseded.
+// set. A line is held if any of its cabins is. Every line is held if a missing or disputed amendment
+// isn't superseded, or if any cabin or cancellation is held because its leg isn't ordered.
 type SheetLine struct {
 	Date    time.Time // At midnight UTC.
 	Service string
