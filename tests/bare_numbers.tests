@@ -2,6 +2,7 @@
 import sim
 import ../mealorders { confirm, make_sheet, write_confirmation, write_sheet }
 import ../src/profile { AmendmentStyle }
+import ../src/refusals { Refusal }
 import ../src/samples { airline }
 import ../src/trays { SpecialRule }
 
@@ -92,6 +93,61 @@ test "copies that say 180 and +180 are disputed on a NEW leg, and only there" {
   copies = ["", "+"].map(sign => "AMD A7 1\n{leg_c}{mark}\nDIN Y {sign}{meals}\nEND")
   expect confirm(airline(:included, :changes), order, copies).disputed.has(1)
     == (mark == " NEW" and meals > 0)
+}
+
+test "a bare number is refused in a cabin that has = or ONLY, on any of its lines" {
+  (meals, line, word) = each(
+    ("DIN Y =210 VGML 9", 3, "9"),
+    ("DIN Y 0 ONLY", 3, "0"),
+    ("DIN Y VGML 9\nDIN Y =210", 3, "9"),
+    ("DIN Y ONLY\n{leg_b}\nDIN Y 5\n{leg_a}\nDIN Y 07", 7, "07"),
+    // The first such number is named, wherever the = or ONLY is.
+    ("DIN Y 1 KSML 2\nDIN J =3 VGML 4\nDIN Y VGML =5", 3, "1"),
+  )
+
+  profile = airline(:included, :changes)
+  amendments = numbered(["{leg_a}{each("", " NEW")}\n{meals}"])
+  expect confirm(profile, order, amendments) fails Refusal(refusal)
+    and (refusal.line, refusal.word) == (line, word)
+    and refusal.problem.explanation.contains("+, - or =")
+  expect make_sheet(profile, order, amendments) fails Refusal(refusal)
+    and (refusal.line, refusal.word) == (line, word)
+}
+
+test "= is accepted beside a signed number, a bare replacement or another cabin's bare change" {
+  (body, style, counts, total_b) = each<(Text, AmendmentStyle, Text, Int)>(
+    ("{leg_a}\nDIN Y =210 VGML +1", :changes, "ORDINARY 200 VGML 10", 150),
+    ("{leg_a} FULL\nDIN Y =210 VGML 9", :changes, "ORDINARY 201 VGML 9", 150),
+    ("{leg_a}\nDIN Y =210 VGML 9\n{leg_a} FULL\nDIN Y ONLY", :changes, "ORDINARY 201 VGML 9", 150),
+    ("{leg_a}\nDIN Y =210 VGML 9", :replacements, "ORDINARY 201 VGML 9", 150),
+    ("{leg_a}\nDIN Y =210\n{leg_b}\nDIN Y 5", :changes, "ORDINARY 201 VGML 9", 155),
+  )
+
+  expect confirmed([body], style) == """
+    CONFIRM A7 THROUGH AMD 1 COMPLETE
+    {leg_a}
+    DIN Y TOTAL 210 {counts}
+    {leg_b}
+    DIN Y TOTAL {total_b} ORDINARY {total_b}
+    END
+
+    """
+}
+
+test "an order or a whole order may have a bare number beside = or ONLY" {
+  profile = airline(:included, :changes)
+  mixed = order.replace("200 VGML 9", each("=200 VGML 9", "200 VGML 9 ONLY"))
+  as_ordered = confirm(profile, order, []).cabins
+  expect confirm(profile, mixed, []).cabins == as_ordered
+  expect confirm(profile, order, [mixed.replace("ORDER A7", "AMD A7 1 FULL")]).cabins == as_ordered
+}
+
+test "a message that has another fault as well is refused for that one" {
+  expect confirmed(["{leg_a}\nDIN Y =210 VGML 9\n{leg_a} FULL X\nDIN J 5"]) fails Refusal {
+    problem: :bad_leg,
+    line: 4,
+    ..,
+  }
 }
 
 type Small = Int where 0 <= it <= 4
