@@ -2,6 +2,7 @@
 import sim
 import ../mealorders { confirm, make_sheet, write_confirmation, write_sheet }
 import ../src/profile { AmendmentStyle }
+import ../src/reader { read_amendment }
 import ../src/refusals { Refusal }
 import ../src/samples { airline }
 import ../src/trays { SpecialRule }
@@ -199,6 +200,77 @@ test "a bare number on a NEW leg is never added to meals that are already there"
       after == step.meals
     } else {
       after is none
+    }
+  }
+}
+
+// Each of the others differs from the first in one way.
+table Place     | leg: Str | name: Str {
+  first         | leg_a    | "DIN Y"
+  other_leg     | leg_b    | "DIN Y"
+  other_service | leg_a    | "BRK Y"
+  other_cabin   | leg_a    | "DIN CREW"
+}
+
+table Topic  | word: Str {
+  figure     | ""
+  kosher     | "KSML"
+  vegetarian | "VGML"
+  only       | "ONLY"
+}
+
+// One count, or an ONLY, which has no use for the sign and the meals.
+type Item { place: Place, topic: Topic, sign: Sign, meals: Small }
+
+fn Item.number(self) -> Text {
+  if @topic is :only { "" } else { "{@sign.text}{@meals}" }
+}
+
+fn Item.restates(self) -> Bool { @topic is :only or @sign is :equals }
+
+// Writes an amendment in any layout, and gives the line that each item is on.
+fn lay_out(items: [Item]) -> (Text, List<Int>) {
+  var text = "AMD A7 1", lines = List<Int>(), previous: Place? = none
+  for item in items {
+    if previous != item.place or item.topic is :figure or Sim.below(2) == 1 {
+      if previous?.leg != item.place.leg or Sim.below(3) == 2 {
+        text.add("\n{item.place.leg}{sim.one_of(["", " NEW"])}")
+      }
+
+      text.add("\n{item.place.name}")
+    }
+
+    text.add(" {item.topic.word} {item.number()}")
+    lines.push(text.lines().size)
+    previous = item.place
+  }
+
+  ("{text}\nEND", lines)
+}
+
+test "an amendment is refused just when it restates a cabin and gives it a bare change" (
+  drawn: [Item; 8],
+  style: AmendmentStyle,
+) {
+  var items = List<Item>()
+  for item in drawn {
+    // A count that's given twice is refused for that.
+    if items.any(other => (other.place, other.topic) == (item.place, item.topic)) { continue }
+    items.push(item)
+    (message, lines) = lay_out(items)
+    doubtful = items.find_where(given => {
+      style is :changes
+        and given.sign is :bare
+        and given.topic is not :only
+        and items.any(other => other.place == given.place and other.restates())
+    })
+
+    profile = airline(:included, style)
+    if doubtful is some(at) {
+      expect read_amendment(profile, "A7", message) fails Refusal(refusal)
+        and (refusal.line, refusal.word) == (lines[at], items[at].number())
+    } else {
+      expect read_amendment(profile, "A7", message).number == 1
     }
   }
 }
