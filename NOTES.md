@@ -30,6 +30,7 @@
 - The messages can't show that the last amendment was lost. The caller may pass the highest number that it knows was sent, and the confirmation names the last amendment that it covers.
 - Unless the message marks the leg `CANCEL`, each of a leg's lines needs meals below it, even a second one that only adds `FULL`. Otherwise it might cancel the leg, share the next leg's meals, or say that nothing has changed.
 - A change on a `FULL` leg, or a meal on a `CANCEL` leg, is refused at its own line, even if the mark comes further down. A leg with both marks is refused at the second. A mark that's given twice on one line is refused, as `NEW NEW` is.
+- If several bare numbers stand beside an `=` or `ONLY`, the refusal names the first in the message. Any other fault in the message is reported before it, even one further down, since a damaged line may have held the leg's `FULL`.
 - `ReadHeading` refuses `ORDER A7 FULL`, and doesn't say whether an amendment's heading has `FULL`.
 - A confirmation is PARTIAL while any amendment is missing or disputed, even if every listed cabin has been restated, since the lost one may have added a cabin or a leg. Only a later, undisputed amendment with `FULL` on its heading supersedes it.
 - Two copies of an amendment are the same if they give the same changes, replacements and `ONLY`s, and have the same `NEW`, `FULL` and `CANCEL` marks, however they're spelled or laid out. So -0 is the same as +0, and where a bare number is a change, 180 is the same as +180 unless its leg is marked `NEW`. But a mark or an `ONLY` that only one copy has makes a dispute, even where it adds nothing, as a leg's `FULL` under a `FULL` heading does. A further copy doesn't settle a dispute. The caller has to drop the wrong one.

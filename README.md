@@ -104,7 +104,8 @@ If a message can't be read, `Confirm` returns a `*MessageError` that says where.
 - The profile says whether the figure is the cabin's total, with the special meals included, or its ordinary meals, with the special meals added.
 - In an amendment, `+3` and `-3` are changes, `=40` is a replacement, and the profile says which a bare `40` is. Counts that aren't named stay as they were.
 - Where a bare number is a change, one above 0 on a leg that its amendment marks `NEW` gives a count its first meals. If the count is already above 0, it could be a repeat or more meals. So the count is unknown until it's replaced, and its cabin is `HELD (MAY BE A REPEAT)`. That goes for a leg that's already ordered too.
-- `ONLY` says that the cabin has no special meals besides those that this message names. So `DIN Y =0 ONLY` cancels a cabin. If a bare number is a change, that needs its `=`.
+- `ONLY` says that the cabin has no special meals besides those that this message names. So `DIN Y =0 ONLY` cancels a cabin.
+- Where a bare number is a change, an amendment is refused if it gives a cabin both a bare number and an `=` or `ONLY`, even on separate lines, as in `DIN Y =210 VGML 9` or `DIN Y 0 ONLY`. Each of that cabin's numbers needs `+`, `-` or `=`. A cabin here is one at one service on one leg, and the rule doesn't apply under `FULL`.
 
 ## Restating and cancelling
 An amendment can have three more marks, which an order can't.
@@ -200,7 +201,7 @@ Here an amendment is *lost* if it's missing or disputed, and a cabin means one c
 - A COMPLETE sheet has no held line, and has just the meals that the airline sent. A PARTIAL one may lack whole lines or dates.
 
 ## What's only tested
-- **Reading the messages,** including which are refused, which marks a leg or a heading has, and which leg, cabin and sign a count has. tests/reading.tests reads generated amendments in many layouts, checks that no line is passed over, and damages one at every position. It also cuts generated headings at every position. tests/marks.tests has the cases for `FULL` and `CANCEL`, and tests/model.tests sends those marks in many layouts. tests/bare_numbers.tests sends bare numbers on `NEW` legs after generated amendments.
+- **Reading the messages,** including which are refused, which marks a leg or a heading has, and which leg, cabin and sign a count has. tests/reading.tests reads generated amendments in many layouts, checks that no line is passed over, and damages one at every position. It also cuts generated headings at every position. tests/marks.tests has the cases for `FULL` and `CANCEL`, and tests/model.tests sends those marks in many layouts. tests/bare_numbers.tests sends bare numbers on `NEW` legs after generated amendments, and checks which generated mixes of signs and `ONLY` are refused.
 - **Writing the text,** including which lines end in `SUPERSEDED` or a cancellation, the order of services, cabins and special meals, and which unknown special meals a held cabin names before `OTHERS ?`. tests/model.tests compares the whole text of generated confirmations, over several legs and services, with a plain model's. tests/profiles.tests does so for one cabin, with generated codes and counts of any size.
 - **The sheet's text,** the order of its services, cabins and special meals, that a special meal with no trays is left out, and that its refusal is the same as the confirmation's. tests/sheets.tests has the cases, and tests/model.tests compares generated sheets with the model's confirmation, added up from its text.
 - **The Go wrapper and the command.** Their tests, which test/hosts.sh runs, compare the fields of generated confirmations and sheets with their text, and include orders of 100,000 legs with as many cancellations or whole orders, or added up on one line. They also check that bursts of thousands of calls get the answers that they would alone, on few threads and every core.

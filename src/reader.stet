@@ -2,7 +2,7 @@
 // refused, since a line that was skipped would be meals that nobody makes.
 import ./counts { Entry }
 import ./inbox { Amendment, AmendmentNumber, Mark }
-import ./profile { Profile, find_code }
+import ./profile { AmendmentStyle, Profile, find_code }
 import ./refusals { Problem, Refusal }
 import ./slots { Cabin, Instructions, Leg, Slot }
 import ./tally { Instruction }
@@ -24,6 +24,10 @@ type LegLine { leg: Leg, is_new: Bool, mark: Mark? }
 // What a count is a part of. Only a partial amendment can have changes, and `new_leg` is a leg that
 // one marks NEW.
 type Scope = order | partial | new_leg | full
+
+fn Scope.style(self, profile: Profile) -> AmendmentStyle {
+  if self is :partial | :new_leg { profile.amendment_style } else { :replacements }
+}
 
 // A line that isn't blank.
 type Line { number: Int, first: Str, rest: List<Str> }
@@ -130,6 +134,10 @@ fn read_body(profile: Profile, lines: [Line], scope: Scope) -> Body {
   // refused unless it's marked CANCEL. This is the refusal for the latest leg, until it has had
   // some.
   var no_meals: Refusal? = none
+
+  // A bare change may be meant as a replacement if its cabin has one, even further down. These are
+  // the refusals for each cabin's first bare change, in the order of their lines.
+  var bare_changes = Map<Slot, Refusal>()
   for line in lines[1..end] {
     if find_code(profile.services, line.first) is not none {
       current = leg else fail line.refusal(:no_leg, line.first)
@@ -142,7 +150,14 @@ fn read_body(profile: Profile, lines: [Line], scope: Scope) -> Body {
         else => scope
       }
 
-      read_counts(profile, line, leg_scope, edit instructions.get_or_insert(slot, Instruction {}))
+      bare =
+        read_counts(profile, line, leg_scope, edit instructions.get_or_insert(slot, Instruction {}))
+      if bare is some(word)
+          and leg_scope.style(profile) is :changes
+          and not bare_changes.has(slot) {
+        bare_changes[slot] = line.refusal(:bare_number, word)
+      }
+
       no_meals = none
     } else if line.first.has('/') {
       named = read_leg(profile, line)
@@ -160,6 +175,10 @@ fn read_body(profile: Profile, lines: [Line], scope: Scope) -> Body {
   }
 
   if no_meals is some(refusal) { fail refusal }
+  for slot, refusal in bare_changes {
+    if instructions[slot].replaces_a_count() { fail refusal }
+  }
+
   Body { instructions, new_legs, marks }
 }
 
@@ -213,12 +232,12 @@ fn read_cabin(profile: Profile, line: Line) -> Cabin {
   :passengers(word)
 }
 
-// Reads what follows the cabin. A cabin may go on over several lines, but a count that's given
-// twice could mean either a sum or a correction.
-fn read_counts(profile: Profile, line: Line, scope: Scope, edit instruction: Instruction) {
+// Reads what follows the cabin, and returns the first bare number. A cabin may go on over several
+// lines, but a count that's given twice could mean either a sum or a correction.
+fn read_counts(profile: Profile, line: Line, scope: Scope, edit instruction: Instruction) -> Str? {
   if line.rest.size < 2 { fail line.refusal(:bad_count) }
 
-  var at = 1
+  var at = 1, bare: Str? = none
   while line.rest.get(at) is some(word) {
     if word == "ONLY" {
       instruction.lists_every_special = true
@@ -235,13 +254,15 @@ fn read_counts(profile: Profile, line: Line, scope: Scope, edit instruction: Ins
       instruction.figure = read_entry(profile, line, scope, word)
     }
 
+    if bare is none and words.is_bare(line.rest[at]) { bare = line.rest[at] }
     at += 1
   }
+
+  bare
 }
 
 fn read_entry(profile: Profile, line: Line, scope: Scope, word: Str) -> Entry {
-  style = if scope is :partial | :new_leg { profile.amendment_style } else { :replacements }
-  entry = words.read_entry(word, style) else fail line.refusal(:bad_count, word)
+  entry = words.read_entry(word, scope.style(profile)) else fail line.refusal(:bad_count, word)
   match (scope, entry) {
     (:new_leg, :add(meals)) if meals > 0 and words.is_bare(word) => :start(meals)
     (:partial | :new_leg, _) | (_, :replace(_)) => entry

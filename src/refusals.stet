@@ -23,6 +23,7 @@ pub table Problem  | explanation: Str {
   change_in_full   | "FULL gives counts afresh, so there's nothing to change"
   full_and_cancel  | "a leg can't be both FULL and CANCEL"
   cancelled_meals  | "a leg that the message cancels can't have meals"
+  bare_number      | "a cabin that has = or ONLY needs +, - or = before each number"
 }
 
 pub data Refusal {

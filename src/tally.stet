@@ -24,6 +24,12 @@ pub spec fn Instruction.entry(self, meal: Meal) -> Entry? {
   }
 }
 
+pub fn Instruction.replaces_a_count(self) -> Bool {
+  @lists_every_special
+    or @figure is some(:replace(_))
+    or @specials.any((_, entry) => entry is :replace(_))
+}
+
 pub data Tally {
   figure: Count,
   specials: Map<Text, Count>,

@@ -108,11 +108,10 @@ test "a bare number is refused in a cabin that has = or ONLY, on any of its line
 
   profile = airline(:included, :changes)
   amendments = numbered(["{leg_a}{each("", " NEW")}\n{meals}"])
-  expect confirm(profile, order, amendments) fails Refusal(refusal)
-    and (refusal.line, refusal.word) == (line, word)
-    and refusal.problem.explanation.contains("+, - or =")
-  expect make_sheet(profile, order, amendments) fails Refusal(refusal)
-    and (refusal.line, refusal.word) == (line, word)
+  expected = Refusal { problem: :bare_number, line, word, amendment_index: 0 }
+  expect confirm(profile, order, amendments) fails Refusal(refusal) and refusal == expected
+  expect make_sheet(profile, order, amendments) fails Refusal(refusal) and refusal == expected
+  expect expected.problem.explanation.contains("+, - or =")
 }
 
 test "= is accepted beside a signed number, a bare replacement or another cabin's bare change" {
@@ -268,7 +267,7 @@ test "an amendment is refused just when it restates a cabin and gives it a bare 
     profile = airline(:included, style)
     if doubtful is some(at) {
       expect read_amendment(profile, "A7", message) fails Refusal(refusal)
-        and (refusal.line, refusal.word) == (lines[at], items[at].number())
+        and refusal == Refusal { problem: :bare_number, line: lines[at], word: items[at].number() }
     } else {
       expect read_amendment(profile, "A7", message).number == 1
     }

@@ -399,8 +399,9 @@ fn sum_of(name: Str, lines: [Text]) -> Int {
 }
 
 // Makes a message that can be read. A cancelled leg has no meals, a FULL one has meals and no
-// changes, and an airline with nothing to say sends +0, or orders 0.
-fn sendable(message: Message, marks: Marks, places: [Place]) -> Telex {
+// changes, a bare change has no = or ONLY beside it, and an airline with nothing to say sends +0,
+// or orders 0.
+fn sendable(message: Message, marks: Marks, places: [Place], style: AmendmentStyle) -> Telex {
   var telex = Telex { message, marks }
   if message[..places.size].all(line => line_text(line, false).is_empty()) {
     telex.message[0] = zero_line
@@ -412,6 +413,10 @@ fn sendable(message: Message, marks: Marks, places: [Place]) -> Telex {
       line.figure = without_change(line.figure)
       line.kosher = without_change(line.kosher)
       line.vegetarian = without_change(line.vegetarian)
+    } else if style is :changes and edit telex.message[at] is some(line) and line.restates() {
+      line.figure = with_sign(line.figure)
+      line.kosher = with_sign(line.kosher)
+      line.vegetarian = with_sign(line.vegetarian)
     }
   }
 
@@ -427,27 +432,36 @@ fn without_change(given: Count?) -> Count? {
   if count.sign is :plus | :minus { Count { ..count, sign: :bare } } else { count }
 }
 
+fn Line.restates(self) -> Bool {
+  @is_only or [@figure, @kosher, @vegetarian].any(count => count?.sign is some(:equals))
+}
+
+fn with_sign(given: Count?) -> Count? {
+  count = try given
+  if count.sign is :bare { Count { ..count, sign: :plus } } else { count }
+}
+
 // The copies that arrive.
-fn Sent.copies(self, places: [Place]) -> List<Telex> {
+fn Sent.copies(self, places: [Place], style: AmendmentStyle) -> List<Telex> {
   marks = @marks else Marks {}
-  telex = sendable(@message, marks, places)
+  telex = sendable(@message, marks, places, style)
   match @fate {
     :arrives => [telex]
     :arrives_twice => [telex, telex]
     :lost => []
     :garbled_copy(line) => [
       telex,
-      sendable([line, @message[1], @message[2], @message[3]], marks, places),
+      sendable([line, @message[1], @message[2], @message[3]], marks, places, style),
     ]
-    :remarked_copy(other) => [telex, sendable(@message, other, places)]
+    :remarked_copy(other) => [telex, sendable(@message, other, places, style)]
   }
 }
 
 // The messages that arrive, in a random order.
-fn deliver(places: [Place], sent: [Sent]) -> List<Text> {
+fn deliver(places: [Place], sent: [Sent], style: AmendmentStyle) -> List<Text> {
   var mailbox = List<Text>()
   for at, amendment in sent {
-    for nth, telex in amendment.copies(places) {
+    for nth, telex in amendment.copies(places, style) {
       text = telex.text("AMD A7 {at + 1}", places)
       mailbox.insert(Sim.below(mailbox.size + 1), if nth == 0 { text } else { text.lower_ascii() })
     }
@@ -465,7 +479,7 @@ fn compare_with_model(
 ) {
   var places = List<Place>()
   for place in drawn { places.push_unique(place) }
-  order = sendable(drawn_order, Marks {}, places)
+  order = sendable(drawn_order, Marks {}, places, :replacements)
   profile = Profile { ..airline(rule, style), cabins: ["Y", "J"] }
   order_text = order.text("ORDER A7", places)
 
@@ -474,8 +488,8 @@ fn compare_with_model(
   expect write_confirmation(confirm(profile, order_text, [])) == model.text(rule)
   expect write_sheet(make_sheet(profile, order_text, [])) == sheet_from(model.text(rule))
   for at, amendment in sent {
-    model.amend(amendment.copies(places), style)
-    mailbox = deliver(places, sent[..at + 1])
+    model.amend(amendment.copies(places, style), style)
+    mailbox = deliver(places, sent[..at + 1], style)
     sent_through = if amendment.fate is :lost { at + 1 } else { Sim.below(at + 2) }
     confirmation = confirm(profile, order_text, mailbox, u32(sent_through))
     expect write_confirmation(confirmation) == model.text(rule)
