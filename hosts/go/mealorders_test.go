@@ -171,6 +171,35 @@ func TestASheetTakesWhatAConfirmationDoes(t *testing.T) {
 	expectEqual(t, err, errors.New("mealorders: the profile needs a SpecialRule"))
 }
 
+func TestCodesAreSpelledAsTheProfileFirstListsThem(t *testing.T) {
+	const order = "ORDER A7\nQX417/08JAN27 LHR-JFK\nDIN Y 200 VGML 9\nQX90/08JAN27 LHR-SIN\nDIN Y 150\nDIN CREW 3\nEND"
+	airline := profile
+	airline.Services, airline.Cabins, airline.Specials = []string{"din"}, []string{"y", "crew"}, []string{"vgml", "VGML"}
+	day := time.Date(2027, time.January, 8, 0, 0, 0, 0, time.UTC)
+	a, b := Leg{"QX417", day, "LHR", "JFK"}, Leg{"QX90", day, "LHR", "SIN"}
+
+	got := mustConfirm(t, airline, order)
+	expectEqual(t, got.Text, mustConfirm(t, profile, order).Text)
+	expectEqual(t, got.Cabins, []CabinLine{
+		{a, "din", "y", &Trays{200, 191, map[string]int64{"vgml": 9}}, nil},
+		{b, "din", "y", &Trays{150, 150, map[string]int64{}}, nil},
+		{b, "din", "CREW", &Trays{3, 3, map[string]int64{}}, nil},
+	})
+
+	sheet := mustMakeSheet(t, airline, order)
+	expectEqual(t, sheet.Text, mustMakeSheet(t, profile, order).Text)
+	expectEqual(t, sheet.Lines, []SheetLine{
+		{day, "din", "y", &Trays{350, 341, map[string]int64{"vgml": 9}}, 0},
+		{day, "din", "CREW", &Trays{3, 3, map[string]int64{}}, 0},
+	})
+
+	afterGap := amendment(2, "DIN Y +1")
+	held := mustConfirm(t, airline, order, afterGap)
+	expectEqual(t, held.Text, mustConfirm(t, profile, order, afterGap).Text)
+	expectEqual(t, held.Cabins[0], CabinLine{a, "din", "y", nil, &Hold{MissingAmendment, Count{}, map[string]Count{"vgml": {}}, true}})
+	expectEqual(t, mustMakeSheet(t, airline, order, afterGap).Lines[0], SheetLine{day, "din", "y", nil, MissingAmendment})
+}
+
 // Callers may have stored these.
 func TestEachReasonKeepsItsValue(t *testing.T) {
 	expectEqual(t, []Reason{MissingAmendment, BelowZero, TooManySpecials, LegNotOrdered, MayBeARepeat}, []Reason{1, 2, 3, 4, 5})
