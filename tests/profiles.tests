@@ -1,8 +1,11 @@
 // The model test has one airline, with short codes and small counts. These take any airline's codes
 // and counts of any size from a message to its confirmation, through the parts that aren't proved.
-import ../mealorders { confirm, write_confirmation }
+import sim
+import ../mealorders { confirm, make_sheet, write_confirmation, write_sheet }
 import ../src/profile { AmendmentStyle, Profile }
 import ../src/refusals { Problem, Refusal }
+import ../src/samples { airline }
+import ../src/slots { Cabin }
 
 type Letter = u8 where 'A' <= it <= 'Z'
 type Digit = Int where 0 <= it <= 9
@@ -64,5 +67,67 @@ test "part of a service, a cabin or a special meal isn't taken for it" (codes: [
     order = "ORDER A7\n{words[0]}417/08JAN27 LHR-JFK\n{words[1]} {words[2]} 5 {words[3]} 1\nEND"
     expect confirm(profile_of(codes), order, []) fails Refusal(refusal)
       and refusal.problem == problem
+  }
+}
+
+fn in_any_case(text: Str) -> Text {
+  text.bytes.map(byte => "{Char(sim.one_of([byte, byte.lower_ascii()]))}").join("")
+}
+
+// The codes in upper case, and the way that each is first spelled, in the profile's order.
+fn first_spellings(codes: [Text]) -> Map<Text, Text> {
+  var spellings = Map<Text, Text>()
+  for code in codes { _ = spellings.get_or_insert(code.upper_ascii(), code) }
+  spellings
+}
+
+test "the data has a profile's own spellings, and the text is the same for any" (
+  drawn: [Code; 3],
+  is_held: Bool,
+) {
+  // Each code is listed twice, and the messages order every one in every place.
+  codes = drawn.map(code => code.text()) + drawn.map(code => code.text())
+  upper = Profile { ..airline(:added), services: codes, cabins: codes, specials: codes }
+  profile = Profile {
+    ..upper,
+    services: codes.map(code => in_any_case(code)),
+    cabins: (["CREW"] + codes).map(code => in_any_case(code)),
+    specials: codes.map(code => in_any_case(code)),
+  }
+
+  specials = first_spellings(profile.specials)
+  meals = specials.map((code, _) => " {code} 1").join("")
+  var order = "ORDER A7\nQX417/08JAN27 LHR-JFK\n", places = List<(Text, Cabin)>()
+  for service, service_spelling in first_spellings(profile.services) {
+    for cabin, cabin_spelling in first_spellings(profile.cabins[1..]) {
+      order.add("{service} {cabin}{meals}\n")
+      places.push((service_spelling, :passengers(cabin_spelling)))
+    }
+
+    order.add("{service} CREW{meals}\n")
+    places.push((service_spelling, :crew))
+  }
+
+  order = in_any_case(order + "END")
+  through: u32 = if is_held { 1 } else { 0 }
+  confirmation = confirm(profile, order, [], through)
+  sheet = make_sheet(profile, order, [], through)
+  expect write_confirmation(confirmation) == write_confirmation(confirm(upper, order, [], through))
+  expect write_sheet(sheet) == write_sheet(make_sheet(upper, order, [], through))
+  expect confirmation.cabins.map(line => (line.slot.service, line.slot.cabin)) == places
+  expect sheet.lines.map(line => (line.batch.service, line.batch.cabin)) == places
+
+  spelled = specials.keys().sorted().map(code => specials[code])
+  for line in confirmation.cabins {
+    expect spelled == match line.outcome {
+      :confirmed(trays) => trays.specials.map(special => special.code)
+      :held(hold) => hold.specials.map(special => special.code)
+    }
+  }
+
+  for line in sheet.lines {
+    if line.outcome is :confirmed(trays) {
+      expect spelled == trays.specials.map(special => special.code)
+    }
   }
 }
