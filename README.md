@@ -85,6 +85,8 @@ Any number of goroutines may call at once. One call runs on each core, and the o
 
 `MakeSheet` takes the same arguments as `Confirm`, and gives the same errors. Its `Sheet` has the `Text`, and `Lines` that each have a `Date`, a `Service` and a `Cabin`. A line's `Trays` is nil if it's held, and then `Held` says why. Here too, go by `Complete`.
 
+In the data of both, each service, cabin and special meal is spelled as the profile first lists it, so you can look meals up by your own codes. The crew is always `CREW`, and the `Text` is in upper case.
+
 `ReadHeading` gives a message's order reference and amendment number, for filing it, whatever is wrong below the heading. It refuses a heading that has no line end after it, since `AMD A7 1` may be all that's left of `AMD A7 12`. Ask the airline which message that was. Other damage to a number or a reference can't be seen if it leaves one that can be read, as when 12 arrives as 13, or as 2.
 
 If a message can't be read, `Confirm` returns a `*MessageError` that says where. To go on without a bad amendment, leave out every copy of it, and pass its number as the last argument, or the highest if there are several. It then counts as missing even if it was the latest. A readable copy that you leave in is trusted, though the bad one may have said something else, so only keep it if the airline says that it's the right one.
@@ -204,6 +206,7 @@ Here an amendment is *lost* if it's missing or disputed, and a cabin means one c
 - **Reading the messages,** including which are refused, which marks a leg or a heading has, and which leg, cabin and sign a count has. tests/reading.tests reads generated amendments in many layouts, checks that no line is passed over, and damages one at every position. It also cuts generated headings at every position. tests/marks.tests has the cases for `FULL` and `CANCEL`, and tests/model.tests sends those marks in many layouts. tests/bare_numbers.tests sends bare numbers on `NEW` legs after generated amendments, and checks which generated mixes of signs and `ONLY` are refused.
 - **Writing the text,** including which lines end in `SUPERSEDED` or a cancellation, the order of services, cabins and special meals, and which unknown special meals a held cabin names before `OTHERS ?`. tests/model.tests compares the whole text of generated confirmations, over several legs and services, with a plain model's. tests/profiles.tests does so for one cabin, with generated codes and counts of any size.
 - **The sheet's text,** the order of its services, cabins and special meals, that a special meal with no trays is left out, and that its refusal is the same as the confirmation's. tests/sheets.tests has the cases, and tests/model.tests compares generated sheets with the model's confirmation, added up from its text.
+- **The spelling of codes** in the data. tests/profiles.tests generates profiles that list each code twice, in any case.
 - **The Go wrapper and the command.** Their tests, which test/hosts.sh runs, compare the fields of generated confirmations and sheets with their text, and include orders of 100,000 legs with as many cancellations or whole orders, or added up on one line. They also check that bursts of thousands of calls get the answers that they would alone, on few threads and every core.
 
 ## What's checked at run time

@@ -20,3 +20,7 @@ pub data Profile {
 pub fn find_code(codes: [Text], word: Str) -> Int? {
   codes.find_where(code => code.equals_no_case_ascii(word))
 }
+
+// The code as the profile first lists it. Callers look results up by their own codes, so this is
+// the spelling to keep, and not the message's.
+pub fn spelling_in(codes: [Text], word: Str) -> Str? { codes[try find_code(codes, word)][..] }

@@ -2,7 +2,7 @@
 // refused, since a line that was skipped would be meals that nobody makes.
 import ./counts { Entry }
 import ./inbox { Amendment, AmendmentNumber, Mark }
-import ./profile { AmendmentStyle, Profile, find_code }
+import ./profile { AmendmentStyle, Profile, spelling_in }
 import ./refusals { Problem, Refusal }
 import ./slots { Cabin, Instructions, Leg, Slot }
 import ./tally { Instruction }
@@ -139,11 +139,11 @@ fn read_body(profile: Profile, lines: [Line], scope: Scope) -> Body {
   // the refusals for each cabin's first bare change, in the order of their lines.
   var bare_changes = Map<Slot, Refusal>()
   for line in lines[1..end] {
-    if find_code(profile.services, line.first) is not none {
+    if spelling_in(profile.services, line.first) is some(service) {
       current = leg else fail line.refusal(:no_leg, line.first)
       mark = marks.get(current)
       if mark is some(:cancel) { fail line.refusal(:cancelled_meals, line.first) }
-      slot = Slot { leg: current, service: line.first, cabin: read_cabin(profile, line) }
+      slot = Slot { leg: current, service, cabin: read_cabin(profile, line) }
       leg_scope: Scope = match scope {
         _ if mark is some(:full) => :full
         :partial if new_legs.has(current) => :new_leg
@@ -228,8 +228,8 @@ fn read_leg(profile: Profile, line: Line) -> LegLine {
 fn read_cabin(profile: Profile, line: Line) -> Cabin {
   word = line.rest.first() else fail line.refusal(:unknown_cabin)
   if word == "CREW" { return :crew }
-  if find_code(profile.cabins, word) is none { fail line.refusal(:unknown_cabin, word) }
-  :passengers(word)
+  code = spelling_in(profile.cabins, word) else fail line.refusal(:unknown_cabin, word)
+  :passengers(code)
 }
 
 // Reads what follows the cabin, and returns the first bare number. A cabin may go on over several
@@ -241,10 +241,10 @@ fn read_counts(profile: Profile, line: Line, scope: Scope, edit instruction: Ins
   while line.rest.get(at) is some(word) {
     if word == "ONLY" {
       instruction.lists_every_special = true
-    } else if find_code(profile.specials, word) is not none {
-      if instruction.specials.has(word) { fail line.refusal(:repeated_count, word) }
+    } else if spelling_in(profile.specials, word) is some(code) {
+      if instruction.specials.has(code) { fail line.refusal(:repeated_count, word) }
       at += 1
-      instruction.specials[word] = read_entry(profile, line, scope, line.rest.get(at) else "")
+      instruction.specials[code] = read_entry(profile, line, scope, line.rest.get(at) else "")
     } else if word.bytes.first() is some('A'..='Z') {
       fail line.refusal(:unknown_special, word)
     } else {

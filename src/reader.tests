@@ -22,7 +22,7 @@ test "case, spacing, line ends and leading zeros make no difference" {
     profile,
     "\r\n order a7\r\r\nqx0417/8jan27\tlhr-jfk\r\n\r\n  din  y  05 \r\nend\r\n\r\n",
   )
-  expect order == Order { reference: "A7", instructions: figure_for("Y", :replace(5)) }
+  expect order == Order { reference: "A7", instructions: figure_for("y", :replace(5)) }
 }
 
 test "the profile says what a bare number means, but only in an amendment" {

@@ -185,7 +185,11 @@ fn add_up(cabins: [CabinLine]) -> BatchOutcome {
 
   if reasons.min_by(reason => Int(reason)) is some(first) { return :held(first) }
   specials = by_code.map((code, trays) => Special { code, trays })
-  :confirmed(Trays { total, ordinary, specials: specials.sorted_by(special => special.code[..]) })
+  :confirmed(Trays {
+    total,
+    ordinary,
+    specials: specials.sorted_by(special => special.code.upper_ascii()),
+  })
 }
 
 fn add_specials(edit by_code: Map<Text, Size>, specials: [Special]) {

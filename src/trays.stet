@@ -11,7 +11,7 @@ pub type SpecialRule =
 
 pub data Special { code: Text, trays: Size }
 
-// The special meals are in order of their codes, and those with no trays are left out.
+// The special meals are in order of their upper-case codes, and those with no trays are left out.
 pub data Trays { total: Int, ordinary: Int, specials: List<Special> }
 
 // If several reasons apply, the first of them is given.
@@ -200,7 +200,7 @@ fn special_trays(tally: Tally) -> List<Special>? {
     if trays > 0 { specials.push(Special { code, trays }) }
   }
 
-  specials.sorted_by(special => special.code[..])
+  specials.sorted_by(special => special.code.upper_ascii())
 }
 
 fn hold(tally: Tally, reason: Reason) -> Outcome {
@@ -212,7 +212,7 @@ fn hold(tally: Tally, reason: Reason) -> Outcome {
   :held(Hold {
     reason,
     figure: tally.figure,
-    specials: specials.sorted_by(special => special.code[..]),
+    specials: specials.sorted_by(special => special.code.upper_ascii()),
     may_have_other_specials: tally.may_have_other_specials,
   })
 }

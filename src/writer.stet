@@ -1,4 +1,5 @@
-// Writes a confirmation or a sheet as the text that README.md describes.
+// Writes a confirmation or a sheet as the text that README.md describes. It's all in upper case,
+// however the profile spells its codes.
 import ./cancellations { CancelStatus, Cancellation }
 import ./confirmations { CabinLine, Confirmation }
 import ./counts { Count }
@@ -34,7 +35,7 @@ pub fn write(confirmation: Confirmation) -> Text {
 
   for cancellation in waiting { lines.push(cancellation_text(cancellation)) }
   lines.push("END\n")
-  lines.join("\n")
+  lines.join("\n").upper_ascii()
 }
 
 pub fn write_sheet(sheet: Sheet) -> Text {
@@ -45,7 +46,7 @@ pub fn write_sheet(sheet: Sheet) -> Text {
   }
 
   lines.push("END\n")
-  lines.join("\n")
+  lines.join("\n").upper_ascii()
 }
 
 fn heading(title: Str, reference: Str, through: Size, is_complete: Bool) -> Text {

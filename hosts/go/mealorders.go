@@ -26,6 +26,9 @@ const (
 
 // Profile describes one airline's orders. SpecialRule and AmendmentStyle have no defaults, since a
 // wrong guess would confirm the wrong number of trays.
+//
+// Codes may be in either case. Results spell each service, cabin and special meal as it's first listed
+// here, apart from Crew and their Text, which are in upper case.
 type Profile struct {
 	Airline        string // What its flight numbers begin with.
 	SpecialRule    SpecialRule
