@@ -136,8 +136,8 @@ fn read_body(profile: Profile, lines: [Line], scope: Scope) -> Body {
   var no_meals: Refusal? = none
 
   // A bare change may be meant as a replacement if its cabin has one, even further down. These are
-  // the refusals for each cabin's first bare change, in the order of their lines.
-  var bare_changes = Map<Slot, Refusal>()
+  // the refusals for each line's first bare change, with its cabin's position in `instructions`.
+  var bare_changes = List<(Int, Refusal)>()
   for line in lines[1..end] {
     if spelling_in(profile.services, line.first) is some(service) {
       current = leg else fail line.refusal(:no_leg, line.first)
@@ -150,12 +150,10 @@ fn read_body(profile: Profile, lines: [Line], scope: Scope) -> Body {
         else => scope
       }
 
-      bare =
-        read_counts(profile, line, leg_scope, edit instructions.get_or_insert(slot, Instruction {}))
-      if bare is some(word)
-          and leg_scope.style(profile) is :changes
-          and not bare_changes.has(slot) {
-        bare_changes[slot] = line.refusal(:bare_number, word)
+      position = instructions.position_or_insert(slot, Instruction {})
+      bare = read_counts(profile, line, leg_scope, edit instructions.value_at(position))
+      if bare is some(word) and leg_scope.style(profile) is :changes {
+        bare_changes.push((position, line.refusal(:bare_number, word)))
       }
 
       no_meals = none
@@ -175,8 +173,8 @@ fn read_body(profile: Profile, lines: [Line], scope: Scope) -> Body {
   }
 
   if no_meals is some(refusal) { fail refusal }
-  for slot, refusal in bare_changes {
-    if instructions[slot].replaces_a_count() { fail refusal }
+  for (position, refusal) in bare_changes {
+    if instructions.value_at(position).replaces_a_count() { fail refusal }
   }
 
   Body { instructions, new_legs, marks }
