@@ -1,4 +1,5 @@
 # Reviews
+Each review describes the commit that it names. Since then, the bug and gaps 1, 4, 5 and 13 have been fixed. So have gap 7 and gap 9, apart from a repeat without `NEW` and a whole order that forgets `FULL`, which can't be seen. The other gaps stay as they are.
 
 ## 2027-01-08, at e057683
 **No bug found.** There are six gaps below for the owner to decide.
