@@ -913,8 +913,6 @@ pub proof fn a_figure_leaves_no_leg_in_doubt(
 
   only_a_loss_is_awaited(confirmation, rule, order, received, sent_through)
   every_named_leg_is_listed(confirmation, rule, order, received, sent_through, leg)
-  prove expected_status(order.instructions, received, confirmation.through, leg)
-    != CancelStatus.held_missing_amendment
   if confirmation.cabins.first_where(cabin => cabin.slot.leg == leg) is some(cabin) {
     only_a_loss_holds_for_a_missing_amendment(
       cabin, rule, order.instructions, received, confirmation.superseded_below,
