@@ -1,29 +1,18 @@
 // Numbers with no sign, from an airline that sends changes, where they may not be meant as changes.
 import sim
-import ../mealorders { confirm, make_sheet, write_confirmation, write_sheet }
+import ../mealorders { confirm, make_sheet }
 import ../src/profile { AmendmentStyle }
 import ../src/reader { read_amendment }
 import ../src/refusals { Refusal }
 import ../src/samples { airline }
 import ../src/trays { SpecialRule }
-
-const leg_a = "QX417/08JAN27 LHR-JFK"
-const leg_b = "QX90/08JAN27 LHR-SIN"
-const leg_c = "QX417/09JAN27 LHR-JFK"
-const order = "ORDER A7\n{leg_a}\nDIN Y 200 VGML 9\n{leg_b}\nDIN Y 150\nEND"
+import ./helpers {
+  amendment, confirmed, leg_a, leg_b, leg_c, numbered, one_day_order, sample_profile, sheet_for,
+}
 
 // C isn't in the order, so this is held.
 const stray = "{leg_c}\nDIN Y 180 VGML 4"
 const resent = "{leg_c} NEW\nDIN Y 180 VGML 4"
-
-// Makes amendments of them, numbered from 1.
-fn numbered(bodies: [Text]) -> List<Text> {
-  List.filled_by(bodies.size, at => "AMD A7 {at + 1}\n{bodies[at]}\nEND")
-}
-
-fn confirmed(bodies: [Text], style: AmendmentStyle = :changes) -> Text {
-  write_confirmation(confirm(airline(:included, style), order, numbered(bodies)))
-}
 
 fn with_leg_c(heading: Str, counts: Str) -> Text {
   """
@@ -41,11 +30,10 @@ fn with_leg_c(heading: Str, counts: Str) -> Text {
 
 test "a leg that's sent again with NEW is held, whichever of its lines has the mark" {
   again = each(resent, "{leg_c}\nDIN Y 180\n{leg_c} NEW\nDIN Y VGML 4")
-  expect confirmed([stray, again])
+  expect confirmed(one_day_order, numbered([stray, again]))
     == with_leg_c("AMD 2 PARTIAL", "HELD (MAY BE A REPEAT) TOTAL ? VGML ?")
 
-  sheet = make_sheet(airline(:included, :changes), order, numbered([stray, again]))
-  expect write_sheet(sheet) == """
+  expect sheet_for(one_day_order, numbered([stray, again])) == """
     SHEET A7 THROUGH AMD 2 PARTIAL
     08JAN27
     DIN Y TOTAL 350 ORDINARY 341 VGML 9
@@ -65,7 +53,8 @@ test "a count that may be a repeat stays unknown until it's replaced" {
     ("{leg_c}\nDIN Y -999 VGML +1", "PARTIAL", "HELD (MAY BE A REPEAT) TOTAL ? VGML ?"),
   )
 
-  expect confirmed([stray, resent, body]) == with_leg_c("AMD 3 {status}", counts)
+  expect confirmed(one_day_order, numbered([stray, resent, body]))
+    == with_leg_c("AMD 3 {status}", counts)
 }
 
 test "a possible repeat comes after BELOW ZERO, and before TOO MANY SPECIALS" {
@@ -75,7 +64,8 @@ test "a possible repeat comes after BELOW ZERO, and before TOO MANY SPECIALS" {
     ("VGML 4 KSML 181", "HELD (MAY BE A REPEAT) TOTAL 180 KSML 181 VGML ?"),
   )
 
-  expect confirmed([stray, "{leg_c} NEW\nDIN Y {meals}"]) == with_leg_c("AMD 2 PARTIAL", counts)
+  expect confirmed(one_day_order, numbered([stray, "{leg_c} NEW\nDIN Y {meals}"]))
+    == with_leg_c("AMD 2 PARTIAL", counts)
 }
 
 test "a held leg is confirmed by a NEW that can't be a repeat" {
@@ -86,13 +76,14 @@ test "a held leg is confirmed by a NEW that can't be a repeat" {
     ("{leg_c} NEW\nDIN Y +5", :changes, "TOTAL 185 ORDINARY 181 VGML 4"),
   )
 
-  expect confirmed([stray, body], style) == with_leg_c("AMD 2 COMPLETE", counts)
+  expect confirmed(one_day_order, numbered([stray, body]), airline(:included, style))
+    == with_leg_c("AMD 2 COMPLETE", counts)
 }
 
 test "copies that say 180 and +180 are disputed on a NEW leg, and only there" {
   (mark, meals) = (each("", " NEW"), each(0, 180))
-  copies = ["", "+"].map(sign => "AMD A7 1\n{leg_c}{mark}\nDIN Y {sign}{meals}\nEND")
-  expect confirm(airline(:included, :changes), order, copies).disputed.has(1)
+  copies = ["", "+"].map(sign => amendment(1, "{leg_c}{mark}\nDIN Y {sign}{meals}"))
+  expect confirm(sample_profile, one_day_order, copies).disputed.has(1)
     == (mark == " NEW" and meals > 0)
 }
 
@@ -106,11 +97,12 @@ test "a bare number is refused in a cabin that has = or ONLY, on any of its line
     ("DIN Y 1 KSML 2\nDIN J =3 VGML 4\nDIN Y VGML =5", 3, "1"),
   )
 
-  profile = airline(:included, :changes)
   amendments = numbered(["{leg_a}{each("", " NEW")}\n{meals}"])
   expected = Refusal { problem: :bare_number, line, word, amendment_index: 0 }
-  expect confirm(profile, order, amendments) fails Refusal(refusal) and refusal == expected
-  expect make_sheet(profile, order, amendments) fails Refusal(refusal) and refusal == expected
+  expect confirm(sample_profile, one_day_order, amendments) fails Refusal(refusal)
+    and refusal == expected
+  expect make_sheet(sample_profile, one_day_order, amendments) fails Refusal(refusal)
+    and refusal == expected
   expect expected.problem.explanation.contains("+, - or =")
 }
 
@@ -123,7 +115,7 @@ test "= is accepted beside a signed number, a bare replacement or another cabin'
     ("{leg_a}\nDIN Y =210\n{leg_b}\nDIN Y 5", :changes, "ORDINARY 201 VGML 9", 155),
   )
 
-  expect confirmed([body], style) == """
+  expect confirmed(one_day_order, numbered([body]), airline(:included, style)) == """
     CONFIRM A7 THROUGH AMD 1 COMPLETE
     {leg_a}
     DIN Y TOTAL 210 {counts}
@@ -135,19 +127,16 @@ test "= is accepted beside a signed number, a bare replacement or another cabin'
 }
 
 test "an order or a whole order may have a bare number beside = or ONLY" {
-  profile = airline(:included, :changes)
-  mixed = order.replace("200 VGML 9", each("=200 VGML 9", "200 VGML 9 ONLY"))
-  as_ordered = confirm(profile, order, []).cabins
-  expect confirm(profile, mixed, []).cabins == as_ordered
-  expect confirm(profile, order, [mixed.replace("ORDER A7", "AMD A7 1 FULL")]).cabins == as_ordered
+  mixed = one_day_order.replace("200 VGML 9", each("=200 VGML 9", "200 VGML 9 ONLY"))
+  whole = mixed.replace("ORDER A7", "AMD A7 1 FULL")
+  as_ordered = confirm(sample_profile, one_day_order, []).cabins
+  expect confirm(sample_profile, mixed, []).cabins == as_ordered
+  expect confirm(sample_profile, one_day_order, [whole]).cabins == as_ordered
 }
 
 test "a message that has another fault as well is refused for that one" {
-  expect confirmed(["{leg_a}\nDIN Y =210 VGML 9\n{leg_a} FULL X\nDIN J 5"]) fails Refusal {
-    problem: :bad_leg,
-    line: 4,
-    ..,
-  }
+  body = "{leg_a}\nDIN Y =210 VGML 9\n{leg_a} FULL X\nDIN J 5"
+  expect confirmed(one_day_order, numbered([body])) fails Refusal { problem: :bad_leg, line: 4, .. }
 }
 
 type Small = Int where 0 <= it <= 4
@@ -180,7 +169,7 @@ fn Step.body(self) -> Text {
 // What the kitchen is told of the step's count, whether its cabin is confirmed or held. It's none
 // if the count is unknown.
 fn Step.count_after(self, bodies: [Text], rule: SpecialRule) -> Int? {
-  lines = write_confirmation(confirm(airline(rule, :changes), order, numbered(bodies))).lines()
+  lines = confirmed(one_day_order, numbered(bodies), airline(rule, :changes)).lines()
   below = lines[(lines.find(@leg()) else return 0)..]
   words = (below.first_where(line => line.starts_with("DIN Y")) else return 0).words().list()
   name = if not @is_figure { "VGML" } else if rule is :included { "TOTAL" } else { "ORDINARY" }

@@ -1,19 +1,12 @@
 // Legs that an amendment adds, on purpose or by mistake.
-import ../mealorders { confirm, write_confirmation }
+import ../mealorders { confirm }
 import ../src/samples { airline }
+import ./helpers { amendment, confirmed, leg_a, leg_c }
 
-const ordered_leg = "QX417/08JAN27 LHR-JFK"
-const next_day = "QX417/09JAN27 LHR-JFK"
-const order = "ORDER A7\n{ordered_leg}\nDIN Y 200 VGML 9\nEND"
-
-fn amendment(number: Int, leg: Str, meals: Str) -> Text { "AMD A7 {number}\n{leg}\n{meals}\nEND" }
-
-fn confirmed(amendments: [Text]) -> Text {
-  write_confirmation(confirm(airline(:included, :changes), order, amendments))
-}
+const order = "ORDER A7\n{leg_a}\nDIN Y 200 VGML 9\nEND"
 
 test "an amendment adds a leg by marking it NEW" {
-  expect confirmed([amendment(1, "{next_day} NEW", "DIN Y =190")]) == """
+  expect confirmed(order, [amendment(1, "{leg_c} NEW\nDIN Y =190")]) == """
     CONFIRM A7 THROUGH AMD 1 COMPLETE
     QX417/08JAN27 LHR-JFK
     DIN Y TOTAL 200 ORDINARY 191 VGML 9
@@ -25,7 +18,7 @@ test "an amendment adds a leg by marking it NEW" {
 }
 
 test "NEW restates nothing on a leg that's already ordered" {
-  expect confirmed([amendment(1, "{ordered_leg} NEW", "DIN Y +5")]) == """
+  expect confirmed(order, [amendment(1, "{leg_a} NEW\nDIN Y +5")]) == """
     CONFIRM A7 THROUGH AMD 1 COMPLETE
     QX417/08JAN27 LHR-JFK
     DIN Y TOTAL 205 ORDINARY 196 VGML 9
@@ -35,24 +28,24 @@ test "NEW restates nothing on a leg that's already ordered" {
 }
 
 test "NEW is harmless in the order" {
-  marked = order.replace(ordered_leg, "{ordered_leg} NEW")
+  marked = order.replace(leg_a, "{leg_a} NEW")
   expect confirm(airline(), marked, []) == confirm(airline(), order, [])
 }
 
 test "copies that mark different legs are disputed, even if the leg is already ordered" {
-  leg = each(next_day, ordered_leg)
-  copies: List<Text> = [amendment(1, "{leg} NEW", "DIN Y =190"), amendment(1, leg, "DIN Y =190")]
+  leg = each(leg_c, leg_a)
+  copies: List<Text> = [amendment(1, "{leg} NEW\nDIN Y =190"), amendment(1, "{leg}\nDIN Y =190")]
   expect confirm(airline(), order, copies).disputed == [1]
 }
 
 test "copies that mark the same legs agree, whichever lines they mark" {
-  first = amendment(1, "{next_day} NEW", "DIN Y 1\n{next_day}\nDIN J 2\n{ordered_leg} NEW\nDIN J 3")
-  second = amendment(1, "{ordered_leg} NEW", "DIN J 3\n{next_day} NEW\nDIN J 2\nDIN Y 1")
+  first = amendment(1, "{leg_c} NEW\nDIN Y 1\n{leg_c}\nDIN J 2\n{leg_a} NEW\nDIN J 3")
+  second = amendment(1, "{leg_a} NEW\nDIN J 3\n{leg_c} NEW\nDIN J 2\nDIN Y 1")
   expect confirm(airline(), order, [first, second]).is_complete()
 }
 
 test "a leg with a mistyped date is held, and the others are confirmed" {
-  expect confirmed([amendment(1, next_day, "DIN Y =190")]) == """
+  expect confirmed(order, [amendment(1, "{leg_c}\nDIN Y =190")]) == """
     CONFIRM A7 THROUGH AMD 1 PARTIAL
     QX417/08JAN27 LHR-JFK
     DIN Y TOTAL 200 ORDINARY 191 VGML 9
@@ -65,7 +58,7 @@ test "a leg with a mistyped date is held, and the others are confirmed" {
 
 test "every cabin on a leg that wasn't ordered is held, even the crew or one at 0" {
   meals = "DIN J =0 ONLY\nDIN Y -3\nDIN CREW +3 KSML +1"
-  expect confirmed([amendment(1, "QX417/08JAN27 LHR-EWR", meals)]) == """
+  expect confirmed(order, [amendment(1, "QX417/08JAN27 LHR-EWR\n{meals}")]) == """
     CONFIRM A7 THROUGH AMD 1 PARTIAL
     QX417/08JAN27 LHR-EWR
     DIN J HELD (LEG NOT ORDERED) TOTAL 0
@@ -79,9 +72,9 @@ test "every cabin on a leg that wasn't ordered is held, even the crew or one at 
 }
 
 test "a later NEW orders a leg, and a new service or cabin needs none" {
-  expect confirmed([
-    amendment(1, next_day, "DIN Y =190"),
-    amendment(2, "{next_day} new", "DIN Y +2\n{ordered_leg}\nBRK J +10"),
+  expect confirmed(order, [
+    amendment(1, "{leg_c}\nDIN Y =190"),
+    amendment(2, "{leg_c} new\nDIN Y +2\n{leg_a}\nBRK J +10"),
   ]) == """
     CONFIRM A7 THROUGH AMD 2 COMPLETE
     QX417/08JAN27 LHR-JFK
@@ -98,7 +91,7 @@ test "a missing amendment is given as the reason before a leg that wasn't ordere
   (mark, restated) =
     each(("", "HELD (LEG NOT ORDERED) TOTAL 190"), (" NEW", "TOTAL 190 ORDINARY 190"))
 
-  expect confirmed([amendment(2, "{next_day}{mark}", "DIN J =20\nDIN Y =190 ONLY")]) == """
+  expect confirmed(order, [amendment(2, "{leg_c}{mark}\nDIN J =20\nDIN Y =190 ONLY")]) == """
     CONFIRM A7 THROUGH AMD 2 PARTIAL
     MISSING AMD 1
     QX417/08JAN27 LHR-JFK
@@ -112,12 +105,11 @@ test "a missing amendment is given as the reason before a leg that wasn't ordere
 }
 
 test "a disputed amendment orders no leg, even one that both copies mark" {
-  other_copy =
-    each(amendment(1, next_day, "DIN Y =190"), amendment(1, "{next_day} NEW", "DIN Y =191"))
-  expect confirmed([
-    amendment(1, "{next_day} NEW", "DIN Y =190"),
+  other_copy = each(amendment(1, "{leg_c}\nDIN Y =190"), amendment(1, "{leg_c} NEW\nDIN Y =191"))
+  expect confirmed(order, [
+    amendment(1, "{leg_c} NEW\nDIN Y =190"),
     other_copy,
-    amendment(2, next_day, "DIN Y =180 ONLY"),
+    amendment(2, "{leg_c}\nDIN Y =180 ONLY"),
   ]) == """
     CONFIRM A7 THROUGH AMD 2 PARTIAL
     DISPUTED AMD 1
@@ -131,9 +123,9 @@ test "a disputed amendment orders no leg, even one that both copies mark" {
 }
 
 test "a loss doesn't undo the NEW before it" {
-  text = confirmed([
-    amendment(1, "{next_day} NEW", "DIN Y =190"),
-    amendment(3, next_day, "DIN Y =180 ONLY"),
+  text = confirmed(order, [
+    amendment(1, "{leg_c} NEW\nDIN Y =190"),
+    amendment(3, "{leg_c}\nDIN Y =180 ONLY"),
   ])
 
   expect text.lines().has("DIN Y TOTAL 180 ORDINARY 180")

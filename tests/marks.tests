@@ -1,20 +1,11 @@
 // Amendments that restate or cancel a whole leg, or the whole order.
-import ../mealorders { confirm, read_heading, write_confirmation }
+import ../mealorders { confirm, read_heading }
 import ../src/reader { Heading }
 import ../src/refusals { Problem, Refusal }
 import ../src/samples { airline }
+import ./helpers { amendment, confirmed, leg_a, leg_c, whole_order }
 
-const leg_a = "QX417/08JAN27 LHR-JFK"
-const leg_b = "QX417/09JAN27 LHR-JFK"
 const order = "ORDER A7\n{leg_a}\nDIN J 42 KSML 1\nDIN Y 200 VGML 9\nBRK CREW 12\nEND"
-
-fn amendment(number: Int, body: Str) -> Text { "AMD A7 {number}\n{body}\nEND" }
-
-fn whole_order(number: Int, body: Str) -> Text { "AMD A7 {number} FULL\n{body}\nEND" }
-
-fn confirmed(amendments: [Text], sent_through: u32 = 0) -> Text {
-  write_confirmation(confirm(airline(:included, :changes), order, amendments, sent_through))
-}
 
 test "FULL replaces each count that it doesn't give by 0, whichever of the leg's lines has it" {
   body = each(
@@ -23,7 +14,7 @@ test "FULL replaces each count that it doesn't give by 0, whichever of the leg's
     "{leg_a} FULL\nDIN Y 190\n{leg_a}\nDIN Y CHML 2",
   )
 
-  expect confirmed([amendment(1, body)]) == """
+  expect confirmed(order, [amendment(1, body)]) == """
     CONFIRM A7 THROUGH AMD 1 COMPLETE
     QX417/08JAN27 LHR-JFK
     DIN J TOTAL 0 ORDINARY 0
@@ -35,7 +26,7 @@ test "FULL replaces each count that it doesn't give by 0, whichever of the leg's
 }
 
 test "no earlier loss blocks a FULL leg, even for a cabin that's first mentioned later" {
-  expect confirmed([
+  expect confirmed(order, [
     amendment(2, "{leg_a} FULL\nDIN Y 190 CHML 2"),
     amendment(3, "{leg_a}\nDIN Y 5\nBRK J +10"),
   ]) == """
@@ -58,27 +49,29 @@ test "FULL doesn't order a leg, and says nothing of another" {
     ("NEW FULL", "DIN Y TOTAL 7 ORDINARY 7"),
   )
 
-  text = confirmed([amendment(1, "{leg_b} {marks}\nDIN Y 7\n{leg_a}\nDIN Y 5")])
+  text = confirmed(order, [amendment(1, "{leg_c} {marks}\nDIN Y 7\n{leg_a}\nDIN Y 5")])
   expect text.lines().has(line) and text.lines().has("DIN Y TOTAL 205 ORDINARY 196 VGML 9")
 }
 
 test "copies that differ in a FULL are disputed, and restate nothing" {
-  expect confirmed([amendment(1, "{leg_a} FULL\nDIN Y =190"), amendment(1, "{leg_a}\nDIN Y =190")])
-    == """
-      CONFIRM A7 THROUGH AMD 1 PARTIAL
-      DISPUTED AMD 1
-      QX417/08JAN27 LHR-JFK
-      DIN J HELD (MISSING AMENDMENT) TOTAL ? KSML ? OTHERS ?
-      DIN Y HELD (MISSING AMENDMENT) TOTAL ? VGML ? OTHERS ?
-      BRK CREW HELD (MISSING AMENDMENT) TOTAL ? OTHERS ?
-      END
+  expect confirmed(order, [
+    amendment(1, "{leg_a} FULL\nDIN Y =190"),
+    amendment(1, "{leg_a}\nDIN Y =190"),
+  ]) == """
+    CONFIRM A7 THROUGH AMD 1 PARTIAL
+    DISPUTED AMD 1
+    QX417/08JAN27 LHR-JFK
+    DIN J HELD (MISSING AMENDMENT) TOTAL ? KSML ? OTHERS ?
+    DIN Y HELD (MISSING AMENDMENT) TOTAL ? VGML ? OTHERS ?
+    BRK CREW HELD (MISSING AMENDMENT) TOTAL ? OTHERS ?
+    END
 
-      """
+    """
 }
 
 test "CANCEL leaves a leg no trays, whichever of its lines has it" {
   body = each("{leg_a} CANCEL", "{leg_a}\n{leg_a} cancel", "{leg_a} CANCEL\n{leg_a} NEW")
-  expect confirmed([amendment(1, body)]) == """
+  expect confirmed(order, [amendment(1, body)]) == """
     CONFIRM A7 THROUGH AMD 1 COMPLETE
     QX417/08JAN27 LHR-JFK CANCELLED
     DIN J TOTAL 0 ORDINARY 0
@@ -90,19 +83,20 @@ test "CANCEL leaves a leg no trays, whichever of its lines has it" {
 }
 
 test "a cancelled leg can be given meals again, counting from 0" {
-  expect confirmed([amendment(1, "{leg_a} CANCEL"), amendment(2, "{leg_a}\nDIN Y +150")]) == """
-    CONFIRM A7 THROUGH AMD 2 COMPLETE
-    QX417/08JAN27 LHR-JFK
-    DIN J TOTAL 0 ORDINARY 0
-    DIN Y TOTAL 150 ORDINARY 150
-    BRK CREW TOTAL 0 ORDINARY 0
-    END
+  amendments: List<Text> = [amendment(1, "{leg_a} CANCEL"), amendment(2, "{leg_a}\nDIN Y +150")]
+  expect confirmed(order, amendments) == """
+      CONFIRM A7 THROUGH AMD 2 COMPLETE
+      QX417/08JAN27 LHR-JFK
+      DIN J TOTAL 0 ORDINARY 0
+      DIN Y TOTAL 150 ORDINARY 150
+      BRK CREW TOTAL 0 ORDINARY 0
+      END
 
-    """
+      """
 }
 
 test "a cancellation is held while a later amendment is missing" {
-  expect confirmed([amendment(1, "{leg_a} CANCEL")], sent_through: 2) == """
+  expect confirmed(order, [amendment(1, "{leg_a} CANCEL")], sent_through: 2) == """
     CONFIRM A7 THROUGH AMD 2 PARTIAL
     MISSING AMD 2
     QX417/08JAN27 LHR-JFK CANCEL HELD (MISSING AMENDMENT)
@@ -121,7 +115,7 @@ test "a cancellation is held on a leg that wasn't ordered, which is listed with 
     ("NEW CANCEL", "COMPLETE", "CANCELLED"),
   )
 
-  expect confirmed([amendment(1, "{leg_b} {marks}")]) == """
+  expect confirmed(order, [amendment(1, "{leg_c} {marks}")]) == """
     CONFIRM A7 THROUGH AMD 1 {status}
     QX417/08JAN27 LHR-JFK
     DIN J TOTAL 42 ORDINARY 41 KSML 1
@@ -149,10 +143,10 @@ test "a leg's mark is refused where it makes no sense" {
     ("{leg_a} CANCEL NEW FULL\nDIN Y 5", Problem.full_and_cancel, 2, "FULL"),
     ("{leg_a} FULL\nDIN Y 5\n{leg_a} CANCEL", Problem.full_and_cancel, 4, "CANCEL"),
     ("{leg_a} CANCEL\n{leg_a} FULL\nDIN Y 5", Problem.full_and_cancel, 3, "FULL"),
-    ("{leg_a}\n{leg_b} CANCEL", Problem.no_meals, 2, "QX417/08JAN27"),
+    ("{leg_a}\n{leg_c} CANCEL", Problem.no_meals, 2, "QX417/08JAN27"),
   )
 
-  expect confirmed([amendment(1, body)]) fails Refusal(refusal)
+  expect confirmed(order, [amendment(1, body)]) fails Refusal(refusal)
     and refusal == Refusal { problem, line, word, amendment_index: 0 }
 }
 
@@ -163,7 +157,7 @@ test "an order can't mark a leg" {
 }
 
 test "a whole order supersedes the amendments that were lost before it" {
-  expect confirmed([
+  expect confirmed(order, [
     whole_order(2, "{leg_a}\nDIN Y 190 CHML 2"),
     amendment(3, "{leg_a}\nDIN Y 5\nBRK J +10"),
   ]) == """
@@ -180,7 +174,8 @@ test "a whole order supersedes the amendments that were lost before it" {
 }
 
 test "a whole order doesn't supersede a later loss, however high its number" {
-  text = confirmed([whole_order(4_294_967_294, "{leg_a}\nDIN Y 1")], sent_through: 4_294_967_295)
+  text =
+    confirmed(order, [whole_order(4_294_967_294, "{leg_a}\nDIN Y 1")], sent_through: 4_294_967_295)
   expect text.lines()[..3] == [
     "CONFIRM A7 THROUGH AMD 4294967295 PARTIAL",
     "MISSING AMD 1-4294967293 SUPERSEDED",
@@ -194,7 +189,7 @@ test "a whole order cancels the legs that it leaves out, and orders none without
     ("", "PARTIAL", "HELD (LEG NOT ORDERED) TOTAL 200 VGML 9"),
   )
 
-  expect confirmed([whole_order(1, "{leg_b}{mark}\nDIN Y 200 VGML 9")]) == """
+  expect confirmed(order, [whole_order(1, "{leg_c}{mark}\nDIN Y 200 VGML 9")]) == """
     CONFIRM A7 THROUGH AMD 1 {status}
     QX417/08JAN27 LHR-JFK CANCELLED
     DIN J TOTAL 0 ORDINARY 0
@@ -213,14 +208,14 @@ test "a whole order has to repeat a NEW that was lost" {
     ("", "PARTIAL", "HELD (LEG NOT ORDERED) TOTAL 200"),
   )
 
-  lines = confirmed([whole_order(2, "{leg_b}{mark}\nDIN Y 200")]).lines()
+  lines = confirmed(order, [whole_order(2, "{leg_c}{mark}\nDIN Y 200")]).lines()
   expect lines[..2] == ["CONFIRM A7 THROUGH AMD 2 {status}", "MISSING AMD 1 SUPERSEDED"]
-  expect lines.last_items(3) == [leg_b, "DIN Y {trays}", "END"]
+  expect lines.last_items(3) == [leg_c, "DIN Y {trays}", "END"]
 }
 
 fn after_a_slip_and_a_dispute() -> List<Text> {
   [
-    amendment(1, "{leg_b}\nDIN Y =190"),
+    amendment(1, "{leg_c}\nDIN Y =190"),
     amendment(2, "{leg_a}\nDIN Y +1"),
     amendment(2, "{leg_a}\nDIN Y +2"),
     whole_order(3, "{leg_a}\nDIN Y =180"),
@@ -228,7 +223,7 @@ fn after_a_slip_and_a_dispute() -> List<Text> {
 }
 
 test "a whole order withdraws a stray leg, and supersedes a dispute" {
-  expect confirmed(after_a_slip_and_a_dispute()) == """
+  expect confirmed(order, after_a_slip_and_a_dispute()) == """
     CONFIRM A7 THROUGH AMD 3 COMPLETE
     DISPUTED AMD 2 SUPERSEDED
     QX417/08JAN27 LHR-JFK
@@ -243,31 +238,34 @@ test "a whole order withdraws a stray leg, and supersedes a dispute" {
 }
 
 test "a disputed whole order restates and supersedes nothing" {
-  expect confirmed(after_a_slip_and_a_dispute() + [amendment(3, "{leg_a}\nDIN Y =180")]) == """
-    CONFIRM A7 THROUGH AMD 3 PARTIAL
-    DISPUTED AMD 2
-    DISPUTED AMD 3
-    QX417/08JAN27 LHR-JFK
-    DIN J HELD (MISSING AMENDMENT) TOTAL ? KSML ? OTHERS ?
-    DIN Y HELD (MISSING AMENDMENT) TOTAL ? VGML ? OTHERS ?
-    BRK CREW HELD (MISSING AMENDMENT) TOTAL ? OTHERS ?
-    QX417/09JAN27 LHR-JFK CANCEL HELD (MISSING AMENDMENT)
-    DIN Y HELD (MISSING AMENDMENT) TOTAL ? OTHERS ?
-    END
+  amendments = after_a_slip_and_a_dispute() + [amendment(3, "{leg_a}\nDIN Y =180")]
+  expect confirmed(order, amendments) == """
+      CONFIRM A7 THROUGH AMD 3 PARTIAL
+      DISPUTED AMD 2
+      DISPUTED AMD 3
+      QX417/08JAN27 LHR-JFK
+      DIN J HELD (MISSING AMENDMENT) TOTAL ? KSML ? OTHERS ?
+      DIN Y HELD (MISSING AMENDMENT) TOTAL ? VGML ? OTHERS ?
+      BRK CREW HELD (MISSING AMENDMENT) TOTAL ? OTHERS ?
+      QX417/09JAN27 LHR-JFK CANCEL HELD (MISSING AMENDMENT)
+      DIN Y HELD (MISSING AMENDMENT) TOTAL ? OTHERS ?
+      END
 
-    """
+      """
 }
 
 test "copies of a whole order are disputed if only one has a needless mark" {
   meals = "{leg_a}\nDIN Y 180"
-  marked = each("{leg_a} FULL\nDIN Y 180", "{meals}\n{leg_b} CANCEL")
-  expect confirmed([whole_order(1, meals), whole_order(1, marked)]).lines().has("DISPUTED AMD 1")
+  marked = each("{leg_a} FULL\nDIN Y 180", "{meals}\n{leg_c} CANCEL")
+  text = confirmed(order, [whole_order(1, meals), whole_order(1, marked)])
+  expect text.lines().has("DISPUTED AMD 1")
 }
 
 test "a whole order withdraws a stray CANCEL only by leaving it out" {
-  (repeated, ending) = each(("", "CANCELLED"), ("{leg_b} CANCEL", "CANCEL HELD (LEG NOT ORDERED)"))
-  text = confirmed([amendment(1, "{leg_b} CANCEL"), whole_order(2, "{leg_a} CANCEL\n{repeated}")])
-  expect text.lines().has("{leg_a} CANCELLED") and text.lines().has("{leg_b} {ending}")
+  (repeated, ending) = each(("", "CANCELLED"), ("{leg_c} CANCEL", "CANCEL HELD (LEG NOT ORDERED)"))
+  text =
+    confirmed(order, [amendment(1, "{leg_c} CANCEL"), whole_order(2, "{leg_a} CANCEL\n{repeated}")])
+  expect text.lines().has("{leg_a} CANCELLED") and text.lines().has("{leg_c} {ending}")
 }
 
 test "a whole order needs a leg with meals or CANCEL, and can't have changes" {
@@ -279,7 +277,7 @@ test "a whole order needs a leg with meals or CANCEL, and can't have changes" {
     ("AMD A7 1 {each("CANCEL", "FULL FULL")}\n{leg_a} CANCEL\nEND", Problem.no_heading, 1),
   )
 
-  expect confirmed([message]) fails Refusal(refusal)
+  expect confirmed(order, [message]) fails Refusal(refusal)
     and (refusal.problem, refusal.line) == (problem, line)
 }
 

@@ -6,8 +6,8 @@ import ../src/profile { AmendmentStyle, Profile }
 import ../src/refusals { Problem, Refusal }
 import ../src/samples { airline }
 import ../src/slots { Cabin }
+import ./helpers { Letter }
 
-type Letter = u8 where 'A' <= it <= 'Z'
 type Digit = Int where 0 <= it <= 9
 
 // It's too short to be CREW or ONLY, and ends in a digit if it has one, as U2 does.

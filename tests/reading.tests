@@ -9,8 +9,8 @@ import ../src/refusals { Refusal }
 import ../src/samples { airline }
 import ../src/slots { Cabin, Instructions, Leg, Slot }
 import ../src/tally { Instruction }
+import ./helpers { Letter }
 
-type Letter = u8 where 'A' <= it <= 'Z'
 type DayOfCentury = Int where 0 <= it < 36_525
 type Trip { day: DayOfCentury, number: u16, suffix: Letter?, route: [Letter; 6] }
 

@@ -1,21 +1,20 @@
 // The cooks' sheet, which adds up each day's trays.
-import ../mealorders { confirm, make_sheet, write_sheet }
+import ../mealorders { confirm, make_sheet }
 import ../src/refusals { Refusal }
 import ../src/samples { airline }
-import ../src/trays { SpecialRule }
+import ./helpers {
+  amendment, leg_a, leg_b, leg_c, one_day_meals, one_day_order, sheet_for, whole_order,
+}
 
-const leg_a = "QX417/08JAN27 LHR-JFK"
-const leg_b = "QX417/09JAN27 LHR-JFK"
-const leg_c = "QX90/08JAN27 LHR-SIN"
 const order = """
   ORDER A7
   {leg_a}
   DIN J 42 KSML 1
   DIN Y 200 VGML 9
   BRK CREW 12
-  {leg_b}
-  DIN Y 180
   {leg_c}
+  DIN Y 180
+  {leg_b}
   BRK CREW 10
   DIN CREW 10
   DIN Y 150 VGML 3 CHML 4
@@ -35,7 +34,7 @@ const as_ordered = """
 
   """
 
-// The same, with something else for the one line that A and C both have passengers in.
+// The same, with something else for the one line that A and B both have passengers in.
 fn with_economy(counts: Str) -> Text {
   as_ordered.replace("TOTAL 350 ORDINARY 334 CHML 4 VGML 12", counts)
 }
@@ -53,30 +52,24 @@ const all_held = """
 
   """
 
-fn amendment(number: Int, body: Str) -> Text { "AMD A7 {number}\n{body}\nEND" }
-
-fn sheet(amendments: [Text], rule: SpecialRule = :included, sent_through: u32 = 0) -> Text {
-  write_sheet(make_sheet(airline(rule, :changes), order, amendments, sent_through))
-}
-
 test "a sheet adds up each date's services and cabins over all of its legs" {
-  expect sheet([]) == "SHEET A7 COMPLETE\n{as_ordered}"
+  expect sheet_for(order, []) == "SHEET A7 COMPLETE\n{as_ordered}"
 }
 
 test "a sheet's totals have the special meals on top if the airline adds them" {
-  expect sheet([], :added)
+  expect sheet_for(order, [], airline(:added, :changes))
     == "SHEET A7 COMPLETE\n" + with_economy("TOTAL 366 ORDINARY 350 CHML 4 VGML 12")
       .replace("TOTAL 42 ORDINARY 41", "TOTAL 43 ORDINARY 42")
 }
 
 test "a sheet counts a repeat once, and leaves out a special meal with no trays" {
-  repeated = amendment(1, "{leg_c}\nDIN Y -10 VGML +1 CHML =0")
-  expect sheet([repeated, repeated])
+  repeated = amendment(1, "{leg_b}\nDIN Y -10 VGML +1 CHML =0")
+  expect sheet_for(order, [repeated, repeated])
     == "SHEET A7 THROUGH AMD 1 COMPLETE\n{with_economy("TOTAL 340 ORDINARY 327 VGML 13")}"
 }
 
 test "a sheet leaves out a line with no trays, and a date with no lines" {
-  expect sheet([amendment(1, "{leg_a} CANCEL\n{leg_b} CANCEL")]) == """
+  expect sheet_for(order, [amendment(1, "{leg_a} CANCEL\n{leg_c} CANCEL")]) == """
     SHEET A7 THROUGH AMD 1 COMPLETE
     08JAN27
     DIN Y TOTAL 150 ORDINARY 143 CHML 4 VGML 3
@@ -86,51 +79,44 @@ test "a sheet leaves out a line with no trays, and a date with no lines" {
 
     """
 
-  expect sheet([amendment(1, "{leg_a} CANCEL\n{leg_b} CANCEL\n{leg_c} CANCEL")])
+  expect sheet_for(order, [amendment(1, "{leg_a} CANCEL\n{leg_c} CANCEL\n{leg_b} CANCEL")])
     == "SHEET A7 THROUGH AMD 1 COMPLETE\nEND\n"
 }
 
 test "a sheet begins with the earliest date" {
-  expect sheet([amendment(1, "QX5/31DEC26 LHR-CDG NEW\nBRK J 8")])
+  expect sheet_for(order, [amendment(1, "QX5/31DEC26 LHR-CDG NEW\nBRK J 8")])
     == "SHEET A7 THROUGH AMD 1 COMPLETE\n31DEC26\nBRK J TOTAL 8 ORDINARY 8\n{as_ordered}"
 }
 
 test "a held cabin leaves its line with no figures, and the other lines as they were" {
   (body, reason) = each(
-    ("{leg_c}\nDIN Y -151", "BELOW ZERO"),
+    ("{leg_b}\nDIN Y -151", "BELOW ZERO"),
     ("{leg_a}\nDIN Y =8", "TOO MANY SPECIALS"),
     ("{leg_a} NEW\nDIN Y 200", "MAY BE A REPEAT"),
     // The first reason that applies is given, whichever leg has it.
-    ("{leg_a}\nDIN Y =8\n{leg_c}\nDIN Y -151", "BELOW ZERO"),
-    ("{leg_a}\nDIN Y -201\n{leg_c}\nDIN Y =6", "BELOW ZERO"),
-    ("{leg_a} NEW\nDIN Y 200\n{leg_c}\nDIN Y -151", "BELOW ZERO"),
-    ("{leg_a}\nDIN Y =8\n{leg_c} NEW\nDIN Y 150", "MAY BE A REPEAT"),
+    ("{leg_a}\nDIN Y =8\n{leg_b}\nDIN Y -151", "BELOW ZERO"),
+    ("{leg_a}\nDIN Y -201\n{leg_b}\nDIN Y =6", "BELOW ZERO"),
+    ("{leg_a} NEW\nDIN Y 200\n{leg_b}\nDIN Y -151", "BELOW ZERO"),
+    ("{leg_a}\nDIN Y =8\n{leg_b} NEW\nDIN Y 150", "MAY BE A REPEAT"),
   )
 
-  expect sheet([amendment(1, body)])
+  expect sheet_for(order, [amendment(1, body)])
     == "SHEET A7 THROUGH AMD 1 PARTIAL\n{with_economy("HELD ({reason})")}"
 }
 
 test "a date that only has a held cabin is still on the sheet" {
-  expect sheet([amendment(1, "QX5/31DEC26 LHR-CDG\nBRK J 8")])
+  expect sheet_for(order, [amendment(1, "QX5/31DEC26 LHR-CDG\nBRK J 8")])
     == "SHEET A7 THROUGH AMD 1 PARTIAL\n31DEC26\nBRK J HELD (LEG NOT ORDERED)\n{all_held}"
 }
 
 test "a leg that wasn't ordered holds every line, even if it has no trays or no cabins" {
   body = "QX471/08JAN27 LHR-JFK{each("\nDIN Y =190", "\nDIN Y =0", " CANCEL")}"
-  expect sheet([amendment(1, body)]) == "SHEET A7 THROUGH AMD 1 PARTIAL\n{all_held}"
-}
-
-const one_day = "{leg_a}\nDIN Y 200 VGML 9\n{leg_c}\nDIN Y 150\nEND"
-
-fn one_day_sheet(amendments: [Text], sent_through: u32 = 0) -> Text {
-  profile = airline(:included, :changes)
-  write_sheet(make_sheet(profile, "ORDER A7\n{one_day}", amendments, sent_through))
+  expect sheet_for(order, [amendment(1, body)]) == "SHEET A7 THROUGH AMD 1 PARTIAL\n{all_held}"
 }
 
 test "a mistyped date holds the real date too, until a whole order corrects it" {
-  mistyped = "AMD A7 1 FULL\n{one_day.replace("QX417/08JAN27", "QX417/18JAN27")}"
-  expect one_day_sheet([mistyped]) == """
+  mistyped = whole_order(1, one_day_meals.replace("QX417/08JAN27", "QX417/18JAN27"))
+  expect sheet_for(one_day_order, [mistyped]) == """
     SHEET A7 THROUGH AMD 1 PARTIAL
     08JAN27
     DIN Y HELD (LEG NOT ORDERED)
@@ -140,24 +126,25 @@ test "a mistyped date holds the real date too, until a whole order corrects it" 
 
     """
 
-  expect one_day_sheet([mistyped, "AMD A7 2 FULL\n{one_day}"])
+  expect sheet_for(one_day_order, [mistyped, whole_order(2, one_day_meals)])
     == "SHEET A7 THROUGH AMD 2 COMPLETE\n08JAN27\nDIN Y TOTAL 350 ORDINARY 341 VGML 9\nEND\n"
 }
 
 test "cancelling a leg that wasn't ordered holds the sheet, and a loss comes first" {
   (through, reason) = each<(u32, Text)>((1, "LEG NOT ORDERED"), (2, "MISSING AMENDMENT"))
-  expect one_day_sheet([amendment(1, "QX471/08JAN27 LHR-JFK CANCEL")], through)
+  mistyped = amendment(1, "QX471/08JAN27 LHR-JFK CANCEL")
+  expect sheet_for(one_day_order, [mistyped], sent_through: through)
     == "SHEET A7 THROUGH AMD {through} PARTIAL\n08JAN27\nDIN Y HELD ({reason})\nEND\n"
 }
 
 test "a leg that wasn't ordered comes before a line's own reason, and adds no line of zeros" {
-  body = "{leg_a} CANCEL\n{leg_b}\nDIN Y -181\n{leg_c} CANCEL\nQX5/31DEC26 LHR-CDG CANCEL"
-  expect sheet([amendment(1, body)])
+  body = "{leg_a} CANCEL\n{leg_c}\nDIN Y -181\n{leg_b} CANCEL\nQX5/31DEC26 LHR-CDG CANCEL"
+  expect sheet_for(order, [amendment(1, body)])
     == "SHEET A7 THROUGH AMD 1 PARTIAL\n09JAN27\nDIN Y HELD (LEG NOT ORDERED)\nEND\n"
 }
 
 test "a sheet has no figures if the last amendment was lost" {
-  expect sheet([], sent_through: 1) == """
+  expect sheet_for(order, [], sent_through: 1) == """
     SHEET A7 THROUGH AMD 1 PARTIAL
     08JAN27
     DIN J HELD (MISSING AMENDMENT)
@@ -172,18 +159,21 @@ test "a sheet has no figures if the last amendment was lost" {
 }
 
 test "a loss holds a day whose cabins are all confirmed, since it may have added a leg" {
-  restated = amendment(2, "{leg_a} CANCEL\n{leg_b} FULL\nDIN Y 170\n{leg_c} CANCEL")
+  restated = amendment(2, "{leg_a} CANCEL\n{leg_c} FULL\nDIN Y 170\n{leg_b} CANCEL")
   late = amendment(1, "QX90/09JAN27 LHR-SIN NEW\nDIN Y 30")
   held = "SHEET A7 THROUGH AMD 2 PARTIAL\n09JAN27\nDIN Y HELD (MISSING AMENDMENT)\nEND\n"
-  expect sheet([restated]) == held
-  expect sheet([restated, amendment(1, "{leg_b}\nDIN Y +3"), amendment(1, "{leg_b}\nDIN Y +4")])
-    == held
-  expect sheet([restated, late])
+  expect sheet_for(order, [restated]) == held
+  expect sheet_for(order, [
+    restated,
+    amendment(1, "{leg_c}\nDIN Y +3"),
+    amendment(1, "{leg_c}\nDIN Y +4"),
+  ]) == held
+  expect sheet_for(order, [restated, late])
     == "SHEET A7 THROUGH AMD 2 COMPLETE\n09JAN27\nDIN Y TOTAL 200 ORDINARY 200\nEND\n"
 }
 
 test "a loss that's superseded holds nothing on the sheet" {
-  expect sheet(["AMD A7 2 FULL\n{leg_b}\nDIN Y 170\nEND"])
+  expect sheet_for(order, [whole_order(2, "{leg_c}\nDIN Y 170")])
     == "SHEET A7 THROUGH AMD 2 COMPLETE\n09JAN27\nDIN Y TOTAL 170 ORDINARY 170\nEND\n"
 }
 
