@@ -8,6 +8,7 @@ import ../src/samples { airline }
 import ../src/trays { SpecialRule }
 import ./helpers {
   amendment, confirmed, leg_a, leg_b, leg_c, numbered, one_day_order, sample_profile, sheet_for,
+  whole_order,
 }
 
 // C isn't in the order, so this is held.
@@ -78,6 +79,28 @@ test "a held leg is confirmed by a NEW that can't be a repeat" {
 
   expect confirmed(one_day_order, numbered([stray, body]), airline(:included, style))
     == with_leg_c("AMD 2 COMPLETE", counts)
+}
+
+test "a bare number on a NEW leg isn't a repeat once the leg is cancelled or restated" {
+  meals = "{leg_a} NEW\nDIN Y 180 VGML 4"
+  amendments = each<List<Text>>(numbered(["{leg_a} CANCEL", meals]), [
+    whole_order(1, "{meals}\n{leg_b}\nDIN Y 150"),
+  ])
+
+  expect confirmed(one_day_order, amendments) == """
+    CONFIRM A7 THROUGH AMD {amendments.size} COMPLETE
+    {leg_a}
+    DIN Y TOTAL 180 ORDINARY 176 VGML 4
+    {leg_b}
+    DIN Y TOTAL 150 ORDINARY 150
+    END
+
+    """
+}
+
+test "a bare number on a NEW leg doesn't lift the block of a missing amendment" {
+  lines = confirmed(one_day_order, [amendment(2, "{leg_a} NEW\nDIN Y 180 VGML 4")]).lines()
+  expect lines[2..4] == [leg_a, "DIN Y HELD (MISSING AMENDMENT) TOTAL ? VGML ? OTHERS ?"]
 }
 
 test "copies that say 180 and +180 are disputed on a NEW leg, and only there" {

@@ -3,7 +3,9 @@ import ../mealorders { confirm, read_heading }
 import ../src/reader { Heading }
 import ../src/refusals { Problem, Refusal }
 import ../src/samples { airline }
-import ./helpers { amendment, confirmed, leg_a, leg_c, whole_order }
+import ./helpers {
+  amendment, confirmed, leg_a, leg_b, leg_c, numbered, one_day_meals, one_day_order, whole_order,
+}
 
 const order = "ORDER A7\n{leg_a}\nDIN J 42 KSML 1\nDIN Y 200 VGML 9\nBRK CREW 12\nEND"
 
@@ -53,6 +55,16 @@ test "FULL doesn't order a leg, and says nothing of another" {
   expect text.lines().has(line) and text.lines().has("DIN Y TOTAL 205 ORDINARY 196 VGML 9")
 }
 
+test "a FULL leg that has no figure is held, unless its special meals are added" {
+  (profile, status, counts) = each(
+    (airline(:included, :changes), "PARTIAL", "HELD (TOO MANY SPECIALS) TOTAL 0 VGML 10"),
+    (airline(:added, :changes), "COMPLETE", "TOTAL 10 ORDINARY 0 VGML 10"),
+  )
+
+  text = confirmed(one_day_order, [amendment(1, "{leg_a} FULL\nDIN Y VGML 10")], profile)
+  expect text.lines()[..3] == ["CONFIRM A7 THROUGH AMD 1 {status}", leg_a, "DIN Y {counts}"]
+}
+
 test "copies that differ in a FULL are disputed, and restate nothing" {
   expect confirmed(order, [
     amendment(1, "{leg_a} FULL\nDIN Y =190"),
@@ -93,6 +105,12 @@ test "a cancelled leg can be given meals again, counting from 0" {
       END
 
       """
+}
+
+test "even +0 brings a cancelled leg back" {
+  text = confirmed(one_day_order, numbered(["{leg_a} CANCEL", "{leg_a}\nDIN Y +0"]))
+  expect text.lines()[..3]
+    == ["CONFIRM A7 THROUGH AMD 2 COMPLETE", leg_a, "DIN Y TOTAL 0 ORDINARY 0"]
 }
 
 test "a cancellation is held while a later amendment is missing" {
@@ -252,6 +270,27 @@ test "a disputed whole order restates and supersedes nothing" {
       END
 
       """
+}
+
+test "a leg that one copy of a whole order leaves out is held, whichever copy comes first" {
+  var left: List<Text> = [
+    whole_order(1, "{leg_a}\nDIN Y 200 VGML 9"),
+    whole_order(1, one_day_meals),
+    amendment(2, "{leg_a} FULL\nDIN Y 190"),
+  ]
+
+  first = left.remove(each(0..3))
+  second = left.remove(each(0..2))
+  expect confirmed(one_day_order, [first, second] + left) == """
+    CONFIRM A7 THROUGH AMD 2 PARTIAL
+    DISPUTED AMD 1
+    {leg_a}
+    DIN Y TOTAL 190 ORDINARY 190
+    {leg_b} CANCEL HELD (MISSING AMENDMENT)
+    DIN Y HELD (MISSING AMENDMENT) TOTAL ? OTHERS ?
+    END
+
+    """
 }
 
 test "copies of a whole order are disputed if only one has a needless mark" {

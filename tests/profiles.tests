@@ -6,7 +6,7 @@ import ../src/profile { AmendmentStyle, Profile }
 import ../src/refusals { Problem, Refusal }
 import ../src/samples { airline }
 import ../src/slots { Cabin }
-import ./helpers { Letter }
+import ./helpers { Letter, confirmed, leg_a }
 
 type Digit = Int where 0 <= it <= 9
 
@@ -68,6 +68,12 @@ test "part of a service, a cabin or a special meal isn't taken for it" (codes: [
     expect confirm(profile_of(codes), order, []) fails Refusal(refusal)
       and refusal.problem == problem
   }
+}
+
+test "a service that has a / in it isn't taken for a leg" {
+  profile = Profile { ..airline(), services: ["B/F"] }
+  expect confirmed("ORDER A7\n{leg_a}\nB/F Y 5\nEND", [], profile)
+    == "CONFIRM A7 COMPLETE\n{leg_a}\nB/F Y TOTAL 5 ORDINARY 5\nEND\n"
 }
 
 fn in_any_case(text: Str) -> Text {

@@ -3,7 +3,7 @@ import ../mealorders { confirm, make_sheet }
 import ../src/refusals { Refusal }
 import ../src/samples { airline }
 import ./helpers {
-  amendment, leg_a, leg_b, leg_c, one_day_meals, one_day_order, sheet_for, whole_order,
+  amendment, confirmed, leg_a, leg_b, leg_c, one_day_meals, one_day_order, sheet_for, whole_order,
 }
 
 const order = """
@@ -128,6 +128,14 @@ test "a mistyped date holds the real date too, until a whole order corrects it" 
 
   expect sheet_for(one_day_order, [mistyped, whole_order(2, one_day_meals)])
     == "SHEET A7 THROUGH AMD 2 COMPLETE\n08JAN27\nDIN Y TOTAL 350 ORDINARY 341 VGML 9\nEND\n"
+}
+
+test "a whole order that mistypes its only leg's date leaves the real day off the sheet" {
+  mistyped = whole_order(1, "QX417/18JAN27 LHR-JFK\nDIN Y 200 VGML 9")
+  lines = confirmed(one_day_order, [mistyped]).lines()
+  expect lines.has("{leg_a} CANCELLED") and lines.has("{leg_b} CANCELLED")
+  expect sheet_for(one_day_order, [mistyped])
+    == "SHEET A7 THROUGH AMD 1 PARTIAL\n18JAN27\nDIN Y HELD (LEG NOT ORDERED)\nEND\n"
 }
 
 test "cancelling a leg that wasn't ordered holds the sheet, and a loss comes first" {

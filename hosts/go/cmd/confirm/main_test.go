@@ -109,6 +109,21 @@ func TestEachConventionInAProfile(t *testing.T) {
 	}
 }
 
+func TestAFileThatCannotBeReadIsNamed(t *testing.T) {
+	for _, test := range []struct{ args, file string }{
+		{"sample/profile.json sample/order.txt sample/absent.txt", "sample/absent.txt"},
+		{"sample/amd1.txt sample/order.txt", "sample/amd1.txt"}, // The profile isn't JSON.
+	} {
+		for _, flag := range []string{"", "-sheet "} {
+			var stdout, stderr strings.Builder
+			code := run(strings.Fields(flag+test.args), &stdout, &stderr)
+			if code != 2 || stdout.Len() != 0 || !strings.Contains(stderr.String(), test.file) {
+				t.Errorf("%q exited with %d:\n%s%s", flag+test.args, code, &stdout, &stderr)
+			}
+		}
+	}
+}
+
 // Cut down to 32 bits, this number would be 0, and the order would seem complete.
 func TestTooLargeANumberIsRefused(t *testing.T) {
 	var stdout, stderr strings.Builder
