@@ -21,12 +21,20 @@ type LegMarks { new_legs: Set<Leg> = Set(), marks: Map<Leg, Mark> = Map() }
 
 type LegLine { leg: Leg, is_new: Bool, mark: Mark? }
 
-// What a count is a part of. Only a partial amendment can have changes, and `new_leg` is a leg that
-// one marks NEW.
-type Scope = order | partial | new_leg | full
+// What the heading says that a message is. A whole order is an amendment whose heading has FULL.
+type MessageKind = order | amendment | whole_order
 
-fn Scope.style(self, profile: Profile) -> AmendmentStyle {
-  if self is :partial | :new_leg { profile.amendment_style } else { :replacements }
+// A leg with the marks that any of its lines give it, and the kind of message that it's in.
+type LegContext { leg: Leg, is_new: Bool, mark: Mark?, kind: MessageKind }
+
+// Where counts are given afresh, there's nothing to change.
+fn LegContext.problem_with_a_change(self) -> Problem? {
+  if @kind is :order { return :change_in_order }
+  if @kind is :whole_order or @mark is some(:full) { :change_in_full } else { none }
+}
+
+fn LegContext.style(self, profile: Profile) -> AmendmentStyle {
+  if @problem_with_a_change() is none { profile.amendment_style } else { :replacements }
 }
 
 // A line that isn't blank.
@@ -42,7 +50,7 @@ spec fn names_a_leg(instructions: Instructions) -> Bool { instructions.size > 0 
 pub fn read_heading(message: Str) -> Heading {
   upper = message.upper_ascii()
   lines = lines_of(upper)
-  heading = heading_of(lines[0])
+  (heading, _) = heading_of(lines[0])
 
   // AMD A7 12 could have been cut to AMD A7 1. Where a whole message is read, its END shows that it
   // wasn't, but here only the line's own end can.
@@ -55,11 +63,11 @@ pub fn read_order(profile: Profile, message: Str) -> Order {
 
   upper = message.upper_ascii()
   lines = lines_of(upper)
-  heading = heading_of(lines[0])
-  if heading.amendment is not none { fail lines[0].refusal(:not_an_order, lines[0].first) }
+  (heading, kind) = heading_of(lines[0])
+  if kind is not :order { fail lines[0].refusal(:not_an_order, lines[0].first) }
 
   // NEW adds nothing here, since each leg that the order lists is ordered.
-  body = read_body(profile, lines, :order)
+  body = read_body(profile, lines, kind)
   Order { reference: heading.reference, instructions: body.instructions }
 }
 
@@ -68,13 +76,11 @@ pub fn read_amendment(profile: Profile, reference: Str, message: Str) -> Amendme
 
   upper = message.upper_ascii()
   lines = lines_of(upper)
-  heading = heading_of(lines[0])
+  (heading, kind) = heading_of(lines[0])
   number = heading.amendment else fail lines[0].refusal(:not_an_amendment, lines[0].first)
   if heading.reference != reference { fail lines[0].refusal(:other_order, heading.reference) }
-  is_whole_order = lines[0].rest.get(2) == "FULL"
-  Body { instructions, new_legs, marks } =
-    read_body(profile, lines, if is_whole_order { :full } else { :partial })
-  Amendment { number, instructions, new_legs, marks, is_whole_order }
+  Body { instructions, new_legs, marks } = read_body(profile, lines, kind)
+  Amendment { number, instructions, new_legs, marks, is_whole_order: kind is :whole_order }
 }
 
 fn lines_of(message: Str) -> List<Line> {
@@ -92,27 +98,27 @@ fn lines_of(message: Str) -> List<Line> {
   lines
 }
 
-fn heading_of(line: Line) -> Heading {
-  heading = match (line.first, line.rest[..]) {
-    ("ORDER", [reference]) => Heading { reference, amendment: none }
+fn heading_of(line: Line) -> (Heading, MessageKind) {
+  (kind, amendment): (MessageKind, AmendmentNumber?) = match (line.first, line.rest[..]) {
+    ("ORDER", [_]) => (:order, none)
     ("ORDER", [_, "FULL"]) => fail line.refusal(:mark_in_order, "FULL")
-    ("AMD", [reference, digits] | [reference, digits, "FULL"]) => {
-      number = read_amendment_number(digits) else fail line.refusal(:no_heading, digits)
-      Heading { reference, amendment: number }
-    }
+    ("AMD", [_, digits]) => (:amendment, read_amendment_number(line, digits))
+    ("AMD", [_, digits, "FULL"]) => (:whole_order, read_amendment_number(line, digits))
     else => fail line.refusal(:no_heading, line.first)
   }
 
-  if not words.is_reference(heading.reference) { fail line.refusal(:no_heading, heading.reference) }
-  heading
+  reference = line.rest[0]
+  if not words.is_reference(reference) { fail line.refusal(:no_heading, reference) }
+  (Heading { reference, amendment }, kind)
 }
 
-fn read_amendment_number(digits: Str) -> AmendmentNumber? {
-  AmendmentNumber.of(try words.read_number(digits))
+fn read_amendment_number(line: Line, digits: Str) -> AmendmentNumber {
+  number = words.read_number(digits) else fail line.refusal(:no_heading, digits)
+  AmendmentNumber.of(number) else fail line.refusal(:no_heading, digits)
 }
 
 // Reads the lines from after the heading to END.
-fn read_body(profile: Profile, lines: [Line], scope: Scope) -> Body {
+fn read_body(profile: Profile, lines: [Line], kind: MessageKind) -> Body {
   require lines.size > 0
 
   end = lines.find_where(line => line.first == "END" and line.rest.is_empty())
@@ -122,7 +128,7 @@ fn read_body(profile: Profile, lines: [Line], scope: Scope) -> Body {
   // An empty message may be meant to cancel everything, or may have lost its body.
   if end == 1 { fail lines[end].refusal(:empty_message) }
 
-  LegMarks { new_legs, marks } = if scope is :order {
+  LegMarks { new_legs, marks } = if kind is :order {
     LegMarks {}
   } else {
     find_marks(profile, lines[1..end])
@@ -144,15 +150,10 @@ fn read_body(profile: Profile, lines: [Line], scope: Scope) -> Body {
       mark = marks.get(current)
       if mark is some(:cancel) { fail line.refusal(:cancelled_meals, line.first) }
       slot = Slot { leg: current, service, cabin: read_cabin(profile, line) }
-      leg_scope: Scope = match scope {
-        _ if mark is some(:full) => :full
-        :partial if new_legs.has(current) => :new_leg
-        else => scope
-      }
-
+      context = LegContext { leg: current, is_new: new_legs.has(current), mark, kind }
       position = instructions.position_or_insert(slot, Instruction {})
-      bare = read_counts(profile, line, leg_scope, edit instructions.value_at(position))
-      if bare is some(word) and leg_scope.style(profile) is :changes {
+      bare = read_counts(profile, line, context, edit instructions.value_at(position))
+      if bare is some(word) and context.style(profile) is :changes {
         bare_changes.push((position, line.refusal(:bare_number, word)))
       }
 
@@ -162,7 +163,7 @@ fn read_body(profile: Profile, lines: [Line], scope: Scope) -> Body {
       leg = named.leg
       if no_meals is some(refusal) { fail refusal }
       if named.mark is some(mark) {
-        if scope is :order { fail line.refusal(:mark_in_order, mark.word) }
+        if kind is :order { fail line.refusal(:mark_in_order, mark.word) }
         if marks[named.leg] != mark { fail line.refusal(:full_and_cancel, mark.word) }
       }
 
@@ -232,7 +233,12 @@ fn read_cabin(profile: Profile, line: Line) -> Cabin {
 
 // Reads what follows the cabin, and returns the first bare number. A cabin may go on over several
 // lines, but a count that's given twice could mean either a sum or a correction.
-fn read_counts(profile: Profile, line: Line, scope: Scope, edit instruction: Instruction) -> Str? {
+fn read_counts(
+  profile: Profile,
+  line: Line,
+  context: LegContext,
+  edit instruction: Instruction,
+) -> Str? {
   if line.rest.size < 2 { fail line.refusal(:bad_count) }
 
   var at = 1, bare: Str? = none
@@ -242,14 +248,14 @@ fn read_counts(profile: Profile, line: Line, scope: Scope, edit instruction: Ins
     } else if spelling_in(profile.specials, word) is some(code) {
       if instruction.specials.has(code) { fail line.refusal(:repeated_count, word) }
       at += 1
-      instruction.specials[code] = read_entry(profile, line, scope, line.rest.get(at) else "")
+      instruction.specials[code] = read_entry(profile, line, context, line.rest.get(at) else "")
     } else if word.bytes.first() is some('A'..='Z') {
       fail line.refusal(:unknown_special, word)
     } else {
       // Anywhere else, a number would be a special meal's count whose code was lost.
       if at != 1 { fail line.refusal(:unknown_special, word) }
       if instruction.figure is not none { fail line.refusal(:repeated_count, word) }
-      instruction.figure = read_entry(profile, line, scope, word)
+      instruction.figure = read_entry(profile, line, context, word)
     }
 
     if bare is none and words.is_bare(line.rest[at]) { bare = line.rest[at] }
@@ -259,12 +265,12 @@ fn read_counts(profile: Profile, line: Line, scope: Scope, edit instruction: Ins
   bare
 }
 
-fn read_entry(profile: Profile, line: Line, scope: Scope, word: Str) -> Entry {
-  entry = words.read_entry(word, scope.style(profile)) else fail line.refusal(:bad_count, word)
-  match (scope, entry) {
-    (:new_leg, :add(meals)) if meals > 0 and words.is_bare(word) => :start(meals)
-    (:partial | :new_leg, _) | (_, :replace(_)) => entry
-    (:order, _) => fail line.refusal(:change_in_order, word)
-    (:full, _) => fail line.refusal(:change_in_full, word)
+fn read_entry(profile: Profile, line: Line, context: LegContext, word: Str) -> Entry {
+  entry = words.read_entry(word, context.style(profile)) else fail line.refusal(:bad_count, word)
+  if entry is :replace(_) { return entry }
+  if context.problem_with_a_change() is some(problem) { fail line.refusal(problem, word) }
+  match entry {
+    :add(meals) if context.is_new and meals > 0 and words.is_bare(word) => :start(meals)
+    else => entry
   }
 }
