@@ -2,7 +2,7 @@
 // refused, since a line that was skipped would be meals that nobody makes.
 import ./counts { Entry }
 import ./inbox { Amendment, AmendmentNumber, Mark }
-import ./profile { AmendmentStyle, Profile, spelling_in }
+import ./profile { Profile, spelling_in }
 import ./refusals { Problem, Refusal }
 import ./slots { Cabin, Instructions, Leg, Slot }
 import ./tally { Instruction }
@@ -33,8 +33,8 @@ fn LegContext.problem_with_a_change(self) -> Problem? {
   if @kind is :whole_order or @mark is some(:full) { :change_in_full } else { none }
 }
 
-fn LegContext.style(self, profile: Profile) -> AmendmentStyle {
-  if @problem_with_a_change() is none { profile.amendment_style } else { :replacements }
+fn LegContext.has_bare_changes(self, profile: Profile) -> Bool {
+  profile.amendment_style is :changes and @problem_with_a_change() is none
 }
 
 // A line that isn't blank.
@@ -152,8 +152,8 @@ fn read_body(profile: Profile, lines: [Line], kind: MessageKind) -> Body {
       slot = Slot { leg: current, service, cabin: read_cabin(profile, line) }
       context = LegContext { leg: current, is_new: new_legs.has(current), mark, kind }
       position = instructions.position_or_insert(slot, Instruction {})
-      bare = read_counts(profile, line, context, edit instructions.value_at(position))
-      if bare is some(word) and context.style(profile) is :changes {
+      bare_change = read_counts(profile, line, context, edit instructions.value_at(position))
+      if bare_change is some(word) {
         bare_changes.push((position, line.refusal(:bare_number, word)))
       }
 
@@ -231,7 +231,7 @@ fn read_cabin(profile: Profile, line: Line) -> Cabin {
   :passengers(code)
 }
 
-// Reads what follows the cabin, and returns the first bare number. A cabin may go on over several
+// Reads what follows the cabin, and returns the first bare change. A cabin may go on over several
 // lines, but a count that's given twice could mean either a sum or a correction.
 fn read_counts(
   profile: Profile,
@@ -241,36 +241,50 @@ fn read_counts(
 ) -> Str? {
   if line.rest.size < 2 { fail line.refusal(:bad_count) }
 
-  var at = 1, bare: Str? = none
+  var at = 1, bare_change: Str? = none
   while line.rest.get(at) is some(word) {
     if word == "ONLY" {
       instruction.lists_every_special = true
     } else if spelling_in(profile.specials, word) is some(code) {
       if instruction.specials.has(code) { fail line.refusal(:repeated_count, word) }
       at += 1
-      instruction.specials[code] = read_entry(profile, line, context, line.rest.get(at) else "")
+      count = line.rest.get(at) else ""
+      instruction.specials[code] = read_entry(profile, line, context, count, edit bare_change)
     } else if word.bytes.first() is some('A'..='Z') {
       fail line.refusal(:unknown_special, word)
     } else {
       // Anywhere else, a number would be a special meal's count whose code was lost.
       if at != 1 { fail line.refusal(:unknown_special, word) }
       if instruction.figure is not none { fail line.refusal(:repeated_count, word) }
-      instruction.figure = read_entry(profile, line, context, word)
+      instruction.figure = read_entry(profile, line, context, word, edit bare_change)
     }
 
-    if bare is none and words.is_bare(line.rest[at]) { bare = line.rest[at] }
     at += 1
   }
 
-  bare
+  bare_change
 }
 
-fn read_entry(profile: Profile, line: Line, context: LegContext, word: Str) -> Entry {
-  entry = words.read_entry(word, context.style(profile)) else fail line.refusal(:bad_count, word)
-  if entry is :replace(_) { return entry }
-  if context.problem_with_a_change() is some(problem) { fail line.refusal(problem, word) }
-  match entry {
-    :add(meals) if context.is_new and meals > 0 and words.is_bare(word) => :start(meals)
-    else => entry
+// If the word is its line's first bare change, it's left in `bare_change`.
+fn read_entry(
+  profile: Profile,
+  line: Line,
+  context: LegContext,
+  word: Str,
+  edit bare_change: Str?,
+) -> Entry {
+  from word
+
+  count = words.read_count(word) else fail line.refusal(:bad_count, word)
+  match count {
+    :bare(meals) if context.has_bare_changes(profile) => {
+      if bare_change is none { bare_change = word }
+      if context.is_new and meals > 0 { :start(meals) } else { :add(meals) }
+    }
+    :bare(meals) | :signed(:replace(meals)) => :replace(meals)
+    :signed(change) => {
+      if context.problem_with_a_change() is some(problem) { fail line.refusal(problem, word) }
+      change
+    }
   }
 }

@@ -34,6 +34,21 @@ test "the profile says what a bare number means, but only in an amendment" {
   expect read_order(profile, "ORDER A7\n{body}").instructions == figure_for("Y", :replace(5))
 }
 
+test "a count with a sign means the same to any airline, and a bare one doesn't" {
+  (word, style, entry) = each<(Text, AmendmentStyle, Entry)>(
+    ("40", :replacements, :replace(40)),
+    ("40", :changes, :add(40)),
+    ("=040", :changes, :replace(40)),
+    ("+3", :replacements, :add(3)),
+    ("-3", :replacements, :subtract(3)),
+    ("4294967295", :replacements, :replace(4_294_967_295)),
+  )
+
+  message = "AMD A7 1\nQX417/08JAN27 LHR-JFK\nDIN Y {word}\nEND"
+  expect read_amendment(airline(amendment_style: style), "A7", message).instructions
+    == figure_for("Y", entry)
+}
+
 test "CREW is the crew, even if the profile lists it as a cabin" {
   profile = Profile { ..airline(), cabins: ["CREW", "Y"] }
   order = read_order(profile, "ORDER A7\nQX417/08JAN27 LHR-JFK\nDIN CREW 5\nEND")

@@ -1,7 +1,6 @@
 // Reads the words that messages are made of. They're already in upper case.
 import time
 import ./counts { Entry }
-import ./profile { AmendmentStyle }
 
 const months: List<Text> = [
   "JAN", "FEB", "MAR", "APR", "MAY", "JUN", "JUL", "AUG", "SEP", "OCT", "NOV", "DEC",
@@ -9,26 +8,23 @@ const months: List<Text> = [
 
 pub fn read_number(digits: Str) -> u32? { u32.of(try digits.parse_digits(10)) }
 
+// A count as it's written. One with +, - or = says what it means, but a bare one depends on the
+// airline and on where it stands.
+pub type WrittenCount = bare(u32) | signed(Entry)
+
 // Reads 40, =40, +3 or -3.
-pub fn read_entry(word: Str, style: AmendmentStyle) -> Entry? {
-  if word.strip_prefix("=") is some(digits) { return :replace(try read_number(digits)) }
-  if word.strip_prefix("+") is some(digits) { return :add(try read_number(digits)) }
+pub fn read_count(word: Str) -> WrittenCount? {
+  if word.strip_prefix("=") is some(digits) { return :signed(:replace(try read_number(digits))) }
+  if word.strip_prefix("+") is some(digits) { return :signed(:add(try read_number(digits))) }
   if word.strip_prefix("-") is some(digits) {
     fewer = try read_number(digits)
 
     // Copies of an amendment are compared by their entries, and -0 says the same as +0.
-    return if fewer == 0 { :add(0) } else { :subtract(fewer) }
+    return :signed(if fewer == 0 { :add(0) } else { :subtract(fewer) })
   }
 
-  meals = try read_number(word)
-  match style {
-    :changes => :add(meals)
-    :replacements => :replace(meals)
-  }
+  :bare(try read_number(word))
 }
-
-// Whether a count has no +, - or =.
-pub fn is_bare(count: Str) -> Bool { count.bytes.first() is some('0'..='9') }
 
 // Reads 08JAN27 or 8JAN27, in the years from 2000 to 2099.
 pub fn read_date(word: Str) -> time.Date? {

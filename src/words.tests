@@ -1,10 +1,9 @@
-test read_entry {
-  "40", :replacements         => some(:replace(40))
-  "40", :changes              => some(:add(40))
-  "=040", :changes            => some(:replace(40))
-  "+3", :replacements         => some(:add(3))
-  "-3", :replacements         => some(:subtract(3))
-  "4294967295", :replacements => some(:replace(4_294_967_295))
+test read_count {
+  "40"         => some(:bare(40))
+  "=040"       => some(:signed(:replace(40)))
+  "+3"         => some(:signed(:add(3)))
+  "-3"         => some(:signed(:subtract(3)))
+  "4294967295" => some(:bare(4_294_967_295))
 }
 
 test "a damaged count isn't read" {
@@ -20,7 +19,7 @@ test "a damaged count isn't read" {
     "4294967296",
     "99999999999999999999999",
   )
-  expect read_entry(word, each(AmendmentStyle.all)) is none
+  expect read_count(word) is none
 }
 
 test "each date of a leap year reads back" {
