@@ -37,6 +37,16 @@ fn LegContext.has_bare_changes(self, profile: Profile) -> Bool {
   profile.amendment_style is :changes and @problem_with_a_change() is none
 }
 
+// What a message has said about meals so far.
+type Meals {
+  instructions: Instructions = Map(),
+  // The first on each line that has any, from the top.
+  bare_changes: List<BareChange> = [],
+}
+
+// It has its cabin's position in the instructions, since copying the cabin would be slow.
+type BareChange { position: Int, refusal: Refusal }
+
 // A line that isn't blank.
 type Line { number: Int, first: Str, rest: List<Str> }
 
@@ -117,8 +127,29 @@ fn read_amendment_number(line: Line, digits: Str) -> AmendmentNumber {
   AmendmentNumber.of(number) else fail line.refusal(:no_heading, digits)
 }
 
-// Reads the lines from after the heading to END.
+// Reads the lines from after the heading to END. Only one fault is reported: any that's about END,
+// then the first from the top, and last a bare change that may be meant as a replacement.
 fn read_body(profile: Profile, lines: [Line], kind: MessageKind) -> Body {
+  require lines.size > 0
+
+  body = lines[1..find_end(lines)]
+  leg_marks = if kind is :order { LegMarks {} } else { find_marks(profile, body) }
+  var meals = Meals {}, current: LegContext? = none
+  for at, line in body {
+    if is_leg_line(profile, line) {
+      context = begin_leg(profile, line, kind, leg_marks)
+      if context.mark != Mark.cancel { check_meals_follow(profile, line, body.get(at + 1)) }
+      current = context
+    } else {
+      meals.read_line(profile, line, current)
+    }
+  }
+
+  meals.check_bare_changes()
+  Body { instructions: meals.instructions, new_legs: leg_marks.new_legs, marks: leg_marks.marks }
+}
+
+fn find_end(lines: [Line]) -> Int {
   require lines.size > 0
 
   end = lines.find_where(line => line.first == "END" and line.rest.is_empty())
@@ -127,58 +158,12 @@ fn read_body(profile: Profile, lines: [Line], kind: MessageKind) -> Body {
 
   // An empty message may be meant to cancel everything, or may have lost its body.
   if end == 1 { fail lines[end].refusal(:empty_message) }
+  end
+}
 
-  LegMarks { new_legs, marks } = if kind is :order {
-    LegMarks {}
-  } else {
-    find_marks(profile, lines[1..end])
-  }
-
-  var instructions = Instructions(), leg: Leg? = none
-
-  // A leg with no meals may be meant as cancelled, or as sharing the next leg's meals, so it's
-  // refused unless it's marked CANCEL. This is the refusal for the latest leg, until it has had
-  // some.
-  var no_meals: Refusal? = none
-
-  // A bare change may be meant as a replacement if its cabin has one, even further down. These are
-  // the refusals for each line's first bare change, with its cabin's position in `instructions`.
-  var bare_changes = List<(Int, Refusal)>()
-  for line in lines[1..end] {
-    if spelling_in(profile.services, line.first) is some(service) {
-      current = leg else fail line.refusal(:no_leg, line.first)
-      mark = marks.get(current)
-      if mark is some(:cancel) { fail line.refusal(:cancelled_meals, line.first) }
-      slot = Slot { leg: current, service, cabin: read_cabin(profile, line) }
-      context = LegContext { leg: current, is_new: new_legs.has(current), mark, kind }
-      position = instructions.position_or_insert(slot, Instruction {})
-      bare_change = read_counts(profile, line, context, edit instructions.value_at(position))
-      if bare_change is some(word) {
-        bare_changes.push((position, line.refusal(:bare_number, word)))
-      }
-
-      no_meals = none
-    } else if line.first.has('/') {
-      named = read_leg(profile, line)
-      leg = named.leg
-      if no_meals is some(refusal) { fail refusal }
-      if named.mark is some(mark) {
-        if kind is :order { fail line.refusal(:mark_in_order, mark.word) }
-        if marks[named.leg] != mark { fail line.refusal(:full_and_cancel, mark.word) }
-      }
-
-      if marks.get(named.leg) != Mark.cancel { no_meals = line.refusal(:no_meals, line.first) }
-    } else {
-      fail line.refusal(:unknown_service, line.first)
-    }
-  }
-
-  if no_meals is some(refusal) { fail refusal }
-  for (position, refusal) in bare_changes {
-    if instructions.value_at(position).replaces_a_count() { fail refusal }
-  }
-
-  Body { instructions, new_legs, marks }
+// A service's code may have a / too, as B/F does.
+fn is_leg_line(profile: Profile, line: Line) -> Bool {
+  line.first.has('/') and spelling_in(profile.services, line.first) is none
 }
 
 // A mark covers all of a leg's lines, even those above it, so the marks are found before any meals
@@ -196,6 +181,30 @@ fn find_marks(profile: Profile, lines: [Line]) -> LegMarks {
   }
 
   LegMarks { new_legs, marks }
+}
+
+fn begin_leg(profile: Profile, line: Line, kind: MessageKind, leg_marks: LegMarks) -> LegContext {
+  named = read_leg(profile, line)
+  mark = leg_marks.marks.get(named.leg)
+  if named.mark is some(given) {
+    if kind is :order { fail line.refusal(:mark_in_order, given.word) }
+    if mark != given { fail line.refusal(:full_and_cancel, given.word) }
+  }
+
+  is_new = leg_marks.new_legs.has(named.leg)
+  LegContext { leg: named.leg, is_new, mark, kind }
+}
+
+// A leg with no meals may be meant as cancelled, or as sharing the next leg's meals.
+fn check_meals_follow(profile: Profile, line: Line, next: Line?) {
+  if next is some(below) {
+    if not is_leg_line(profile, below) { return }
+
+    // If it can't be read as a leg, it may be the meals, so its own fault is reported.
+    _ = read_leg(profile, below)
+  }
+
+  fail line.refusal(:no_meals, line.first)
 }
 
 fn read_mark(word: Str) -> Mark? { Mark.all.first_where(mark => mark.word == word) }
@@ -222,6 +231,28 @@ fn read_leg(profile: Profile, line: Line) -> LegLine {
 
   (origin, destination) = words.read_route(route) else fail line.refusal(:bad_leg, route)
   LegLine { leg: Leg { date, flight: airline + number, origin, destination }, is_new, mark }
+}
+
+// `current` is the leg above the line, if there is one.
+fn Meals.read_line(edit self, profile: Profile, line: Line, current: LegContext?) {
+  service =
+    spelling_in(profile.services, line.first) else fail line.refusal(:unknown_service, line.first)
+  context = current else fail line.refusal(:no_leg, line.first)
+  if context.mark is some(:cancel) { fail line.refusal(:cancelled_meals, line.first) }
+  slot = Slot { leg: context.leg, service, cabin: read_cabin(profile, line) }
+  position = @instructions.position_or_insert(slot, Instruction {})
+  bare_change = read_counts(profile, line, context, edit @instructions.value_at(position))
+  if bare_change is some(word) {
+    @bare_changes.push(BareChange { position, refusal: line.refusal(:bare_number, word) })
+  }
+}
+
+// A bare change may be meant as a replacement if its cabin has one, even further down. This waits
+// until every line has been read, since a damaged one may have held the leg's FULL.
+fn Meals.check_bare_changes(self) {
+  for change in @bare_changes {
+    if @instructions.value_at(change.position).replaces_a_count() { fail change.refusal }
+  }
 }
 
 fn read_cabin(profile: Profile, line: Line) -> Cabin {
