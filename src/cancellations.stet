@@ -93,62 +93,136 @@ pub fn find_cancellations(
   }
 
   last_lost = inbox.last_lost(through)
-  said_cancel = last_to_say_cancel(amendments)
-  whole = last_whole_order(amendments)
-  named = last_to_name(order, amendments)
+  to_say_cancel = last_to_say_cancel(amendments)
+  full_heading = last_full_heading(amendments)
+  to_name = last_to_name(order, amendments)
   var cancellations = List<Cancellation>()
-  for leg, last_named in named.highest {
+  for leg, number in to_name.highest {
     invariant cancellations.all_distinct(cancellation => cancellation.leg)
     invariant every cancellation in cancellations {
-      named.highest.has(cancellation.leg)
+      to_name.highest.has(cancellation.leg)
         and not _rest.has(cancellation.leg)
         and expected_status(order, amendments, through, cancellation.leg) == cancellation.status
     }
 
     invariant every done: Leg {
-      if named.highest.has(done)
+      if to_name.highest.has(done)
           and not _rest.has(done)
           and expected_status(order, amendments, through, done) is not none {
         any cancellation in cancellations { cancellation.leg == done }
       }
     }
 
-    proof status_is_expected(
-      order,
-      amendments,
-      through,
-      leg,
-      last_named,
-      said_cancel.of(leg),
-      whole,
-      last_lost,
-    )
-    status = status_of(
-      last_named,
-      said_cancel.of(leg),
-      whole.leaves_out(leg),
-      last_lost,
-      ordered.has(leg),
-    ) else continue
+    last = LastAmendments {
+      to_name: number,
+      to_say_cancel: to_say_cancel.of(leg),
+      to_leave_out: full_heading.leaves_out(leg),
+      to_be_lost: last_lost,
+    }
+
+    proof status_is_expected(order, amendments, through, leg, last, full_heading)
+    status = status_of(last, ordered.has(leg)) else continue
     cancellations.push(Cancellation { leg, status })
   }
 
   cancellations.sorted_by(cancellation => cancellation.leg)
 }
 
-// The numbers are of the last amendments that named the leg, marked it CANCEL, left it out of a
-// whole order and were lost. Each is 0 if none did.
-fn status_of(
-  named: Size,
-  marked: Size,
-  left_out: Size,
-  lost: Size,
-  is_leg_ordered: Bool,
-) -> CancelStatus? {
-  last = max(marked, left_out)
-  if last == 0 or last < named { return none }
-  if last <= lost { return :held_missing_amendment }
-  if last == marked and not is_leg_ordered { :held_leg_not_ordered } else { :cancelled }
+// The amendments that settle how one leg's line ends, by number. Each is 0 if there's none, and any
+// copy counts, even a disputed one.
+type LastAmendments { to_name: Size, to_say_cancel: Size, to_leave_out: Size, to_be_lost: Size }
+
+fn status_of(last: LastAmendments, is_leg_ordered: Bool) -> CancelStatus? {
+  number = max(last.to_say_cancel, last.to_leave_out)
+  if number == 0 or number < last.to_name { return none }
+  if number <= last.to_be_lost { return :held_missing_amendment }
+  if number == last.to_say_cancel and not is_leg_ordered { return :held_leg_not_ordered }
+  :cancelled
+}
+
+// It has every leg that a message names, and the order's number is 0.
+fn last_to_name(order: Instructions, amendments: [Amendment]) -> LegNumbers {
+  claim every leg: Leg { result.highest.has(leg) == is_named(order, amendments, leg) }
+  claim every leg: Leg {
+    is_highest(result.of(leg), amendments, amendment => amendment.names(leg))
+  }
+
+  var numbers = LegNumbers {}
+  numbers.raise(legs_of(order).keys(), 0)
+  for at, amendment in amendments {
+    invariant every leg: Leg {
+      numbers.highest.has(leg) == is_named(order, amendments[..at], leg)
+    }
+
+    numbers.raise(named_legs(amendment), amendment.number)
+  }
+
+  numbers
+}
+
+fn named_legs(amendment: Amendment) -> List<Leg> {
+  claim every leg: Leg { result.has(leg) == amendment.names(leg) }
+
+  legs_of(amendment.instructions).keys() + amendment.marks.keys()
+}
+
+fn last_to_say_cancel(amendments: [Amendment]) -> LegNumbers {
+  claim every leg: Leg {
+    is_highest(result.of(leg), amendments, amendment => amendment.says_cancel(leg))
+  }
+
+  var numbers = LegNumbers {}
+  for amendment in amendments {
+    numbers.raise(legs_that_say_cancel(amendment), amendment.number)
+  }
+
+  numbers
+}
+
+fn legs_that_say_cancel(amendment: Amendment) -> List<Leg> {
+  claim every leg: Leg { result.has(leg) == amendment.says_cancel(leg) }
+
+  amendment.marks.keys().filter(leg => amendment.marks[leg] is :cancel)
+}
+
+// The last amendment that has a copy with FULL on its heading, even if it's disputed, which
+// Restatements.whole_order never is. Earlier ones don't matter, since that copy names or cancels
+// every leg.
+type FullHeading {
+  // Or 0 if there's none.
+  number: Size,
+  // The legs that every such copy gives meals.
+  kept: Set<Leg>,
+}
+
+// Returns the amendment's number if it cancels the leg, and otherwise 0.
+fn FullHeading.leaves_out(self, leg: Leg) -> Size {
+  if @kept.has(leg) { 0 } else { @number }
+}
+
+spec fn FullHeading.describes(self, amendments: [Amendment]) -> Bool {
+  is_highest(@number, amendments, amendment => amendment.is_whole_order) and every leg: Leg {
+    @number == 0
+      or @kept.has(leg) == every amendment in amendments {
+        not amendment.is_whole_order
+          or amendment.number != @number
+          or lists(amendment.instructions, leg)
+      }
+  }
+}
+
+fn last_full_heading(amendments: [Amendment]) -> FullHeading {
+  claim result.describes(amendments)
+
+  var number: Size = 0, kept = Set<Leg>()
+  for amendment in amendments {
+    if not amendment.is_whole_order or amendment.number < number { continue }
+    legs = legs_of(amendment.instructions)
+    kept = if amendment.number == number { legs.intersection(kept) } else { legs }
+    number = amendment.number
+  }
+
+  FullHeading { number, kept }
 }
 
 proof fn status_is_expected(
@@ -156,18 +230,17 @@ proof fn status_is_expected(
   amendments: [Amendment],
   through: Int,
   leg: Leg,
-  named: Size,
-  said: Size,
-  whole: WholeOrder,
-  last_lost: Size,
+  last: LastAmendments,
+  full_heading: FullHeading,
 ) {
   require every amendment in amendments { amendment.number <= through }
-  require is_highest(named, amendments, amendment => amendment.names(leg))
-  require is_highest(said, amendments, amendment => amendment.says_cancel(leg))
-  require whole.describes(amendments)
-  require last_lost <= through and (last_lost == 0 or is_lost(amendments, last_lost))
-  require every number in last_lost + 1..through + 1 { not is_lost(amendments, number) }
-  claim status_of(named, said, whole.leaves_out(leg), last_lost, is_ordered(order, amendments, leg))
+  require is_highest(last.to_name, amendments, amendment => amendment.names(leg))
+  require is_highest(last.to_say_cancel, amendments, amendment => amendment.says_cancel(leg))
+  require full_heading.describes(amendments) and last.to_leave_out == full_heading.leaves_out(leg)
+  require last.to_be_lost <= through
+    and (last.to_be_lost == 0 or is_lost(amendments, last.to_be_lost))
+  require every number in last.to_be_lost + 1..through + 1 { not is_lost(amendments, number) }
+  claim status_of(last, is_ordered(order, amendments, leg))
     == expected_status(order, amendments, through, leg)
 }
 
@@ -206,88 +279,4 @@ proof fn stays_zero(
   prove not is_lost(amendments, through)
 
   if through > last.number { stays_zero(order, amendments, last, through - 1, slot, meal) }
-}
-
-// It has every leg that a message names, and the order's number is 0.
-fn last_to_name(order: Instructions, amendments: [Amendment]) -> LegNumbers {
-  claim every leg: Leg { result.highest.has(leg) == is_named(order, amendments, leg) }
-  claim every leg: Leg {
-    is_highest(result.of(leg), amendments, amendment => amendment.names(leg))
-  }
-
-  var numbers = LegNumbers {}
-  numbers.raise(legs_of(order).keys(), 0)
-  for at, amendment in amendments {
-    invariant every leg: Leg {
-      numbers.highest.has(leg) == is_named(order, amendments[..at], leg)
-    }
-
-    numbers.raise(named_legs(amendment), amendment.number)
-  }
-
-  numbers
-}
-
-fn named_legs(amendment: Amendment) -> List<Leg> {
-  claim every leg: Leg { result.has(leg) == amendment.names(leg) }
-
-  legs_of(amendment.instructions).keys() + amendment.marks.keys()
-}
-
-fn last_to_say_cancel(amendments: [Amendment]) -> LegNumbers {
-  claim every leg: Leg {
-    is_highest(result.of(leg), amendments, amendment => amendment.says_cancel(leg))
-  }
-
-  var numbers = LegNumbers {}
-  for amendment in amendments {
-    numbers.raise(legs_marked_cancel(amendment), amendment.number)
-  }
-
-  numbers
-}
-
-fn legs_marked_cancel(amendment: Amendment) -> List<Leg> {
-  claim every leg: Leg { result.has(leg) == amendment.says_cancel(leg) }
-
-  amendment.marks.keys().filter(leg => amendment.marks[leg] is :cancel)
-}
-
-// The last amendment that has a copy with FULL on its heading, even if it's disputed. Earlier ones
-// don't matter, since that copy names or cancels every leg.
-type WholeOrder {
-  // Or 0 if there's none.
-  number: Size,
-  // The legs that every such copy gives meals.
-  kept: Set<Leg>,
-}
-
-// Returns the amendment's number if it cancels the leg, and otherwise 0.
-fn WholeOrder.leaves_out(self, leg: Leg) -> Size {
-  if @kept.has(leg) { 0 } else { @number }
-}
-
-spec fn WholeOrder.describes(self, amendments: [Amendment]) -> Bool {
-  is_highest(@number, amendments, amendment => amendment.is_whole_order) and every leg: Leg {
-    @number == 0
-      or @kept.has(leg) == every amendment in amendments {
-        not amendment.is_whole_order
-          or amendment.number != @number
-          or lists(amendment.instructions, leg)
-      }
-  }
-}
-
-fn last_whole_order(amendments: [Amendment]) -> WholeOrder {
-  claim result.describes(amendments)
-
-  var number: Size = 0, kept = Set<Leg>()
-  for amendment in amendments {
-    if not amendment.is_whole_order or amendment.number < number { continue }
-    legs = legs_of(amendment.instructions)
-    kept = if amendment.number == number { legs.intersection(kept) } else { legs }
-    number = amendment.number
-  }
-
-  WholeOrder { number, kept }
 }
