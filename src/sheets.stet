@@ -4,7 +4,7 @@ import ./confirmations { CabinLine, Confirmation, place_in_leg }
 import ./profile { Profile }
 import ./slots { Cabin, Slot }
 import ./tally { Meal }
-import ./trays { Hold, Reason, Special, SpecialRule, Trays }
+import ./trays { Hold, Reason, Special, SpecialRule, Trays, sorted_by_code }
 
 // One cabin at one service, over all of a date's legs.
 pub data Batch { date: time.Date, service: Text, cabin: Cabin }
@@ -185,11 +185,7 @@ fn add_up(cabins: [CabinLine]) -> BatchOutcome {
 
   if reasons.min_by(reason => Int(reason)) is some(first) { return :held(first) }
   specials = by_code.map((code, trays) => Special { code, trays })
-  :confirmed(Trays {
-    total,
-    ordinary,
-    specials: specials.sorted_by(special => special.code.upper_ascii()),
-  })
+  :confirmed(Trays { total, ordinary, specials: sorted_by_code(specials, special => special.code) })
 }
 
 fn add_specials(edit by_code: Map<Text, Size>, specials: [Special]) {

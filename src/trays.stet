@@ -163,8 +163,11 @@ pub fn settle(tally: Tally, rule: SpecialRule, is_leg_accepted: Bool) -> Outcome
 
   if not is_leg_accepted { return hold(tally, :leg_not_ordered) }
   if has_count(tally, :below_zero) { return hold(tally, :below_zero) }
-  :known(figure) = tally.figure else return hold(tally, :may_be_a_repeat)
-  specials = special_trays(tally) else return hold(tally, :may_be_a_repeat)
+  if has_count(tally, :may_be_a_repeat) { return hold(tally, :may_be_a_repeat) }
+
+  // Each way for a count to be unknown has been ruled out above.
+  :known(figure) = tally.figure else never
+  specials = special_trays(tally)
   special_total = specials.sum(special => special.trays)
   match rule {
     :included if special_total > figure => hold(tally, :too_many_specials)
@@ -183,11 +186,10 @@ spec fn special_meals(tally: Tally) -> Int {
   tally.specials.values().sum(count => known_meals(count))
 }
 
-// Returns none unless every count is known.
-fn special_trays(tally: Tally) -> List<Special>? {
-  claim (result is none) == tally.specials.any((_, count) => count is not :known(_))
-  claim if result is some(listed) { lists_specials(listed, tally) }
-  claim if result is some(listed) { listed.sum(special => special.trays) == special_meals(tally) }
+fn special_trays(tally: Tally) -> List<Special> {
+  proved require every _, count in tally.specials { count is :known(_) }
+  claim lists_specials(result, tally)
+  claim result.sum(special => special.trays) == special_meals(tally)
 
   var specials = List<Special>()
   for code, count in tally.specials {
@@ -196,11 +198,10 @@ fn special_trays(tally: Tally) -> List<Special>? {
       not _rest.has(special.code) and tally.specials.get(special.code) == Count.known(special.trays)
     }
 
-    :known(trays) = count else return none
-    if trays > 0 { specials.push(Special { code, trays }) }
+    if count is :known(trays) and trays > 0 { specials.push(Special { code, trays }) }
   }
 
-  specials.sorted_by(special => special.code.upper_ascii())
+  sorted_by_code(specials, special => special.code)
 }
 
 fn hold(tally: Tally, reason: Reason) -> Outcome {
@@ -212,7 +213,13 @@ fn hold(tally: Tally, reason: Reason) -> Outcome {
   :held(Hold {
     reason,
     figure: tally.figure,
-    specials: specials.sorted_by(special => special.code.upper_ascii()),
+    specials: sorted_by_code(specials, special => special.code),
     may_have_other_specials: tally.may_have_other_specials,
   })
+}
+
+// Special meals go by their upper-case codes, so that the text is the same however a profile spells
+// them. It's inline so that a caller's proof can see that sorting changes no sum.
+pub inline fn sorted_by_code<T: Copy>(specials: [T], code_of: fn(T) -> Str) -> List<T> {
+  specials.sorted_by(special => code_of(special).upper_ascii())
 }
