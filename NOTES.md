@@ -12,6 +12,7 @@
 9. A bare number on a `NEW` leg is never added to meals that are already there.
 10. A figure on the sheet is the whole day's, and counts each tray once, under its own date, service and cabin. So there's no figure that leaves out a held cabin or meals that a lost amendment may have ordered, and none at all while anything is held as `LEG NOT ORDERED`.
 11. A call gives the same answer in a burst as it does alone, however many are made at once.
+12. Go's `Reason` values are never renumbered, since callers may have stored them.
 
 ## Other rules
 ### Reading

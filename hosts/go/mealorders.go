@@ -107,16 +107,17 @@ type Trays struct {
 	Specials map[string]int64
 }
 
-// Reason says why a cabin is held. If several apply, it's the first of MissingAmendment,
-// LegNotOrdered, BelowZero, MayBeARepeat and TooManySpecials.
+// Reason says why a cabin is held. If several apply, it's the first that's listed below.
 type Reason int
 
+// Callers may have stored these values, so never renumber them. They follow the order in which the
+// reasons were added, and a new one takes the next number wherever it's listed.
 const (
-	MissingAmendment Reason = iota + 1 // A missing or disputed amendment may have altered a count.
-	BelowZero                          // A change took away more meals than there were.
-	TooManySpecials                    // The special meals don't fit in the total that includes them.
-	LegNotOrdered                      // The leg isn't in the order, and no undisputed amendment marks it NEW.
-	MayBeARepeat                       // A bare number on a NEW leg would have added to a count that had meals.
+	MissingAmendment Reason = 1 // A missing or disputed amendment may have altered a count.
+	LegNotOrdered    Reason = 4 // The leg isn't in the order, and no undisputed amendment marks it NEW.
+	BelowZero        Reason = 2 // A change took away more meals than there were.
+	MayBeARepeat     Reason = 5 // A bare number on a NEW leg would have added to a count that had meals.
+	TooManySpecials  Reason = 3 // The special meals don't fit in the total that includes them.
 )
 
 // Hold is a cabin that can't be confirmed, with the airline's counts as far as they're known.
