@@ -16,6 +16,21 @@ import ./src/trays {
   Outcome, Special, SpecialCount, SpecialRule, known_meals, zero_counts_are_confirmed,
 }
 
+// `sent` is what the airline really sent, with one amendment to a number. Any of them may have been
+// lost, but none was altered on its way, unless its number is disputed.
+spec fn arrived_as_sent(sent: [Amendment], received: [Amendment]) -> Bool {
+  sent.all_distinct(amendment => amendment.number) and every amendment in received {
+    sent.has(amendment) or copies_differ(received, amendment.number)
+  }
+}
+
+// The number is 0, for the order itself, or that of a whole order up to `through`.
+spec fn gives_whole_order(amendments: [Amendment], number: Int, through: Int) -> Bool {
+  number == 0
+    or (number <= through
+      and any amendment in amendments { amendment.number == number and amendment.is_whole_order })
+}
+
 spec fn restates(amendment: Amendment, slot: Slot, meal: Meal) -> Bool {
   amendment.restates(slot.leg) or entry_for(amendment.instructions, slot, meal) is some(:replace(_))
 }
@@ -286,8 +301,7 @@ pub proof fn nothing_earlier_changes_a_restated_leg(
   }
 }
 
-// The kitchen is never given a number that the airline didn't mean. `sent` is what the airline
-// really sent, of which any part may have been lost, or disputed by a damaged copy.
+// The kitchen is never given a number that the airline didn't send.
 pub proof fn a_known_count_is_what_was_sent(
   order: Instructions,
   sent: [Amendment],
@@ -296,11 +310,7 @@ pub proof fn a_known_count_is_what_was_sent(
   slot: Slot,
   meal: Meal,
 ) {
-  require sent.all_distinct(amendment => amendment.number)
-  require every amendment in received {
-    sent.has(amendment) or copies_differ(received, amendment.number)
-  }
-
+  require arrived_as_sent(sent, received)
   claim if expected(order, received, through, slot, meal) is :known(meals) {
     expected(order, sent, through, slot, meal) == :known(meals)
   }
@@ -323,11 +333,7 @@ pub proof fn a_confirmed_cabin_is_what_was_sent(
 ) {
   require line.is_right(rule, order, received, through)
   require every amendment in received { amendment.number <= through }
-  require sent.all_distinct(amendment => amendment.number)
-  require every amendment in received {
-    sent.has(amendment) or copies_differ(received, amendment.number)
-  }
-
+  require arrived_as_sent(sent, received)
   claim if line.outcome is :confirmed(trays) {
     (is_ordered(order, sent, line.slot.leg) or line.outcome.is_confirmed_at_zero())
       and expected(order, sent, through, line.slot, meal) == :known(trays.meals(meal, rule))
@@ -414,10 +420,7 @@ pub proof fn a_complete_order_is_all_that_was_sent(
   meal: Meal,
 ) {
   require confirmation.is_right(rule, order, received, sent_through)
-  require sent.all_distinct(amendment => amendment.number)
-  require every amendment in received {
-    sent.has(amendment) or copies_differ(received, amendment.number)
-  }
+  require arrived_as_sent(sent, received)
 
   spec asked = expected(order.instructions, sent, confirmation.through, slot, meal)
   claim if confirmation.is_complete() {
@@ -438,7 +441,6 @@ pub proof fn a_complete_order_is_all_that_was_sent(
 }
 
 // The kitchen is never sent to chase an amendment when it has them all, or all since a whole order.
-// `from` is that order's number, or 0.
 pub proof fn only_a_loss_holds_for_a_missing_amendment(
   line: CabinLine,
   rule: SpecialRule,
@@ -447,9 +449,7 @@ pub proof fn only_a_loss_holds_for_a_missing_amendment(
   from: Int,
   through: Int,
 ) {
-  require from == 0
-    or (from <= through
-      and any amendment in amendments { amendment.number == from and amendment.is_whole_order })
+  require gives_whole_order(amendments, from, through)
   require line.is_right(rule, order, amendments, through)
     and nothing_is_lost(amendments, from, through)
   claim if line.outcome is :held(hold) { hold.reason is not :missing_amendment }
@@ -463,7 +463,6 @@ pub proof fn only_a_loss_holds_for_a_missing_amendment(
   }
 }
 
-// `from` is the number of an amendment that gives the whole order, or 0 for the order itself.
 proof fn with_no_loss(
   order: Instructions,
   amendments: [Amendment],
@@ -472,9 +471,7 @@ proof fn with_no_loss(
   slot: Slot,
   meal: Meal,
 ) {
-  require from <= through or from == 0
-  require from == 0
-    or any amendment in amendments { amendment.number == from and amendment.is_whole_order }
+  require gives_whole_order(amendments, from, through)
 
   spec count = expected(order, amendments, through, slot, meal)
   claim if nothing_is_lost(amendments, from, through) {
@@ -862,10 +859,7 @@ pub proof fn a_figure_is_all_that_was_sent(
 ) {
   require confirmation.is_right(rule, order, received, sent_through)
   require line.is_right(confirmation) and line.outcome is :confirmed(_)
-  require sent.all_distinct(amendment => amendment.number)
-  require every amendment in received {
-    sent.has(amendment) or copies_differ(received, amendment.number)
-  }
+  require arrived_as_sent(sent, received)
 
   spec through = confirmation.through
   spec cabins = confirmation.cabins.filter(cabin => line.batch.covers(cabin.slot))
@@ -936,11 +930,7 @@ pub proof fn a_complete_sheet_leaves_nothing_out(
 ) {
   require confirmation.is_right(rule, order, received, sent_through)
   require sheet.is_right(confirmation) and sheet.is_complete
-  require sent.all_distinct(amendment => amendment.number)
-  require every amendment in received {
-    sent.has(amendment) or copies_differ(received, amendment.number)
-  }
-
+  require arrived_as_sent(sent, received)
   claim every line in sheet.lines { line.outcome is :confirmed(_) }
   claim (any line in sheet.lines { line.batch.covers(slot) })
     or expected(order.instructions, sent, confirmation.through, slot, meal) == :known(0)
