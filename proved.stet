@@ -16,6 +16,8 @@ import ./src/trays {
   Outcome, Special, SpecialCount, SpecialRule, known_meals, zero_counts_are_confirmed,
 }
 
+part proofs/late_amendments, proofs/one_confirmation, proofs/same_amendments
+
 // `sent` is what the airline really sent, with one amendment to a number. Any of them may have been
 // lost, but none was altered on its way, unless its number is disputed.
 spec fn arrived_as_sent(sent: [Amendment], received: [Amendment]) -> Bool {
@@ -101,104 +103,6 @@ pub proof fn repeats_and_order_change_no_cancellation(
 spec fn agree_from(a: [Amendment], b: [Amendment], from: Int) -> Bool {
   (every amendment in a { amendment.number < from or b.has(amendment) })
     and every amendment in b { amendment.number < from or a.has(amendment) }
-}
-
-proof fn losses_carry_over(a: [Amendment], b: [Amendment], from: Int) {
-  require agree_from(a, b, from)
-  claim every number: Int { number < from or is_lost(a, number) == is_lost(b, number) } by {
-    if number >= from {
-      agreed_copies_carry_over(a, b, number)
-      agreed_copies_carry_over(b, a, number)
-    }
-  }
-}
-
-proof fn last_cancels_carry_over(a: [Amendment], b: [Amendment], from: Int, leg: Leg) {
-  require agree_from(a, b, from)
-  claim every last in a {
-    if last.number >= from and is_last_to_cancel(last, a, leg) {
-      any same in b {
-        is_last_to_cancel(same, b, leg)
-          and same.number == last.number
-          and same.says_cancel(leg) == last.says_cancel(leg)
-      }
-    }
-  }
-
-  words_carry_over(a, b, from, leg)
-  words_carry_over(b, a, from, leg)
-}
-
-proof fn words_carry_over(a: [Amendment], b: [Amendment], from: Int, leg: Leg) {
-  require agree_from(a, b, from)
-  claim every amendment in a {
-    amendment.number < from or any same in b { say_the_same_of(amendment, same, leg) }
-  } by {
-    if b.find(amendment) is some(at) { equal_amendments_say_the_same(amendment, b[at], leg) }
-  }
-}
-
-spec fn say_the_same_of(a: Amendment, b: Amendment, leg: Leg) -> Bool {
-  a.number == b.number
-    and a.names(leg) == b.names(leg)
-    and a.says_cancel(leg) == b.says_cancel(leg)
-    and a.cancels(leg) == b.cancels(leg)
-}
-
-proof fn equal_amendments_say_the_same(a: Amendment, b: Amendment, leg: Leg) {
-  claim if a == b { say_the_same_of(a, b, leg) }
-}
-
-proof fn agreed_copies_carry_over(a: [Amendment], b: [Amendment], number: Int) {
-  require every amendment in a { amendment.number != number or b.has(amendment) }
-  require every amendment in b { amendment.number != number or a.has(amendment) }
-  claim if first_copy(a, number) is some(in_a) and not copies_differ(a, number) {
-    first_copy(b, number) is some(in_b) and a[in_a] == b[in_b] and not copies_differ(b, number)
-  }
-
-  if first_copy(a, number) is some(in_a)
-      and first_copy(b, number) is some(in_b)
-      and not copies_differ(a, number) {
-    prove every i in 0..b.size { b[i].number != number or a[in_a] == b[i] } by {
-      if a.find(b[i]) is some(same) { amendment_equality_carries_over(a[same], a[in_a], b[i]) }
-    }
-
-    prove every i in 0..b.size { b[i].number != number or b[i] == b[in_b] } by {
-      amendment_equality_carries_over(a[in_a], b[i], b[in_b])
-    }
-  }
-}
-
-// Equal Maps and Sets may hold their entries in different orders, so these have to be proved.
-proof fn amendment_equality_carries_over(a: Amendment, b: Amendment, c: Amendment) {
-  claim if a == b and a == c { b == c }
-
-  equality_carries_over(a.instructions, b.instructions, c.instructions)
-}
-
-proof fn equality_carries_over(a: Instructions, b: Instructions, c: Instructions) {
-  claim if a == b and a == c { b == c }
-
-  if a == b and a == c {
-    prove every slot, instruction in b { a.has(slot) and c.has(slot) }
-    prove every slot, instruction in b { instruction == c[slot] } by {
-      instruction_equality_carries_over(a[slot], instruction, c[slot])
-    }
-  }
-}
-
-proof fn instruction_equality_carries_over(a: Instruction, b: Instruction, c: Instruction) {
-  claim if a == b and a == c { b == c }
-}
-
-proof fn equal_messages_have_equal_entries(
-  a: Instructions,
-  b: Instructions,
-  slot: Slot,
-  meal: Meal,
-) {
-  require a == b
-  claim entry_for(a, slot, meal) == entry_for(b, slot, meal)
 }
 
 // A lost amendment blocks a count that no later replacement has restated.
@@ -463,26 +367,6 @@ pub proof fn only_a_loss_holds_for_a_missing_amendment(
   }
 }
 
-proof fn with_no_loss(
-  order: Instructions,
-  amendments: [Amendment],
-  from: Int,
-  through: Int,
-  slot: Slot,
-  meal: Meal,
-) {
-  require gives_whole_order(amendments, from, through)
-
-  spec count = expected(order, amendments, through, slot, meal)
-  claim if nothing_is_lost(amendments, from, through) {
-    count is not :blocked and (count == :known(0) or is_mentioned(order, amendments, through, slot))
-  }
-
-  if through > from {
-    with_no_loss(order, amendments, from, through - 1, slot, meal)
-  }
-}
-
 // A cabin is never confirmed while a lost amendment may have altered one of its counts.
 pub proof fn a_loss_holds_the_cabin(
   line: CabinLine,
@@ -521,40 +405,6 @@ pub proof fn every_named_leg_is_listed(
   a_leg_with_meals_has_a_line(confirmation, rule, order, received, sent_through, leg)
 }
 
-proof fn a_leg_with_meals_has_a_line(
-  confirmation: Confirmation,
-  rule: SpecialRule,
-  order: Order,
-  received: [Amendment],
-  sent_through: u32,
-  leg: Leg,
-) {
-  require confirmation.is_right(rule, order, received, sent_through)
-  claim (lists(order.instructions, leg)
-      or any amendment in received { lists(amendment.instructions, leg) })
-    == any line in confirmation.cabins { line.slot.leg == leg }
-}
-
-// The last amendment to name a leg or cancel it does one or the other.
-proof fn a_leg_is_cancelled_or_given_meals(amendments: [Amendment], leg: Leg) {
-  claim every amendment in amendments {
-    if amendment.names(leg) or amendment.cancels(leg) {
-      any last in amendments {
-        last.number >= amendment.number
-          and (is_last_to_cancel(last, amendments, leg) or lists(last.instructions, leg))
-      }
-    }
-  }
-
-  spec last = amendments.max_by(amendment => if amendment.names(leg) or amendment.cancels(leg) {
-    Int(amendment.number)
-  } else {
-    0
-  })
-
-  prove if last is some(found) and found.cancels(leg) { is_last_to_cancel(found, amendments, leg) }
-}
-
 // `later` has all that was received, and any number of copies of the amendments that were lost.
 // They may say anything.
 spec fn fills_in_losses(received: [Amendment], later: [Amendment], through: Int) -> Bool {
@@ -587,53 +437,6 @@ pub proof fn a_cancelled_leg_stays_so(
     }
 
     a_cancellation_stands(order.instructions, received, later, before.through, leg)
-  }
-}
-
-proof fn a_named_leg_stays_so(order: Instructions, a: [Amendment], b: [Amendment], leg: Leg) {
-  require every amendment in a { b.has(amendment) }
-  claim if is_named(order, a, leg) { is_named(order, b, leg) }
-}
-
-proof fn an_ordered_leg_stays_so(
-  order: Instructions,
-  received: [Amendment],
-  later: [Amendment],
-  through: Int,
-  leg: Leg,
-) {
-  require fills_in_losses(received, later, through)
-  claim if is_ordered(order, received, leg) { is_ordered(order, later, leg) }
-
-  prove every amendment in received {
-    copies_differ(received, amendment.number) or not copies_differ(later, amendment.number)
-  } by {
-    if not copies_differ(received, amendment.number) {
-      agreed_copies_carry_over(received, later, amendment.number)
-    }
-  }
-}
-
-proof fn a_cancellation_stands(
-  order: Instructions,
-  received: [Amendment],
-  later: [Amendment],
-  through: Int,
-  leg: Leg,
-) {
-  require fills_in_losses(received, later, through)
-  claim if expected_status(order, received, through, leg) == CancelStatus.cancelled {
-    expected_status(order, later, through, leg) == CancelStatus.cancelled
-  }
-
-  if expected_status(order, received, through, leg) == CancelStatus.cancelled
-      and received.first_where(amendment => is_last_to_cancel(amendment, received, leg))
-        is some(last) {
-    prove nothing_is_lost(received, last.number, through)
-    losses_carry_over(received, later, last.number)
-    last_cancels_carry_over(received, later, last.number, leg)
-    last_cancels_carry_over(later, received, last.number, leg)
-    an_ordered_leg_stays_so(order, received, later, through, leg)
   }
 }
 
@@ -680,163 +483,6 @@ pub proof fn a_complete_order_stays_so(
 
   a_count_stays(before, rule, order, received, later, sent_through, slot, meal)
   a_complete_order_has_each_count(after, rule, order, later, sent_through, slot, meal)
-}
-
-proof fn a_complete_order_has_each_count(
-  confirmation: Confirmation,
-  rule: SpecialRule,
-  order: Order,
-  received: [Amendment],
-  sent_through: u32,
-  slot: Slot,
-  meal: Meal,
-) {
-  require confirmation.is_right(rule, order, received, sent_through) and confirmation.is_complete()
-  claim count_in(confirmation, slot, meal)
-    == expected(order.instructions, received, confirmation.through, slot, meal)
-
-  complete_means_nothing_is_lost_or_held(confirmation, rule, order, received, sent_through)
-  with_no_loss(
-    order.instructions, received, confirmation.superseded_below, confirmation.through, slot, meal,
-  )
-}
-
-proof fn a_count_stays(
-  before: Confirmation,
-  rule: SpecialRule,
-  order: Order,
-  received: [Amendment],
-  later: [Amendment],
-  sent_through: u32,
-  slot: Slot,
-  meal: Meal,
-) {
-  require before.is_right(rule, order, received, sent_through) and before.is_complete()
-  require agree_from(received, later, before.superseded_below)
-  claim count_in(before, slot, meal)
-    == expected(order.instructions, later, before.through, slot, meal)
-
-  a_complete_order_has_each_count(before, rule, order, received, sent_through, slot, meal)
-  if received.first_where(
-    amendment => amendment.is_whole_order and amendment.number == before.superseded_below
-  ) is some(whole) {
-    nothing_earlier_changes_a_restated_leg(
-      order.instructions, order.instructions, received, later, whole, before.through, slot, meal,
-    )
-  } else {
-    repeats_and_order_change_nothing(
-      order.instructions, received, later, before.through, slot, meal,
-    )
-  }
-}
-
-// Even a leg that only a late amendment names is ordered or cancelled, with no hold.
-proof fn a_leg_stays_settled(
-  before: Confirmation,
-  rule: SpecialRule,
-  order: Order,
-  received: [Amendment],
-  later: [Amendment],
-  sent_through: u32,
-  leg: Leg,
-) {
-  require before.is_right(rule, order, received, sent_through) and before.is_complete()
-  require fills_in_losses(received, later, before.through)
-    and agree_from(received, later, before.superseded_below)
-  require is_named(order.instructions, later, leg)
-
-  spec status = expected_status(order.instructions, later, before.through, leg)
-  claim status == CancelStatus.cancelled
-    or (status is none and is_ordered(order.instructions, later, leg))
-
-  spec from = before.superseded_below
-  complete_means_nothing_is_lost_or_held(before, rule, order, received, sent_through)
-  if any last in received { is_last_to_cancel(last, received, leg) } {
-    prove expected_status(order.instructions, received, before.through, leg)
-      == CancelStatus.cancelled
-
-    a_cancellation_stands(order.instructions, received, later, before.through, leg)
-  } else {
-    prove every last in later {
-      not is_last_to_cancel(last, later, leg) or last.number >= from
-    }
-
-    last_cancels_carry_over(later, received, from, leg)
-    a_leg_is_cancelled_or_given_meals(received, leg)
-    a_leg_with_meals_has_a_line(before, rule, order, received, sent_through, leg)
-    prove any line in before.cabins { line.slot.leg == leg }
-    an_ordered_leg_stays_so(order.instructions, received, later, before.through, leg)
-  }
-}
-
-proof fn a_cabin_stays_confirmed(
-  before: Confirmation,
-  line: CabinLine,
-  rule: SpecialRule,
-  order: Order,
-  received: [Amendment],
-  later: [Amendment],
-  sent_through: u32,
-) {
-  require before.is_right(rule, order, received, sent_through) and before.is_complete()
-  require fills_in_losses(received, later, before.through)
-    and agree_from(received, later, before.superseded_below)
-  require line.is_right(rule, order.instructions, later, before.through)
-  require is_mentioned(order.instructions, later, before.through, line.slot)
-  claim line.outcome is :confirmed(_)
-
-  a_leg_stays_settled(before, rule, order, received, later, sent_through, line.slot.leg)
-  prove every meal: Meal {
-    line.outcome.count(meal, rule) == count_in(before, line.slot, meal)
-  } by {
-    a_count_stays(before, rule, order, received, later, sent_through, line.slot, meal)
-  }
-
-  if before.cabins.first_where(earlier => earlier.slot == line.slot) is some(earlier) {
-    the_same_counts_are_confirmed(earlier.outcome, line.outcome, rule)
-  } else {
-    zero_counts_are_confirmed(line.outcome, rule)
-  }
-}
-
-proof fn the_same_counts_are_confirmed(a: Outcome, b: Outcome, rule: SpecialRule) {
-  require a is :confirmed(_) and a.is_consistent(rule, is_leg_accepted: true)
-  require b.is_consistent(rule, is_leg_accepted: true)
-  require every meal: Meal { b.count(meal, rule) == a.count(meal, rule) }
-  claim b is :confirmed(_)
-
-  if a is :confirmed(trays) and b is :held(hold) {
-    prove b.count(:figure, rule) == a.count(:figure, rule)
-      and b.count(:other_special, rule) == :known(0)
-    prove every special in hold.specials {
-      special.count.exact() == :known(trays.meals(:special(special.code), rule))
-    } by {
-      prove b.count(:special(special.code), rule) == special.count.exact()
-    }
-
-    counts_fit_in_trays(hold.specials, trays.specials)
-  }
-}
-
-proof fn counts_fit_in_trays(counts: [SpecialCount], specials: [Special]) {
-  require counts.all_distinct(each => each.code)
-  require every each in counts {
-    known_meals(each.count) == 0 or any special in specials {
-      special.code == each.code and special.trays == known_meals(each.count)
-    }
-  }
-
-  claim counts.sum(each => known_meals(each.count)) <= specials.sum(special => special.trays)
-
-  if counts.size > 0 {
-    if specials.find_where(
-      special => special.code == counts[0].code and special.trays == known_meals(counts[0].count)
-    ) is some(at) {
-      counts_fit_in_trays(counts.without(0), specials.without(at))
-    } else {
-      counts_fit_in_trays(counts.without(0), specials)
-    }
-  }
 }
 
 spec fn meals_in(count: ExactCount) -> Int {
