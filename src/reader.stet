@@ -1,5 +1,5 @@
-// Reads an order or an amendment. README.md describes the format. A message is read in full or
-// refused, since a line that was skipped would be meals that nobody makes.
+// Reads an order or an amendment. README.md and NOTES.md describe the format. A message is read in
+// full or refused, since a line that was skipped would be meals that nobody makes.
 import ./counts { Entry }
 import ./inbox { Amendment, AmendmentNumber, Mark }
 import ./profile { Profile, spelling_in }

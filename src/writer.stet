@@ -1,4 +1,4 @@
-// Writes a confirmation or a sheet as the text that README.md describes. It's all in upper case,
+// Writes a confirmation or a sheet as the text that README.md shows. It's all in upper case,
 // however the profile spells its codes.
 import ./cancellations { CancelStatus, Cancellation }
 import ./confirmations { CabinLine, Confirmation }
