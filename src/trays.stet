@@ -220,6 +220,6 @@ fn hold(tally: Tally, reason: Reason) -> Outcome {
 
 // Special meals go by their upper-case codes, so that the text is the same however a profile spells
 // them. It's inline so that a caller's proof can see that sorting changes no sum.
-pub inline fn sorted_by_code<T: Copy>(specials: [T], code_of: fn(T) -> Str) -> List<T> {
+pub inline fn sorted_by_code<T: Copy>(take specials: List<T>, code_of: fn(T) -> Str) -> List<T> {
   specials.sorted_by(special => code_of(special).upper_ascii())
 }
